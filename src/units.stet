@@ -1,0 +1,33 @@
+// The units of a survey, and the one way in which figures are rounded.
+//
+// Figures are exact decimals, kept to the places that the report shows, so that a surveyor can redo
+// any line from the ones above it. The upper limits are far beyond any vessel, and are there so
+// that the arithmetic can't overflow.
+
+pub type Metres = Decimal(6)
+
+pub type Draft = Metres where 0 <= it <= 1000
+
+// Says that `figure` is the whole number nearest to the fraction, with a tie going away from zero.
+pub spec fn is_rounded(figure: Int, numerator: Int, denominator: Int) -> Bool {
+  twice_error = 2 * (figure * denominator - numerator)
+  if numerator >= 0 {
+    -denominator < twice_error <= denominator
+  } else {
+    -denominator <= twice_error < denominator
+  }
+}
+
+pub fn rounded(numerator: i128, denominator: Int) -> Int {
+  require denominator >= 1
+  proved require -denominator * (1 << 60) <= numerator <= denominator * (1 << 60)
+  claim is_rounded(result, numerator, denominator)
+
+  Int(numerator.div_round(denominator, :half_up) else never)
+}
+
+expect rounded(14, 10) == 1
+expect rounded(15, 10) == 2
+expect rounded(25, 10) == 3
+expect rounded(-14, 10) == -1
+expect rounded(-15, 10) == -2
