@@ -5,8 +5,17 @@
 // that the arithmetic can't overflow.
 
 pub type Metres = Decimal(6)
+pub type Tonnes = Decimal(3)
+pub type TonnesPerCm = Decimal(4)
 
 pub type Draft = Metres where 0 <= it <= 1000
+pub type Load = Tonnes where 0 <= it <= 10_000_000
+
+// The weight that sinks the hull one more centimetre.
+pub type Immersion = TonnesPerCm where 0 < it <= 10_000
+
+// A lengthwise position, measured from the middle draft marks. Aft is positive.
+pub type Position = Metres where -1000 <= it <= 1000
 
 // Says that `figure` is the whole number nearest to the fraction, with a tie going away from zero.
 pub spec fn is_rounded(figure: Int, numerator: Int, denominator: Int) -> Bool {

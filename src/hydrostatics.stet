@@ -1,0 +1,114 @@
+// Step 3: the vessel's hydrostatic table, and looking a draft up in it.
+must not panic
+
+import ./units {
+  Draft, Immersion, Load, Metres, Position, Tonnes, TonnesPerCm, is_rounded, rounded,
+}
+
+// `pivot` is the point that the hull trims around: the longitudinal center of flotation, or LCF.
+pub data Row { draft: Draft, displacement: Load, immersion: Immersion, pivot: Position }
+
+// Says that there's a line to interpolate on, and that a deeper hull always displaces more.
+spec fn is_table(rows: [Row]) -> Bool {
+  rows.size >= 2 and every j in 0..rows.size {
+    every i in 0..j {
+      rows[i].draft < rows[j].draft and rows[i].displacement < rows[j].displacement
+    }
+  }
+}
+
+pub type Table { pub readonly rows: List<Row> }
+  claim is_table(@rows)
+
+pub type TableError = too_few_rows | out_of_order(index: Size)
+
+pub fn Table.new(take rows: List<Row>) -> Table {
+  claim succeeds == is_table(old rows)
+  claim if succeeds { result.rows == old rows }
+
+  if rows.size < 2 { fail TableError.too_few_rows }
+  for index in 1..rows.size {
+    (previous, row) = (rows[index - 1], rows[index])
+    if row.draft <= previous.draft or row.displacement <= previous.displacement {
+      fail TableError.out_of_order(index)
+    }
+  }
+
+  Table { rows }
+}
+
+pub fn Table.first(self) -> Row { @rows[0] }
+pub fn Table.last(self) -> Row { @rows[@rows.size - 1] }
+
+// The row that was interpolated, and the two rows of the table that it came from.
+pub data Lookup { shallower: Row, deeper: Row, found: Row }
+
+// Says that `lookup.found` is at `draft`, on the straight line between two neighboring rows.
+pub spec fn is_lookup(lookup: Lookup, table: Table, draft: Draft) -> Bool {
+  Lookup { shallower, deeper, found } = lookup
+  span = deeper.draft.units - shallower.draft.units
+  along = draft.units - shallower.draft.units
+
+  (any i in 1..table.rows.size { table.rows[i - 1] == shallower and table.rows[i] == deeper })
+    and shallower.draft <= draft <= deeper.draft
+    and found.draft == draft
+    and is_on_line(
+      found.displacement.units, shallower.displacement.units, deeper.displacement.units, along,
+      span,
+    )
+    and is_on_line(
+      found.immersion.units, shallower.immersion.units, deeper.immersion.units, along, span,
+    )
+    and is_on_line(found.pivot.units, shallower.pivot.units, deeper.pivot.units, along, span)
+}
+
+spec fn is_on_line(value: Int, start: Int, end: Int, along: Int, span: Int) -> Bool {
+  is_rounded(value, start * span + (end - start) * along, span)
+}
+
+// Returns none for a draft outside the table.
+pub fn Table.look_up(self, draft: Draft) -> Lookup? {
+  claim (result is none) == (draft < @rows[0].draft or draft > @rows[@rows.size - 1].draft)
+  claim if result is some(lookup) { is_lookup(lookup, self, draft) }
+
+  // The weight is never one that lies beyond the rows that it came from.
+  claim if result is some(lookup) {
+    lookup.shallower.displacement <= lookup.found.displacement <= lookup.deeper.displacement
+  }
+
+  if draft < @first().draft { return none }
+  for index in 1..@rows.size {
+    shallower = @rows[index - 1]
+    deeper = @rows[index]
+    if draft <= deeper.draft {
+      return Lookup { shallower, deeper, found: row_between(shallower, deeper, draft) }
+    }
+  }
+
+  none
+}
+
+fn row_between(shallower: Row, deeper: Row, draft: Draft) -> Row {
+  require shallower.draft <= draft <= deeper.draft, shallower.draft < deeper.draft
+
+  span = (deeper.draft - shallower.draft).units
+  along = (draft - shallower.draft).units
+  displacement = interpolate(shallower.displacement.units, deeper.displacement.units, along, span)
+  immersion = interpolate(shallower.immersion.units, deeper.immersion.units, along, span)
+  pivot = interpolate(shallower.pivot.units, deeper.pivot.units, along, span)
+  Row {
+    draft,
+    displacement: Tonnes.units(displacement),
+    immersion: TonnesPerCm.units(immersion),
+    pivot: Metres.units(pivot),
+  }
+}
+
+fn interpolate(start: Int, end: Int, along: Int, span: Int) -> Int {
+  require 0 <= along <= span, span >= 1
+  require -(1 << 60) <= start <= 1 << 60, -(1 << 60) <= end <= 1 << 60
+  claim is_on_line(result, start, end, along, span)
+  claim min(start, end) <= result <= max(start, end)
+
+  rounded(i128(start) * (span - along) + i128(end) * along, span)
+}
