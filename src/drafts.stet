@@ -6,7 +6,7 @@ import ./units { Draft, Metres, is_rounded, rounded }
 pub data Pair { port_side: Draft, starboard_side: Draft }
 pub data Readings { bow: Pair, middle: Pair, stern: Pair }
 
-type Factor = Decimal(6)
+pub type Factor = Decimal(6)
 pub type Weight = Factor where 0 <= it <= 1000
 
 // How much the bow and the stern each count in the mean, and how much the middle does.

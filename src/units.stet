@@ -7,8 +7,10 @@
 pub type Metres = Decimal(6)
 pub type Tonnes = Decimal(3)
 pub type TonnesPerCm = Decimal(4)
+pub type TonnesPerCubicMetre = Decimal(6)
 
 pub type Draft = Metres where 0 <= it <= 1000
+pub type Length = Metres where 1 <= it <= 1000
 pub type Load = Tonnes where 0 <= it <= 10_000_000
 
 // The weight that sinks the hull one more centimetre.
@@ -16,6 +18,9 @@ pub type Immersion = TonnesPerCm where 0 < it <= 10_000
 
 // A lengthwise position, measured from the middle draft marks. Aft is positive.
 pub type Position = Metres where -1000 <= it <= 1000
+
+// All water is in this range, and a figure in kg/m3 or lb/ft3 isn't.
+pub type Density = TonnesPerCubicMetre where 0.5 <= it <= 2
 
 // Says that `figure` is the whole number nearest to the fraction, with a tie going away from zero.
 pub spec fn is_rounded(figure: Int, numerator: Int, denominator: Int) -> Bool {

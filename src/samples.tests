@@ -1,0 +1,28 @@
+// A small barge that several modules' tests share.
+import ./drafts { Pair, Readings, Weights }
+import ./hydrostatics { Row, Table }
+import ./units { Draft }
+import ./weighing { Vessel }
+
+pub const vessel = Vessel {
+  length: 50,
+  weights: Weights { ends: 1, middle: 6 },
+  table_density: 1.025,
+}
+
+pub fn table() -> Table {
+  Table.new([
+    Row { draft: 0.5, displacement: 400, immersion: 8.6, pivot: -0.3 },
+    Row { draft: 1.5, displacement: 1290, immersion: 9.2, pivot: 0.1 },
+    Row { draft: 3, displacement: 2715, immersion: 9.8, pivot: 0.7 },
+  ])
+}
+
+// The readings of a barge that leans to neither side.
+pub fn upright(bow: Draft, middle: Draft, stern: Draft) -> Readings {
+  Readings {
+    bow: Pair { port_side: bow, starboard_side: bow },
+    middle: Pair { port_side: middle, starboard_side: middle },
+    stern: Pair { port_side: stern, starboard_side: stern },
+  }
+}

@@ -1,0 +1,141 @@
+// Weighs the barge at one moment, by running the five steps in order.
+must not panic
+
+import ./drafts { Means, Readings, Weights, are_means }
+import ./hydrostatics { Lookup, Row, Table, is_lookup }
+import ./units { Density, Length, Metres, Tonnes, is_rounded, rounded }
+
+// `length` is from the bow marks to the stern marks, with the middle marks halfway along it.
+pub data Vessel { length: Length, weights: Weights, table_density: Density }
+
+// Steps 1 to 4, which give what the barge would weigh in the table's water.
+pub data Flotation {
+  means: Means,
+  lookup: Lookup,
+  trim: Metres,  // It's positive when the stern is deeper.
+  trim_correction: Tonnes,
+  trimmed: Tonnes,
+}
+
+pub data Weighing { flotation: Flotation, displacement: Tonnes }
+
+pub type Refusal = draft_outside_table(Means) | trim_outside_table(Flotation)
+
+// The correction is trim x pivot / length x 100 x immersion: how much deeper the hull is at its
+// pivot than at its middle, in centimetres, times the weight of each. Counted in units, the 100
+// and the types' decimal places leave a divisor of 100,000.
+spec fn is_trim_correction(correction: Tonnes, trim: Metres, row: Row, length: Length) -> Bool {
+  product = trim.units * row.pivot.units * row.immersion.units
+  is_rounded(correction.units, product, length.units * 100_000)
+}
+
+fn trim_correction(trim: Metres, row: Row, length: Length) -> Tonnes {
+  require -1000 <= trim <= 1000
+  claim is_trim_correction(result, trim, row, length)
+  claim -100_000_000_000_000 <= result <= 100_000_000_000_000
+
+  product = i128(trim.units) * row.pivot.units * row.immersion.units
+  Tonnes.units(rounded(product, length.units * 100_000))
+}
+
+spec fn is_flotation(
+  flotation: Flotation,
+  readings: Readings,
+  vessel: Vessel,
+  table: Table,
+) -> Bool {
+  Flotation { means, lookup, trim, trim_correction: correction, trimmed } = flotation
+
+  are_means(means, readings, vessel.weights)
+    and is_lookup(lookup, table, means.weighted)
+    and trim == means.stern - means.bow
+    and is_trim_correction(correction, trim, lookup.found, vessel.length)
+    and trimmed == lookup.found.displacement + correction
+}
+
+// Says that each figure follows from the ones before it, in the order that the spec gives.
+pub spec fn is_weighing(
+  weighing: Weighing,
+  readings: Readings,
+  density: Density,
+  vessel: Vessel,
+  table: Table,
+) -> Bool {
+  scaled = weighing.flotation.trimmed.units * density.units
+
+  is_flotation(weighing.flotation, readings, vessel, table)
+    and is_rounded(weighing.displacement.units, scaled, vessel.table_density.units)
+}
+
+spec fn covers_draft(table: Table, draft: Metres) -> Bool {
+  table.rows[0].draft <= draft <= table.rows[table.rows.size - 1].draft
+}
+
+spec fn covers_weight(table: Table, weight: Tonnes) -> Bool {
+  table.rows[0].displacement <= weight <= table.rows[table.rows.size - 1].displacement
+}
+
+pub spec fn is_inside(flotation: Flotation, table: Table) -> Bool {
+  covers_draft(table, flotation.means.weighted) and covers_weight(table, flotation.trimmed)
+}
+
+// Says that the refusal's figures are the right ones, and really are outside the table.
+pub spec fn is_justified(
+  refusal: Refusal,
+  readings: Readings,
+  vessel: Vessel,
+  table: Table,
+) -> Bool {
+  match refusal {
+    :draft_outside_table(means) =>
+      are_means(means, readings, vessel.weights) and not covers_draft(table, means.weighted)
+    :trim_outside_table(flotation) => is_flotation(flotation, readings, vessel, table)
+      and not covers_weight(table, flotation.trimmed)
+  }
+}
+
+pub fn weigh(readings: Readings, density: Density, vessel: Vessel, table: Table) -> Weighing {
+  claim if succeeds { is_weighing(result, readings, density, vessel, table) }
+  claim if succeeds { is_inside(result.flotation, table) }
+  claim if fails Refusal(refusal) { is_justified(refusal, readings, vessel, table) }
+
+  // A barge with no trim is weighed at every draft that the table covers.
+  claim if fails Refusal(:trim_outside_table(flotation)) { flotation.trim != 0 }
+
+  // No barge weighs less than nothing, or more than its table's last row could in any water.
+  claim if succeeds { 0 <= result.displacement <= table.last().displacement * 4 }
+
+  // Trim can only add weight if the pivot is toward the deeper end, and only take it away if the
+  // pivot is toward the shallower one.
+  claim if succeeds {
+    Flotation { means, lookup, trimmed, .. } = result.flotation
+    toward_deeper_end = (means.stern - means.bow).units * lookup.found.pivot.units
+    (toward_deeper_end > 0 or trimmed <= lookup.found.displacement)
+      and (toward_deeper_end < 0 or trimmed >= lookup.found.displacement)
+  }
+
+  // The same drafts never weigh more in lighter water, or less in heavier water.
+  claim if succeeds and density <= vessel.table_density {
+    result.displacement <= result.flotation.trimmed
+  }
+
+  claim if succeeds and density >= vessel.table_density {
+    result.displacement >= result.flotation.trimmed
+  }
+
+  means = readings.means(vessel.weights)
+  lookup = table.look_up(means.weighted) else fail Refusal.draft_outside_table(means)
+
+  trim = means.stern - means.bow
+  correction = trim_correction(trim, lookup.found, vessel.length)
+  trimmed = lookup.found.displacement + correction
+  flotation = Flotation { means, lookup, trim, trim_correction: correction, trimmed }
+
+  // The correction follows the table's slope, so beyond the last row it's an extrapolation too.
+  if trimmed < table.first().displacement or trimmed > table.last().displacement {
+    fail Refusal.trim_outside_table(flotation)
+  }
+
+  scaled = rounded(i128(trimmed.units) * density.units, vessel.table_density.units)
+  Weighing { flotation, displacement: Tonnes.units(scaled) }
+}

@@ -1,0 +1,47 @@
+import ./samples { upright }
+import ./units { Draft }
+
+fn weigh_sample(readings: Readings, density: Density = 1.025) -> Weighing {
+  weigh(readings, density, samples.vessel, samples.table())
+}
+
+test "trim is corrected first, and then density" {
+  Weighing { flotation, displacement } = weigh_sample(upright(1.75, 2, 2.25), 1)
+  expect flotation.lookup.found.displacement == 1765
+  expect flotation.trim == 0.5
+  expect flotation.trim_correction == 2.82  // 0.5 x 0.3 / 50 x 100 x 9.4
+  expect flotation.trimmed == 1767.82
+  expect displacement == 1724.702  // 1767.82 x 1 / 1.025
+}
+
+test "trim adds weight when the pivot is toward the deeper end" {
+  // The pivot is 0.3 m aft at a draft of 2 m, and 0.2 m forward at 0.75 m.
+  expect weigh_sample(upright(1.75, 2, 2.25)).flotation.trim_correction == 2.82
+  expect weigh_sample(upright(2.25, 2, 1.75)).flotation.trim_correction == -2.82
+  expect weigh_sample(upright(0.5, 0.75, 1)).flotation.trim_correction == -1.75
+  expect weigh_sample(upright(1, 0.75, 0.5)).flotation.trim_correction == 1.75
+}
+
+test "a level barge on the first or last row is weighed" {
+  expect weigh_sample(upright(0.5, 0.5, 0.5)).displacement == 400
+  expect weigh_sample(upright(3, 3, 3)).displacement == 2715
+}
+
+test "a mean draft outside the table is refused" {
+  draft: Draft = each(0, 0.499, 3.001, 1000)
+  expect weigh_sample(upright(draft, draft, draft)) fails :draft_outside_table(_)
+}
+
+test "one end may be outside the table, since only the mean is looked up" {
+  expect weigh_sample(upright(2.7, 2.9, 3.1)).flotation.lookup.found.displacement == 2620
+}
+
+test "trim may not carry the weight past either end of the table" {
+  expect weigh_sample(upright(2.9, 3, 3.1)) fails :trim_outside_table(_)
+  expect weigh_sample(upright(0.4, 0.5, 0.6)) fails :trim_outside_table(_)
+  expect weigh_sample(upright(3.1, 3, 2.9)).displacement == 2712.256
+}
+
+test "density may carry the weight past the table, since the draft is still in it" {
+  expect weigh_sample(upright(0.5, 0.5, 0.5), 1).displacement == 390.244
+}
