@@ -1,0 +1,39 @@
+fn cell(text: Str) -> Cell { Cell { line: 7, name: "x", text } }
+
+test "a spreadsheet's export is read, whatever its column order" {
+  found = records("\u{feff}Note, B ,a\r\n\"one, two\", 2 ,1\r\n,,\r\n\r\n,4,3\r\n", ["a", "b"])
+  expect found.map(record => record.cell("a"))
+    == [Cell { line: 2, name: "a", text: "1" }, Cell { line: 5, name: "a", text: "3" }]
+  expect found[0].cell("b").text == "2"
+}
+
+test "a missing column is refused" {
+  expect records(each("", "a,c\n1,2\n", "a;b\n1;2\n"), ["b"]) fails Mistake {
+    line: none,
+    message: "there's no column b. The first row has to name b",
+  }
+}
+
+test "a repeated column is refused" {
+  expect records(each("a,a\n1,2\n", "a,A\n1,2\n"), ["a"]) fails Mistake { line: some(1), .. }
+}
+
+test "a comma in a number can't shift the columns" {
+  expect records("a,b\n1,2\n1,250.5,3\n", ["a", "b"]) fails Mistake { line: some(3), .. }
+}
+
+test "each quantity is read exactly, to the ends of its range" {
+  expect cell("0").draft() == 0 and cell("1000").draft() == 1000
+  expect cell("2.743201").draft() == 2.743201
+  expect cell("-1000").position() == -1000 and cell("+0.25").position() == 0.25
+  expect cell("0").load() == 0 and cell("10000000.000").load() == 10_000_000
+  expect cell("0.0001").immersion() == 0.0001
+}
+
+test "anything else is refused, and nothing is rounded" {
+  expect cell(each("", "-0.001", "1000.001", "2.0000001", "2,5", "2.5 m", "NaN", "inf"))
+    .draft() fails Mistake { line: some(7), .. }
+  expect cell(each("-1000.1", "0.3A")).position() fails Mistake { .. }
+  expect cell(each("-1", "10000001", "1.0001", "1e99")).load() fails Mistake { .. }
+  expect cell(each("0", "10000.1")).immersion() fails Mistake { .. }
+}
