@@ -1,7 +1,60 @@
 // The formats of the input files, which README.md describes.
+import ./drafts { Pair, Readings, Weights }
+import ./form { Form }
 import ./hydrostatics { Row, Table }
 import ./sheet { Mistake, Record }
+import ./survey { Condition, Survey, Visit }
 import ./units { Length }
+import ./weighing { Vessel }
+
+pub fn read_vessel(text: Str) -> Vessel {
+  items: [Str] = ["length_between_marks_m", "end_weight", "middle_weight", "table_density_t_m3"]
+  form = Form.read(text, items, ["value"])
+  length = form.cell("length_between_marks_m", "value").length()
+  ends = form.cell("end_weight", "value").weight()
+  middle_cell = form.cell("middle_weight", "value")
+  middle = middle_cell.weight()
+  table_density = form.cell("table_density_t_m3", "value").density()
+
+  if middle <= ends {
+    fail Mistake {
+      line: middle_cell.line,
+      message: "middle_weight has to be greater than end_weight, so that the mean favors the middle",
+    }
+  }
+
+  Vessel { length, weights: Weights { ends, middle }, table_density }
+}
+
+const survey_items: [Str] = [
+  "bow_port_m", "bow_starboard_m", "middle_port_m", "middle_starboard_m", "stern_port_m",
+  "stern_starboard_m", "density_t_m3", "ballast_t", "fuel_t",
+]
+
+pub fn read_survey(text: Str) -> Survey {
+  form = Form.read(text, survey_items, ["before", "after"])
+  Survey { before: read_condition(form, :before), after: read_condition(form, :after) }
+}
+
+fn read_condition(form: Form, visit: Visit) -> Condition {
+  Condition {
+    readings: Readings {
+      bow: read_pair(form, "bow", visit),
+      middle: read_pair(form, "middle", visit),
+      stern: read_pair(form, "stern", visit),
+    },
+    density: form.cell("density_t_m3", visit.name).density(),
+    ballast: form.cell("ballast_t", visit.name).load(),
+    fuel: form.cell("fuel_t", visit.name).load(),
+  }
+}
+
+fn read_pair(form: Form, place: Str, visit: Visit) -> Pair {
+  Pair {
+    port_side: form.cell("{place}_port_m", visit.name).draft(),
+    starboard_side: form.cell("{place}_starboard_m", visit.name).draft(),
+  }
+}
 
 // `length` is the vessel's, between its bow and stern marks.
 pub fn read_table(text: Str, length: Length) -> Table {

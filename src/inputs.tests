@@ -31,3 +31,43 @@ test "the pivot has to be between the bow and stern marks" {
     50,
   ) fails Mistake { line: some(3), .. }
 }
+
+const vessel_text = """
+  item,value
+  length_between_marks_m,50
+  end_weight,1
+  middle_weight,6
+  table_density_t_m3,1.025
+  """
+
+expect read_vessel(vessel_text) == samples.vessel
+
+test "the mean has to favor the middle" {
+  expect read_vessel(
+    vessel_text.replace("middle_weight,6", "middle_weight,{each(0, 1)}")
+  ) fails Mistake { line: some(4), .. }
+}
+
+test "each cell of a survey goes to its own place" {
+  text = """
+    item,after,before
+    fuel_t,4.5,5
+    bow_port_m,2.1,1.1
+    bow_starboard_m,2.2,1.2
+    middle_port_m,2.3,1.3
+    middle_starboard_m,2.4,1.4
+    stern_port_m,2.5,1.5
+    stern_starboard_m,2.6,1.6
+    density_t_m3,1.02,1.01
+    ballast_t,10,60
+    """
+  Survey { before, after } = read_survey(text)
+  expect before.readings.bow == Pair { port_side: 1.1, starboard_side: 1.2 }
+  expect before.readings.middle == Pair { port_side: 1.3, starboard_side: 1.4 }
+  expect before.readings.stern == Pair { port_side: 1.5, starboard_side: 1.6 }
+  expect before.density == 1.01 and before.ballast == 60 and before.fuel == 5
+  expect after.readings.bow == Pair { port_side: 2.1, starboard_side: 2.2 }
+  expect after.readings.middle == Pair { port_side: 2.3, starboard_side: 2.4 }
+  expect after.readings.stern == Pair { port_side: 2.5, starboard_side: 2.6 }
+  expect after.density == 1.02 and after.ballast == 10 and after.fuel == 4.5
+}

@@ -1,6 +1,10 @@
 // Reads a CSV file by its column names, and its cells as quantities.
 import csv
-import ./units { Draft, Immersion, Load, Metres, Position, Tonnes, TonnesPerCm }
+import ./drafts { Factor, Weight }
+import ./units {
+  Density, Draft, Immersion, Length, Load, Metres, Position, Tonnes, TonnesPerCm,
+  TonnesPerCubicMetre,
+}
 
 // Something that's wrong in a file, in words for the person who wrote it.
 pub data Mistake { line: Size? = none, message: Text }
@@ -10,14 +14,16 @@ pub data Cell { line: Size, name: Text, text: Text }
 
 pub type Record { pub readonly line: Size, texts: Map<Text, Text> }
 
+pub type OtherColumns = ignored | refused
+
 // Names are matched in any case, spaces around a cell are dropped, and blank rows are skipped.
-pub fn records(text: Str, columns: [Str]) -> List<Record> {
-  read_records(text, columns) catch csv.ParseError(error) {
+pub fn records(text: Str, columns: [Str], others: OtherColumns = :ignored) -> List<Record> {
+  read_records(text, columns, others) catch csv.ParseError(error) {
     fail Mistake { line: error.line, message: explain(error.kind) }
   }
 }
 
-fn read_records(text: Str, columns: [Str]) -> List<Record> {
+fn read_records(text: Str, columns: [Str], others: OtherColumns) -> List<Record> {
   var reader = csv.named_reader(text, ',')
   reader.rename_columns(name => name.trim().lower_ascii())
   for column in columns {
@@ -26,6 +32,10 @@ fn read_records(text: Str, columns: [Str]) -> List<Record> {
         message: "there's no column {column}. The first row has to name {columns.join(",")}",
       }
     }
+  }
+
+  if others is :refused and reader.names.size > columns.size {
+    fail Mistake { message: "the first row has to name only {columns.join(",")}" }
   }
 
   var found = List<Record>()
@@ -61,6 +71,11 @@ pub fn Cell.draft(self) -> Draft {
   fail @expected("metres from 0 to 1000", Metres.places)
 }
 
+pub fn Cell.length(self) -> Length {
+  if Metres.read(@text) is some(number) and Length.of(number) is some(length) { return length }
+  fail @expected("metres from 1 to 1000", Metres.places)
+}
+
 pub fn Cell.position(self) -> Position {
   if Metres.read(@text) is some(number) and Position.of(number) is some(position) {
     return position
@@ -80,6 +95,19 @@ pub fn Cell.immersion(self) -> Immersion {
   }
 
   fail @expected("tonnes per centimetre, above 0 and up to 10000", TonnesPerCm.places)
+}
+
+pub fn Cell.density(self) -> Density {
+  if TonnesPerCubicMetre.read(@text) is some(number) and Density.of(number) is some(density) {
+    return density
+  }
+
+  fail @expected("tonnes per cubic metre from 0.5 to 2", TonnesPerCubicMetre.places)
+}
+
+pub fn Cell.weight(self) -> Weight {
+  if Factor.read(@text) is some(number) and Weight.of(number) is some(weight) { return weight }
+  fail @expected("a factor from 0 to 1000", Factor.places)
 }
 
 fn Cell.expected(self, wanted: Str, places: Int) -> Mistake {

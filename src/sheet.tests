@@ -28,6 +28,9 @@ test "each quantity is read exactly, to the ends of its range" {
   expect cell("-1000").position() == -1000 and cell("+0.25").position() == 0.25
   expect cell("0").load() == 0 and cell("10000000.000").load() == 10_000_000
   expect cell("0.0001").immersion() == 0.0001
+  expect cell("1").length() == 1 and cell("1000").length() == 1000
+  expect cell("0.5").density() == 0.5 and cell("2").density() == 2
+  expect cell("0").weight() == 0 and cell("0.125").weight() == 0.125
 }
 
 test "anything else is refused, and nothing is rounded" {
@@ -36,4 +39,10 @@ test "anything else is refused, and nothing is rounded" {
   expect cell(each("-1000.1", "0.3A")).position() fails Mistake { .. }
   expect cell(each("-1", "10000001", "1.0001", "1e99")).load() fails Mistake { .. }
   expect cell(each("0", "10000.1")).immersion() fails Mistake { .. }
+}
+
+test "a length, a density and a weighting factor have their own ranges" {
+  expect cell(each("0", "1000.1")).length() fails Mistake { .. }
+  expect cell(each("0", "0.499", "62.4", "1025")).density() fails Mistake { .. }
+  expect cell(each("-1", "1001", "1/8")).weight() fails Mistake { .. }
 }

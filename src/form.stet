@@ -1,0 +1,42 @@
+// A CSV file that's filled in like a form, with one row for each of a fixed list of items.
+import ./sheet { Cell, Mistake, Record }
+
+pub type Form { records: Map<Text, Record> }
+
+// Each item has to be there once, and nothing else may be, since a row that was ignored or
+// defaulted could change the cargo without anyone noticing. Other columns are refused because they
+// would give half of a number such as 1,250 somewhere to go.
+pub fn Form.read(text: Str, items: [Str], value_columns: [Str]) -> Form {
+  var columns: List<Str> = ["item"]
+  columns.extend(value_columns)
+
+  var records = Map<Text, Record>()
+  for record in sheet.records(text, columns, :refused) {
+    item = record.cell("item").text.lower_ascii()
+    if not items.has(item) {
+      fail Mistake {
+        line: record.line,
+        message: "\"{item}\" isn't one of this file's items, which are {items.join(", ")}",
+      }
+    }
+
+    if records.get(item) is some(earlier) {
+      fail Mistake { line: record.line, message: "{item} was already given on line {earlier.line}" }
+    }
+
+    records[item] = record
+  }
+
+  missing = items.filter(item => not records.has(item))
+  if not missing.is_empty() {
+    fail Mistake { message: "there's no row for {missing.join(", ")}" }
+  }
+
+  Form { records }
+}
+
+// `item` and `column` have to be among those that were passed to `read`.
+pub fn Form.cell(self, item: Str, column: Str) -> Cell {
+  record = @records.get(item) else panic("the item was asked for")
+  Cell { ..record.cell(column), name: "{item} ({column})" }
+}

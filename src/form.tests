@@ -1,0 +1,31 @@
+fn read(text: Str) -> Form { Form.read(text, ["a", "b"], ["value"]) }
+
+test "items may come in any order and any case" {
+  expect read("item,value\nB,2\na,1\n").cell("b", "value")
+    == Cell { line: 2, name: "b (value)", text: "2" }
+}
+
+test "every missing item is named" {
+  expect read("item,value\n") fails Mistake { line: none, message: "there's no row for a, b" }
+}
+
+test "a repeated item is refused" {
+  expect read("item,value\na,1\nb,2\na,1\n") fails Mistake {
+    line: some(4),
+    message: "a was already given on line 2",
+  }
+}
+
+test "an unknown item is refused" {
+  expect read("item,value\na,1\nb,2\nc,3\n") fails Mistake {
+    line: some(4),
+    message: "\"c\" isn't one of this file's items, which are a, b",
+  }
+}
+
+test "another column is refused" {
+  expect read("item,value,note\na,1,250\nb,2,\n") fails Mistake {
+    line: none,
+    message: "the first row has to name only item,value",
+  }
+}
