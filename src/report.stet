@@ -1,0 +1,128 @@
+// Puts a calculation into words. Every figure is printed with all of its digits.
+import ./drafts { Pair }
+import ./hydrostatics { Row }
+import ./survey { Outcome, Survey }
+import ./units { Metres, Tonnes, TonnesPerCm, TonnesPerCubicMetre }
+import ./weighing { Flotation, Vessel }
+
+pub fn full(survey: Survey, vessel: Vessel, outcome: Outcome) -> Text {
+  (before, after) = (outcome.before.flotation, outcome.after.flotation)
+  sections = [
+    pair_section(survey, before, after),
+    mean_section(vessel, before, after),
+    lookup_section(before, after),
+    trim_section(vessel, before, after),
+    density_section(survey, vessel, outcome),
+    cargo_section(survey, outcome),
+    "{conclusion(outcome.cargo)}\n",
+  ]
+
+  sections.join("\n")
+}
+
+fn pair_section(survey: Survey, before: Flotation, after: Flotation) -> Text {
+  (first, second) = (survey.before.readings, survey.after.readings)
+  heading("1. Mean of each pair")
+    + pair_lines("Bow", first.bow, second.bow)
+    + line("Bow mean (m)", [before.means.bow, after.means.bow])
+    + pair_lines("Middle", first.middle, second.middle)
+    + line("Middle mean (m)", [before.means.middle, after.means.middle])
+    + pair_lines("Stern", first.stern, second.stern)
+    + line("Stern mean (m)", [before.means.stern, after.means.stern])
+}
+
+fn pair_lines(place: Str, before: Pair, after: Pair) -> Text {
+  line("{place}, port (m)", [before.port_side, after.port_side])
+    + line("{place}, starboard (m)", [before.starboard_side, after.starboard_side])
+}
+
+fn mean_section(vessel: Vessel, before: Flotation, after: Flotation) -> Text {
+  ends = vessel.weights.ends.text().without_trailing_zeros()
+  middle = vessel.weights.middle.text().without_trailing_zeros()
+  heading("2. Mean for hull bending")
+    + line("Mean draft (m)", [before.means.weighted, after.means.weighted])
+    + note("= ({ends} x bow + {middle} x middle + {ends} x stern) / ({ends} + {middle} + {ends})")
+}
+
+fn lookup_section(before: Flotation, after: Flotation) -> Text {
+  heading("3. Hydrostatic table")
+    + row_lines("Shallower row", before.lookup.shallower, after.lookup.shallower)
+    + row_lines("Deeper row", before.lookup.deeper, after.lookup.deeper)
+    + row_lines("Interpolated at the mean draft", before.lookup.found, after.lookup.found)
+}
+
+fn row_lines(title: Str, before: Row, after: Row) -> Text {
+  "  {title}\n"
+    + line("  Draft (m)", [before.draft, after.draft])
+    + line("  Displacement (t)", [before.displacement, after.displacement])
+    + line("  Tonnes per cm", [before.immersion, after.immersion])
+    + line("  LCF (m, + aft of middle)", [before.pivot, after.pivot])
+}
+
+fn trim_section(vessel: Vessel, before: Flotation, after: Flotation) -> Text {
+  heading("4. Trim correction")
+    + line("Trim (m, + stern deeper)", [before.trim, after.trim])
+    + line("Length between marks (m)", [vessel.length, vessel.length])
+    + line("Trim correction (t)", [before.trim_correction, after.trim_correction])
+    + note("= trim x LCF / length x 100 x tonnes per cm")
+    + line("Corrected for trim (t)", [before.trimmed, after.trimmed])
+}
+
+fn density_section(survey: Survey, vessel: Vessel, outcome: Outcome) -> Text {
+  heading("5. Density correction")
+    + line("Measured density (t/m3)", [survey.before.density, survey.after.density])
+    + line("Table density (t/m3)", [vessel.table_density, vessel.table_density])
+    + line("Corrected for density (t)", [outcome.before.displacement, outcome.after.displacement])
+    + note("= corrected for trim x measured density / table density")
+}
+
+fn cargo_section(survey: Survey, outcome: Outcome) -> Text {
+  heading("6. Cargo")
+    + line("Ballast (t)", [survey.before.ballast, survey.after.ballast])
+    + line("Fuel (t)", [survey.before.fuel, survey.after.fuel])
+    + "\n"
+    + heading("", ["Change"])
+    + line("Displacement change (t)", [outcome.displacement_change])
+    + line("Less ballast change (t)", [outcome.ballast_change])
+    + line("Less fuel change (t)", [outcome.fuel_change])
+    + line("Cargo (t, + loaded)", [outcome.cargo])
+}
+
+fn conclusion(cargo: Tonnes) -> Text {
+  if cargo < 0 { "Cargo discharged: {figure(-cargo)} t" } else { "Cargo loaded: {figure(cargo)} t" }
+}
+
+// Drops trailing zeros, down to three decimal places.
+fn figure<D: Decimal>(number: D) -> Text {
+  text = number.text().with_commas().without_trailing_zeros()
+  (whole, fraction) = text.cut('.')
+  "{whole}.{(fraction else "").pad_end(3, '0')}"
+}
+
+const label_width = 30
+const whole_width = 11
+const fraction_width = 6
+
+fn heading(title: Str, columns: [Str] = ["Before", "After"]) -> Text {
+  // Each name ends above the third decimal place.
+  cells =
+    columns.map(name => name.pad_start(whole_width + 4).pad_end(whole_width + 1 + fraction_width))
+  columns_line(title, cells)
+}
+
+// The numbers line up on their decimal points.
+fn line<D: Decimal>(label: Str, numbers: [D]) -> Text {
+  cells = numbers.map(number => {
+    text = figure(number)
+    (whole, some(fraction)) = text.cut('.') else panic("a figure has a decimal point")
+    "{whole.pad_start(whole_width)}.{fraction.pad_end(fraction_width)}"
+  })
+
+  columns_line("  {label}", cells)
+}
+
+fn columns_line(label: Str, cells: [Text]) -> Text {
+  "{label.pad_end(label_width)} {cells.join(" ").trim_end()}\n"
+}
+
+fn note(text: Str) -> Text { "    {text}\n" }
