@@ -1,7 +1,7 @@
 // Puts a calculation into words. Every figure is printed with all of its digits.
-import ./drafts { Pair }
-import ./hydrostatics { Row }
-import ./survey { Outcome, Survey }
+import ./drafts { Means, Pair }
+import ./hydrostatics { Row, Table }
+import ./survey { Outcome, Stopped, Survey }
 import ./units { Metres, Tonnes, TonnesPerCm, TonnesPerCubicMetre }
 import ./weighing { Flotation, Vessel }
 
@@ -90,6 +90,39 @@ fn cargo_section(survey: Survey, outcome: Outcome) -> Text {
 
 fn conclusion(cargo: Tonnes) -> Text {
   if cargo < 0 { "Cargo discharged: {figure(-cargo)} t" } else { "Cargo loaded: {figure(cargo)} t" }
+}
+
+pub fn explanation(stopped: Stopped, table: Table) -> Text {
+  reason = match stopped.refusal {
+    :draft_outside_table(means) => explain_draft(means, table)
+    :trim_outside_table(flotation) => explain_trim(flotation, table)
+  }
+
+  """
+    stopped, because the "{stopped.visit.name}" readings are outside the hydrostatic table.
+    {reason}
+    No weight is given, since it would be extrapolated.
+    Check the readings, or use a table that covers them.
+    """
+}
+
+fn explain_draft(means: Means, table: Table) -> Text {
+  range = "{figure(table.first().draft)} to {figure(table.last().draft)} m"
+  (bow, middle, stern) = (figure(means.bow), figure(means.middle), figure(means.stern))
+  """
+    The mean draft is {figure(means.weighted)} m, but the table only covers {range}.
+    It's the weighted mean of bow {bow} m, middle {middle} m and stern {stern} m.
+    """
+}
+
+fn explain_trim(flotation: Flotation, table: Table) -> Text {
+  Flotation { lookup, trim, trim_correction, trimmed, .. } = flotation
+  range = "{figure(table.first().displacement)} to {figure(table.last().displacement)} t"
+  """
+    The mean draft of {figure(lookup.found.draft)} m gives {figure(lookup.found.displacement)} t.
+    The correction for a trim of {figure(trim)} m is {figure(trim_correction)} t.
+    That makes {figure(trimmed)} t, but the table only covers {range}.
+    """
 }
 
 // Drops trailing zeros, down to three decimal places.
