@@ -14,9 +14,24 @@
 
 ## Rules that must always hold
 1. I'm never given a weight from outside the table. The calculation stops, and tells me why.
-2. A survey that stays inside the table is never refused, even on its first or last row.
+2. A survey whose mean drafts and trim-corrected weights are inside the table is never refused, even
+   on its first or last row.
 3. The corrections run in order: pair means, weighted mean, interpolation, trim, density.
 4. Every figure is shown, and I can redo each one by hand from the figures above it.
 5. The trim correction goes the right way: it adds weight when the pivot is toward the deeper end.
 6. Ballast water and fuel are never billed as cargo.
 7. A missing, repeated or unreadable input is never guessed at.
+
+## Other rules that a user would notice
+- Only the mean draft is looked up, as rounded and printed. A single reading may be outside the table.
+- If both visits are outside the table, the explanation is about the one before loading.
+- The first mistake in the files stops the run. They're read in the order vessel, table, survey.
+- A number with more places than are kept is refused and not rounded. Densities and weighting
+  factors may have 6. Numbers have a decimal point, and no commas or units.
+- A density has to be from 0.5 to 2, which catches one that's in kg/m3.
+- Each row's LCF has to be between the bow and stern marks.
+- The other ranges only keep the arithmetic from overflowing: drafts 0 to 1,000 m, the length 1 to
+  1,000 m, weights 0 to 10,000,000 t, tonnes per cm above 0 and up to 10,000, and factors 0 to 1,000.
+- The vessel and survey files refuse an unknown item or column, and an empty cell.
+- Columns and items may come in any order and any case. Spaces around a cell and blank rows are
+  ignored. Files are UTF-8, with or without a byte-order mark.
