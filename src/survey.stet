@@ -23,7 +23,7 @@ pub data Outcome {
   cargo: Tonnes,
 }
 
-pub fn Survey.at(self, visit: Visit) -> Condition {
+spec fn Survey.at(self, visit: Visit) -> Condition {
   match visit {
     :before => @before
     :after => @after
