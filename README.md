@@ -69,6 +69,8 @@ and tonnes to 3. Later steps use the figure as it's printed, so any line can be 
 ## What's proved, and what's tested
 **Proved,** for all numbers in the accepted ranges:
 - Each figure is the correctly rounded result of its formula, applied to the figures before it.
+- The trim correction is in tonnes: the tonnes per cm, once for each centimetre that the hull is
+  deeper at its pivot than at its middle.
 - There's no cargo figure unless, at both visits, the mean draft and the trim-corrected displacement
   are inside the table. The calculation only stops if one of those is outside it, and it can't
   overflow or crash. Nothing of the report is printed unless the calculation went through.
@@ -77,7 +79,6 @@ and tonnes to 3. Later steps use the figure as it's printed, so any line can be 
   is toward the shallower end. Water that's lighter than the table's never adds weight.
 - The cargo is zero exactly when ballast and fuel account for the whole change in displacement.
 
-**Only tested:** reading the files, refusing mistakes in them, the exit codes, the explanations, the
-power of ten that puts the trim correction in tonnes, and that the report prints each figure on its
-right line. test/redo_by_hand.py redoes 500 random surveys in exact fractions, and compares every
-printed figure.
+**Only tested:** reading the files, refusing mistakes in them, the exit codes, the explanations, and
+that the report prints each figure on its right line. test/redo_by_hand.py redoes 500 random surveys
+in exact fractions, and compares every printed figure.

@@ -3,7 +3,7 @@ must not panic
 
 import ./drafts { Means, Readings, Weights, are_means }
 import ./hydrostatics { Lookup, Row, Table, is_lookup }
-import ./units { Density, Length, Metres, Tonnes, is_rounded, rounded }
+import ./units { Density, Length, Metres, Tonnes, TonnesPerCm, is_rounded, rounded }
 
 // `length` is from the bow marks to the stern marks, with the middle marks halfway along it.
 pub data Vessel { length: Length, weights: Weights, table_density: Density }
@@ -21,12 +21,15 @@ pub data Weighing { flotation: Flotation, displacement: Tonnes }
 
 pub type Refusal = draft_outside_table(Means) | trim_outside_table(Flotation)
 
-// The correction is trim x pivot / length x 100 x immersion: how much deeper the hull is at its
-// pivot than at its middle, in centimetres, times the weight of each. Counted in units, the 100
-// and the types' decimal places leave a divisor of 100,000.
+// The hull is trim x pivot / length deeper at its pivot than at its middle, and each centimetre of
+// that weighs `immersion`. The scale comes from the units themselves, and not from the code.
 spec fn is_trim_correction(correction: Tonnes, trim: Metres, row: Row, length: Length) -> Bool {
-  product = trim.units * row.pivot.units * row.immersion.units
-  is_rounded(correction.units, product, length.units * 100_000)
+  centimetre: Metres = 0.01
+  is_rounded(
+    correction.units,
+    trim.units * row.pivot.units * row.immersion.units * Tonnes(1).units,
+    length.units * centimetre.units * TonnesPerCm(1).units,
+  )
 }
 
 fn trim_correction(trim: Metres, row: Row, length: Length) -> Tonnes {
@@ -34,6 +37,18 @@ fn trim_correction(trim: Metres, row: Row, length: Length) -> Tonnes {
   claim is_trim_correction(result, trim, row, length)
   claim -100_000_000_000_000 <= result <= 100_000_000_000_000
 
+  // This says what "tonnes per cm" means, with no formula. A trim of 1 m over 100 m is a slope of
+  // 1 cm in each metre, so a pivot that's 3 m aft is 3 cm deeper than the middle.
+  claim every aft: u8, tonnes: u16 {
+    if trim == 1
+        and length == 100
+        and row.pivot == Metres(aft)
+        and row.immersion == TonnesPerCm(tonnes) {
+      result == Tonnes(tonnes) * aft
+    }
+  }
+
+  // Counted in units, the centimetre and the types' decimal places leave a divisor of 100,000.
   product = i128(trim.units) * row.pivot.units * row.immersion.units
   Tonnes.units(rounded(product, length.units * 100_000))
 }
