@@ -1,3 +1,5 @@
+import random
+import ./grids { Rises }
 import ./samples
 
 const table_header = "draft_m,displacement_t,tonnes_per_cm,lcf_aft_m\n"
@@ -70,4 +72,31 @@ test "each cell of a survey goes to its own place" {
   expect after.readings.middle == Pair { port_side: 2.3, starboard_side: 2.4 }
   expect after.readings.stern == Pair { port_side: 2.5, starboard_side: 2.6 }
   expect after.density == 1.02 and after.ballast == 10 and after.fuel == 4.5
+}
+
+test "a vessel reads back, however its file is arranged" (vessel: Vessel, seed: u64) {
+  var rng = random.new(seed), grid = grids.of_vessel(vessel)
+  grids.shuffle_rows(edit grid, edit rng)
+  grids.shuffle_columns(edit grid, edit rng)
+  expect read_vessel(grids.export(grid, edit rng).text) == vessel
+}
+
+test "so does a survey" (survey: Survey, seed: u64) {
+  var rng = random.new(seed), grid = grids.of_survey(survey)
+  grids.shuffle_rows(edit grid, edit rng)
+  grids.shuffle_columns(edit grid, edit rng)
+  expect read_survey(grids.export(grid, edit rng).text) == survey
+}
+
+test "so does a table, among other columns" (rises: Rises, length: Length, seed: u64) {
+  rows = grids.rising_rows(rises, length)
+  var rng = random.new(seed), grid = grids.of_table(rows)
+  for name in ["mtc", "", "draft", "", "lcf_aft_m2"] {
+    if rng.chance(0.5) { continue }
+    grid[0].push(name)
+    for edit row in grid[1..] { row.push(grids.pick(["", "7.5", "one, two"], edit rng)) }
+  }
+
+  grids.shuffle_columns(edit grid, edit rng)
+  expect read_table(grids.export(grid, edit rng).text, length).rows == rows
 }

@@ -18,32 +18,24 @@ pub type OtherColumns = ignored | refused
 
 // Names are matched in any case, spaces around a cell are dropped, and blank rows are skipped.
 pub fn records(text: Str, columns: [Str], others: OtherColumns = :ignored) -> List<Record> {
-  read_records(text, columns, others) catch csv.ParseError(error) {
-    fail Mistake { line: error.line, message: explain(error.kind) }
-  }
-}
-
-fn read_records(text: Str, columns: [Str], others: OtherColumns) -> List<Record> {
-  var reader = csv.named_reader(text, ',')
-  reader.rename_columns(name => name.trim().lower_ascii())
-  for column in columns {
-    if not reader.names.any(name => name == column) {
-      fail Mistake {
-        message: "there's no column {column}. The first row has to name {columns.join(",")}",
-      }
-    }
-  }
-
-  if others is :refused and reader.names.size > columns.size {
-    fail Mistake { message: "the first row has to name only {columns.join(",")}" }
-  }
+  // csv.named_reader would refuse a blank row that doesn't have a comma for each column.
+  var reader = csv.reader(text, ','), names = List<Text>()
+  if next_row(edit reader) { names = reader.row.map(name => name.trim().lower_ascii()) }
+  check_distinct(names, reader.line)
+  check_columns(names, columns, others)
 
   var found = List<Record>()
-  while reader.next() {
-    if reader.row.all(cell => cell.is_blank()) { continue }
+  while next_row(edit reader) {
+    if reader.row.size != names.size {
+      fail Mistake {
+        line: reader.line,
+        message: "this row doesn't have one cell for each column. Write numbers without commas, as in 1250.5",
+      }
+    }
+
     var texts = Map<Text, Text>()
-    for column in columns {
-      texts[column] = (reader.get(column) else panic("every row has every column")).trim()
+    for index, name in names {
+      if columns.has(name) { texts[name] = reader.row[index].trim() }
     }
 
     found.push(Record { line: reader.line, texts })
@@ -52,12 +44,42 @@ fn read_records(text: Str, columns: [Str], others: OtherColumns) -> List<Record>
   found
 }
 
-fn explain(kind: csv.ErrorKind) -> Text {
-  if kind is :wrong_cell_count {
-    return "this row doesn't have one cell for each column. Write numbers without commas, as in 1250.5"
+// Moves to the next row that isn't blank, and returns false if there's none.
+fn next_row(edit reader: csv.Reader) -> Bool {
+  loop {
+    has_row = reader.next() catch error {
+      fail Mistake { line: error.line, message: "{error.kind.message()}" }
+    }
+
+    if not has_row { return false }
+    if not reader.row.all(cell => cell.is_blank()) { return true }
+  }
+}
+
+// Any number of columns may have no name, since a spreadsheet exports its unused ones that way.
+fn check_distinct(names: [Text], line: Size) {
+  var seen = Set<Text>()
+  for name in names {
+    if seen.has(name) {
+      fail Mistake { line, message: "two columns have the same name" }
+    }
+
+    if not name.is_empty() { seen.add(name) }
+  }
+}
+
+fn check_columns(names: [Text], columns: [Str], others: OtherColumns) {
+  for column in columns {
+    if not names.any(name => name == column) {
+      fail Mistake {
+        message: "there's no column {column}. The first row has to name {columns.join(",")}",
+      }
+    }
   }
 
-  "{kind.message()}"
+  if others is :refused and names.size > columns.size {
+    fail Mistake { message: "the first row has to name only {columns.join(",")}" }
+  }
 }
 
 // `column` has to be one of those that were passed to `records`.

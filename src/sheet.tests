@@ -7,6 +7,12 @@ test "a spreadsheet's export is read, whatever its column order" {
   expect found[0].cell("b").text == "2"
 }
 
+test "a blank row is skipped wherever it is, however many commas it has" {
+  blank = each("", " ", "\t", ",", ",,", " , , , ")
+  found = records("{blank}\na,b\n{blank}\n1,2\n{blank}", ["a", "b"])
+  expect found.map(record => record.cell("b")) == [Cell { line: 4, name: "b", text: "2" }]
+}
+
 test "a missing column is refused" {
   expect records(each("", "a,c\n1,2\n", "a;b\n1;2\n"), ["b"]) fails Mistake {
     line: none,

@@ -1,0 +1,108 @@
+// Writes the input files from their values, in any of the ways that a person or a spreadsheet
+// might. The names are spelled out again from README.md, so that a slip in the readers isn't
+// shared.
+import random { Rng }
+import ./hydrostatics { Row }
+import ./survey { Condition, Survey }
+import ./units { Immersion, Length, Metres, Position, Tonnes }
+import ./weighing { Vessel }
+
+// A file's cells, with the header first.
+pub type Grid = List<List<Text>>
+
+pub fn of_vessel(vessel: Vessel) -> Grid {
+  [
+    ["item", "value"],
+    ["length_between_marks_m", "{vessel.length}"],
+    ["end_weight", "{vessel.weights.ends}"],
+    ["middle_weight", "{vessel.weights.middle}"],
+    ["table_density_t_m3", "{vessel.table_density}"],
+  ]
+}
+
+pub fn of_survey(survey: Survey) -> Grid {
+  var grid: Grid = [["item", "before", "after"]]
+  after = items(survey.after)
+  for index, (item, before) in items(survey.before) { grid.push([item, before, after[index].1]) }
+  grid
+}
+
+fn items(condition: Condition) -> List<(Text, Text)> {
+  readings = condition.readings
+  [
+    ("bow_port_m", "{readings.bow.port_side}"),
+    ("bow_starboard_m", "{readings.bow.starboard_side}"),
+    ("middle_port_m", "{readings.middle.port_side}"),
+    ("middle_starboard_m", "{readings.middle.starboard_side}"),
+    ("stern_port_m", "{readings.stern.port_side}"),
+    ("stern_starboard_m", "{readings.stern.starboard_side}"),
+    ("density_t_m3", "{condition.density}"),
+    ("ballast_t", "{condition.ballast}"),
+    ("fuel_t", "{condition.fuel}"),
+  ]
+}
+
+pub fn of_table(rows: [Row]) -> Grid {
+  var grid: Grid = [["draft_m", "displacement_t", "tonnes_per_cm", "lcf_aft_m"]]
+  for row in rows {
+    grid.push(["{row.draft}", "{row.displacement}", "{row.immersion}", "{row.pivot}"])
+  }
+
+  grid
+}
+
+// How far a row of a table is above the one before it, and its other two columns.
+pub data Rise { millimetres: u8, tonnes: u16, immersion: Immersion, pivot: Position }
+pub type Rises = List<Rise> where 2 <= it.size <= 12
+
+// The rows of a valid table, for a vessel of this length.
+pub fn rising_rows(rises: Rises, length: Length) -> List<Row> {
+  var rows = List<Row>(), draft = Metres(0), displacement = Tonnes(0)
+  reach = Metres(length).div(2, :down)
+  for rise in rises {
+    pivot = Metres(rise.pivot).clamp(-reach, reach)
+    rows.push(Row { draft, displacement, immersion: rise.immersion, pivot })
+    draft += Metres.units(1000 * Int(rise.millimetres) + 1)
+    displacement += Tonnes.units(1000 * Int(rise.tonnes) + 1)
+  }
+
+  rows
+}
+
+pub fn shuffle_rows(edit grid: Grid, edit rng: Rng) { rng.shuffle(edit grid[1..]) }
+
+pub fn shuffle_columns(edit grid: Grid, edit rng: Rng) {
+  for column in 1..grid[0].size {
+    other = rng.below(column + 1)
+    for edit row in grid { row.swap(column, other) }
+  }
+}
+
+// A file's text, and the line on which each row of its grid is.
+pub data File { text: Text, lines: List<Int> }
+
+// Varies everything that NOTES.md says makes no difference, apart from the order.
+pub fn export(grid: Grid, edit rng: Rng) -> File {
+  ending = pick(["\n", "\r\n"], edit rng)
+  var lines = List<Text>(), numbers = List<Int>()
+  for row in grid {
+    while rng.chance(0.15) {
+      lines.push(pick(["", " ", "\t", ",", " , ,,,,,", ",".repeat(grid[0].size - 1)], edit rng))
+    }
+
+    lines.push(row.map(cell => export_cell(cell, edit rng)).join(","))
+    numbers.push(lines.size)
+  }
+
+  byte_order_mark = pick(["", "\u{feff}"], edit rng)
+  tail = pick(["", ending, "{ending} {ending}"], edit rng)
+  File { text: "{byte_order_mark}{lines.join(ending)}{tail}", lines: numbers }
+}
+
+fn export_cell(cell: Str, edit rng: Rng) -> Text {
+  spelled = pick([cell, cell.upper_ascii(), cell.without_trailing_zeros()], edit rng)
+  padded = pick(["", "", " ", "\t"], edit rng) + spelled + pick(["", "", "  "], edit rng)
+  if cell.has(',') or rng.chance(0.2) { "\"{padded}\"" } else { padded }
+}
+
+pub fn pick(choices: List<Text>, edit rng: Rng) -> Text { choices[rng.below(choices.size)] }
