@@ -1,4 +1,5 @@
 import random
+import ./damage { Damage }
 import ./grids { Rises }
 import ./samples
 
@@ -99,4 +100,39 @@ test "so does a table, among other columns" (rises: Rises, length: Length, seed:
 
   grids.shuffle_columns(edit grid, edit rng)
   expect read_table(grids.export(grid, edit rng).text, length).rows == rows
+}
+
+test "a damaged vessel file is refused, at the line that's wrong" (vessel: Vessel, seed: u64) {
+  var rng = random.new(seed), grid = grids.of_vessel(vessel)
+  grids.shuffle_rows(edit grid, edit rng)
+  for damage in Damage.all {
+    damaged = damage.apply(grid, edit rng)
+    expect read_vessel(damaged.text) fails Mistake(mistake) and mistake.line == damaged.line
+  }
+}
+
+test "so is a damaged survey" (survey: Survey, seed: u64) {
+  var rng = random.new(seed), grid = grids.of_survey(survey)
+  grids.shuffle_rows(edit grid, edit rng)
+  for damage in Damage.all {
+    damaged = damage.apply(grid, edit rng)
+    expect read_survey(damaged.text) fails Mistake(mistake) and mistake.line == damaged.line
+  }
+}
+
+test "so is a damaged table" (rises: Rises, length: Length, seed: u64) {
+  var rng = random.new(seed)
+  grid = grids.of_table(grids.rising_rows(rises, length))
+  for damage in Damage.all.filter(kind => kind.of_tables) {
+    damaged = damage.apply(grid, edit rng)
+    expect read_table(damaged.text, length) fails Mistake(mistake) and mistake.line == damaged.line
+  }
+}
+
+test "a table's rows are never put back in order" (rises: Rises, length: Length, seed: u64) {
+  var rng = random.new(seed), grid = grids.of_table(grids.rising_rows(rises, length))
+  row = 2 + rng.below(grid.size - 2)
+  grid.swap(row - 1, row)
+  file = grids.export(grid, edit rng)
+  expect read_table(file.text, length) fails Mistake(mistake) and mistake.line == file.lines[row]
 }
