@@ -72,12 +72,13 @@ and tonnes to 3. Later steps use the figure as it's printed, so any line can be 
 - The trim correction is in tonnes: the tonnes per cm, once for each centimetre that the hull is
   deeper at its pivot than at its middle.
 - There's no cargo figure unless, at both visits, the mean draft and the trim-corrected displacement
-  are inside the table. The calculation only stops if one of those is outside it, and it can't
-  overflow or crash. Nothing of the report is printed unless the calculation went through.
+  are inside the table. The calculation only stops if one of those is outside it.
+  Nothing of the report is printed unless the calculation went through.
 - The mean draft lies among the three pair means, and an interpolated displacement between its rows.
 - Trim can only add weight if the pivot is toward the deeper end, and only take it away if the pivot
   is toward the shallower end. Water that's lighter than the table's never adds weight.
 - The cargo is zero exactly when ballast and fuel account for the whole change in displacement.
+- The program can't overflow or crash, whatever is in the files, unless it runs out of memory.
 
 **Only tested:** reading the files, refusing mistakes in them, the exit codes, the explanations, and
 that the report prints each figure on its right line. test/redo_by_hand.py redoes 500 random surveys

@@ -1,4 +1,6 @@
 // The formats of the input files, which README.md describes.
+must not panic
+
 import ./drafts { Pair, Readings, Weights }
 import ./form { Form }
 import ./hydrostatics { Row, Table }
@@ -37,6 +39,8 @@ pub fn read_survey(text: Str) -> Survey {
 }
 
 fn read_condition(form: Form, visit: Visit) -> Condition {
+  proved require every item in survey_items { form.has(item, visit.name) }
+
   Condition {
     readings: Readings {
       bow: read_pair(form, "bow", visit),
@@ -50,15 +54,19 @@ fn read_condition(form: Form, visit: Visit) -> Condition {
 }
 
 fn read_pair(form: Form, place: Str, visit: Visit) -> Pair {
+  proved require form.has("{place}_port_m", visit.name), form.has("{place}_starboard_m", visit.name)
+
   Pair {
     port_side: form.cell("{place}_port_m", visit.name).draft(),
     starboard_side: form.cell("{place}_starboard_m", visit.name).draft(),
   }
 }
 
+const table_columns: [Str] = ["draft_m", "displacement_t", "tonnes_per_cm", "lcf_aft_m"]
+
 // `length` is the vessel's, between its bow and stern marks.
 pub fn read_table(text: Str, length: Length) -> Table {
-  records = sheet.records(text, ["draft_m", "displacement_t", "tonnes_per_cm", "lcf_aft_m"])
+  records = sheet.records(text, table_columns)
   rows = records.map(record => read_row(record, length))
   Table.new(rows) catch error {
     fail match error {
@@ -74,6 +82,8 @@ pub fn read_table(text: Str, length: Length) -> Table {
 }
 
 fn read_row(record: Record, length: Length) -> Row {
+  proved require every column in table_columns { record.has(column) }
+
   row = Row {
     draft: record.cell("draft_m").draft(),
     displacement: record.cell("displacement_t").load(),

@@ -1,6 +1,8 @@
 // draft-survey VESSEL TABLE SURVEY
 //
 // Reads the three files and prints the report. This is the only module that uses ports.
+must not panic
+
 import cli
 import io
 import printf

@@ -1,7 +1,9 @@
 // Puts a calculation into words. Every figure is printed with all of its digits.
+must not panic
+
 import ./drafts { Means, Pair }
 import ./hydrostatics { Row, Table }
-import ./survey { Outcome, Stopped, Survey }
+import ./survey { Cargo, Outcome, Stopped, Survey }
 import ./units { Metres, Tonnes, TonnesPerCm, TonnesPerCubicMetre }
 import ./weighing { Flotation, Vessel }
 
@@ -88,7 +90,7 @@ fn cargo_section(survey: Survey, outcome: Outcome) -> Text {
     + line("Cargo (t, + loaded)", [outcome.cargo])
 }
 
-fn conclusion(cargo: Tonnes) -> Text {
+fn conclusion(cargo: Cargo) -> Text {
   if cargo < 0 { "Cargo discharged: {figure(-cargo)} t" } else { "Cargo loaded: {figure(cargo)} t" }
 }
 

@@ -1,4 +1,6 @@
 // Reads a CSV file by its column names, and its cells as quantities.
+must not panic
+
 import csv
 import ./drafts { Factor, Weight }
 import ./units {
@@ -14,10 +16,18 @@ pub data Cell { line: Size, name: Text, text: Text }
 
 pub type Record { pub readonly line: Size, texts: Map<Text, Text> }
 
+pub spec fn Record.has(self, column: Str) -> Bool { @texts.has(column) }
+
 pub type OtherColumns = ignored | refused
 
 // Names are matched in any case, spaces around a cell are dropped, and blank rows are skipped.
 pub fn records(text: Str, columns: [Str], others: OtherColumns = :ignored) -> List<Record> {
+  claim if succeeds {
+    every record in result {
+      every column in columns { record.has(column) }
+    }
+  }
+
   // csv.named_reader would refuse a blank row that doesn't have a comma for each column.
   var reader = csv.reader(text, ','), names = List<Text>()
   if next_row(edit reader) { names = reader.row.map(name => name.trim().lower_ascii()) }
@@ -26,6 +36,10 @@ pub fn records(text: Str, columns: [Str], others: OtherColumns = :ignored) -> Li
 
   var found = List<Record>()
   while next_row(edit reader) {
+    invariant every record in found {
+      every column in columns { record.has(column) }
+    }
+
     if reader.row.size != names.size {
       fail Mistake {
         line: reader.line,
@@ -35,6 +49,10 @@ pub fn records(text: Str, columns: [Str], others: OtherColumns = :ignored) -> Li
 
     var texts = Map<Text, Text>()
     for index, name in names {
+      invariant every at in 0..index {
+        if columns.has(names[at]) { texts.has(names[at]) }
+      }
+
       if columns.has(name) { texts[name] = reader.row[index].trim() }
     }
 
@@ -69,6 +87,10 @@ fn check_distinct(names: [Text], line: Size) {
 }
 
 fn check_columns(names: [Text], columns: [Str], others: OtherColumns) {
+  claim if succeeds {
+    every column in columns { names.any(name => name == column) }
+  }
+
   for column in columns {
     if not names.any(name => name == column) {
       fail Mistake {
@@ -82,9 +104,10 @@ fn check_columns(names: [Text], columns: [Str], others: OtherColumns) {
   }
 }
 
-// `column` has to be one of those that were passed to `records`.
 pub fn Record.cell(self, column: Str) -> Cell {
-  text = @texts.get(column) else panic("the column was asked for")
+  proved require @has(column)
+
+  text = @texts.get(column) else never
   Cell { line: @line, name: column, text }
 }
 

@@ -13,6 +13,9 @@ pub data Survey { before: Condition, after: Condition }
 pub type Visit = before | after
 pub data Stopped { visit: Visit, refusal: Refusal }
 
+// The range is the heaviest weighing, with both tanks emptied or filled.
+pub type Cargo = Tonnes where -60_000_000 <= it <= 60_000_000
+
 // Each change is after minus before, so `cargo` is negative for a discharge.
 pub data Outcome {
   before: Weighing,
@@ -20,7 +23,7 @@ pub data Outcome {
   displacement_change: Tonnes,
   ballast_change: Tonnes,
   fuel_change: Tonnes,
-  cargo: Tonnes,
+  cargo: Cargo,
 }
 
 spec fn Survey.at(self, visit: Visit) -> Condition {
