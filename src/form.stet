@@ -13,6 +13,7 @@ pub spec fn Form.has(self, item: Str, column: Str) -> Bool {
 // defaulted could change the cargo without anyone noticing. Other columns are refused because they
 // would give half of a number such as 1,250 somewhere to go.
 pub fn Form.read(text: Str, items: [Str], value_columns: [Str]) -> Form {
+  proved require every column in value_columns { column != "" }
   claim if succeeds {
     every item in items {
       every column in value_columns { result.has(item, column) }

@@ -6,8 +6,9 @@ import ./form { Form }
 import ./hydrostatics { Row, Table }
 import ./sheet { Mistake, Record }
 import ./survey { Condition, Survey, Visit }
-import ./units { Length }
+import ./units { Length, Metres, Tonnes, TonnesPerCm }
 import ./weighing { Vessel }
+import ./written { is_number }
 
 pub fn read_vessel(text: Str) -> Vessel {
   items: [Str] = ["length_between_marks_m", "end_weight", "middle_weight", "table_density_t_m3"]
@@ -64,8 +65,27 @@ fn read_pair(form: Form, place: Str, visit: Visit) -> Pair {
 
 const table_columns: [Str] = ["draft_m", "displacement_t", "tonnes_per_cm", "lcf_aft_m"]
 
+// Says that the table is the file's rows, all of them and in their order.
+pub spec fn is_table_in(file: [u8], table: Table) -> Bool {
+  rows = written.rows(file)
+  rows.size == table.rows.size + 1
+    and every index, row in table.rows { is_row_in(rows[0], rows[index + 1], row) }
+}
+
+spec fn is_row_in(header: [[u8]], cells: [[u8]], row: Row) -> Bool {
+  is_number<Metres>(written.cell(header, cells, "draft_m"), row.draft)
+    and is_number<Tonnes>(written.cell(header, cells, "displacement_t"), row.displacement)
+    and is_number<TonnesPerCm>(written.cell(header, cells, "tonnes_per_cm"), row.immersion)
+    and is_number<Metres>(written.cell(header, cells, "lcf_aft_m"), row.pivot)
+}
+
 // `length` is the vessel's, between its bow and stern marks.
 pub fn read_table(text: Str, length: Length) -> Table {
+  claim if succeeds { is_table_in(text, result) }
+  claim if succeeds {
+    every row in result.rows { -length <= row.pivot * 2 <= length }
+  }
+
   records = sheet.records(text, table_columns)
   rows = records.map(record => read_row(record, length))
   Table.new(rows) catch error {
@@ -83,6 +103,9 @@ pub fn read_table(text: Str, length: Length) -> Table {
 
 fn read_row(record: Record, length: Length) -> Row {
   proved require every column in table_columns { record.has(column) }
+  claim every header: List<List<u8>>, cells: List<List<u8>> {
+    if succeeds and record.is_row(header, cells, table_columns) { is_row_in(header, cells, result) }
+  }
 
   row = Row {
     draft: record.cell("draft_m").draft(),

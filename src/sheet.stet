@@ -3,6 +3,7 @@ must not panic
 
 import csv
 import ./drafts { Factor, Weight }
+import ./written
 import ./units {
   Density, Draft, Immersion, Length, Load, Metres, Position, Tonnes, TonnesPerCm,
   TonnesPerCubicMetre,
@@ -16,17 +17,29 @@ pub data Cell { line: Size, name: Text, text: Text }
 
 pub type Record { pub readonly line: Size, texts: Map<Text, Text> }
 
-pub spec fn Record.has(self, column: Str) -> Bool { @texts.has(column) }
+pub spec fn Record.text(self, column: Str) -> Text? { @texts.get(column) }
+pub spec fn Record.has(self, column: Str) -> Bool { @text(column) is not none }
+
+// Says that the record has what's written in `row`, under each of the columns.
+pub spec fn Record.is_row(self, header: [[u8]], row: [[u8]], columns: [Str]) -> Bool {
+  every column in columns {
+    @text(column) is some(text) and written.cell(header, row, column) is some(cell) and cell == text
+  }
+}
+
+// Says that there's a record for each row below the header, in the same order.
+pub spec fn are_rows(found: [Record], rows: [[[u8]]], columns: [Str]) -> Bool {
+  rows.size == found.size + 1
+    and every index, record in found { record.is_row(rows[0], rows[index + 1], columns) }
+}
 
 pub type OtherColumns = ignored | refused
 
 // Names are matched in any case, spaces around a cell are dropped, and blank rows are skipped.
 pub fn records(text: Str, columns: [Str], others: OtherColumns = :ignored) -> List<Record> {
-  claim if succeeds {
-    every record in result {
-      every column in columns { record.has(column) }
-    }
-  }
+  proved require columns.size > 0, every column in columns { column != "" }
+  claim if succeeds { are_rows(result, written.rows(text), columns) }
+  claim if succeeds and others is :refused { written.rows(text)[0].size <= columns.size }
 
   // csv.named_reader would refuse a blank row that doesn't have a comma for each column.
   var reader = csv.reader(text, ','), names = List<Text>()
@@ -34,37 +47,67 @@ pub fn records(text: Str, columns: [Str], others: OtherColumns = :ignored) -> Li
   check_distinct(names, reader.line)
   check_columns(names, columns, others)
 
+  spec rows = written.rows(text)
+  prove rows.size > 0
+  prove names == rows[0].map(each => written.name(each))
   var found = List<Record>()
   while next_row(edit reader) {
-    invariant every record in found {
-      every column in columns { record.has(column) }
-    }
+    invariant reader.separator_byte() == ',' and not reader.is_exact()
+    invariant found.size < rows.size
+    invariant written.filled_rows(reader.remaining()) == rows[found.size + 1..]
+    invariant every index, record in found { record.is_row(rows[0], rows[index + 1], columns) }
 
-    if reader.row.size != names.size {
-      fail Mistake {
-        line: reader.line,
-        message: "this row doesn't have one cell for each column. Write numbers without commas, as in 1250.5",
-      }
-    }
-
-    var texts = Map<Text, Text>()
-    for index, name in names {
-      invariant every at in 0..index {
-        if columns.has(names[at]) { texts.has(names[at]) }
-      }
-
-      if columns.has(name) { texts[name] = reader.row[index].trim() }
-    }
-
-    found.push(Record { line: reader.line, texts })
+    prove found.size + 1 < rows.size and reader.row == rows[found.size + 1]
+    record = Record.new(reader.line, reader.row, names, columns)
+    prove record.is_row(rows[0], rows[found.size + 1], columns)
+    found.push(record)
   }
 
   found
 }
 
+fn Record.new(line: Size, row: [Text], names: [Text], columns: [Str]) -> Record {
+  proved require every column in columns { written.only_index(names, column) is not none }
+  claim succeeds == (row.size == names.size)
+  claim if succeeds {
+    every column in columns {
+      written.only_index(names, column) is some(index) and result.text(column) == row[index].trim()
+    }
+  }
+
+  if row.size != names.size {
+    fail Mistake {
+      line,
+      message: "this row doesn't have one cell for each column. Write numbers without commas, as in 1250.5",
+    }
+  }
+
+  var texts = Map<Text, Text>()
+  for done, column in columns {
+    invariant every earlier in columns[..done] {
+      written.only_index(names, earlier) is some(index) and texts.get(earlier) == row[index].trim()
+    }
+
+    index = names.find(column) else never
+    texts[column] = row[index].trim()
+  }
+
+  Record { line, texts }
+}
+
 // Moves to the next row that isn't blank, and returns false if there's none.
 fn next_row(edit reader: csv.Reader) -> Bool {
+  proved require reader.separator_byte() == ',' and not reader.is_exact()
+  claim reader.separator_byte() == ',' and not reader.is_exact()
+  claim if succeeds {
+    written.filled_rows(old reader.remaining())
+      == if result { [reader.row] + written.filled_rows(reader.remaining()) } else { [] }
+  }
+
   loop {
+    invariant reader.separator_byte() == ',' and not reader.is_exact()
+    invariant written.filled_rows(reader.remaining()) == written.filled_rows(old reader.remaining())
+
     has_row = reader.next() catch error {
       fail Mistake { line: error.line, message: "{error.kind.message()}" }
     }
@@ -76,6 +119,12 @@ fn next_row(edit reader: csv.Reader) -> Bool {
 
 // Any number of columns may have no name, since a spreadsheet exports its unused ones that way.
 fn check_distinct(names: [Text], line: Size) {
+  claim if succeeds {
+    every j in 0..names.size {
+      every i in 0..j { names[i] != names[j] or names[i] == "" }
+    }
+  }
+
   var seen = Set<Text>()
   for name in names {
     if seen.has(name) {
@@ -90,6 +139,8 @@ fn check_columns(names: [Text], columns: [Str], others: OtherColumns) {
   claim if succeeds {
     every column in columns { names.any(name => name == column) }
   }
+
+  claim if succeeds and others is :refused { names.size <= columns.size }
 
   for column in columns {
     if not names.any(name => name == column) {
