@@ -79,9 +79,10 @@ and tonnes to 3. Later steps use the figure as it's printed, so any line can be 
   is toward the shallower end. Water that's lighter than the table's never adds weight.
 - The cargo is zero exactly when ballast and fuel account for the whole change in displacement.
 - The table that's read is the file's rows, all of them and in order. Each number is exactly the one
-  in the only column that has its name.
+  in the only column that has its name. The same goes for the vessel and the survey, where it's
+  also in the only row for its item, and there's no unknown row or column.
 - The program can't overflow or crash, whatever is in the files, unless it runs out of memory.
 
-**Only tested:** reading the vessel and the survey, that a valid file is accepted, the exit codes, the explanations, and
+**Only tested:** that a valid file is accepted, the exit codes, the explanations, and
 that the report prints each figure on its right line. test/redo_by_hand.py redoes 500 random surveys
 in exact fractions, and compares every printed figure.

@@ -2,11 +2,21 @@
 must not panic
 
 import ./sheet { Cell, Mistake, Record }
+import ./written
 
 pub type Form { records: Map<Text, Record> }
 
-pub spec fn Form.has(self, item: Str, column: Str) -> Bool {
-  @records.get(item) is some(record) and record.has(column)
+pub spec fn Form.text(self, item: Str, column: Str) -> Text? {
+  (try @records.get(item)).text(column)
+}
+
+pub spec fn Form.has(self, item: Str, column: Str) -> Bool { @text(item, column) is not none }
+
+// Says that the form has the file's entry for this item and column.
+pub spec fn Form.is_from(self, file: [u8], item: Str, column: Str) -> Bool {
+  @text(item, column) is some(text)
+    and written.entry(file, item, column) is some(entry)
+    and entry == text
 }
 
 // Each item has to be there once, and nothing else may be, since a row that was ignored or
@@ -16,20 +26,44 @@ pub fn Form.read(text: Str, items: [Str], value_columns: [Str]) -> Form {
   proved require every column in value_columns { column != "" }
   claim if succeeds {
     every item in items {
-      every column in value_columns { result.has(item, column) }
+      every column in value_columns { result.is_from(text, item, column) }
     }
   }
+
+  // Nothing in the file is passed over.
+  claim if succeeds {
+    every given in written.items(text) {
+      any item in items { item == given }
+    }
+  }
+
+  claim if succeeds { written.rows(text)[0].size <= value_columns.size + 1 }
 
   var columns: List<Str> = ["item"]
   columns.extend(value_columns)
 
   var records = Map<Text, Record>()
-  for record in sheet.records(text, columns, :refused) {
-    invariant every _, kept in records {
-      every column in columns { kept.has(column) }
+  found = sheet.records(text, columns, :refused)
+  spec rows = written.rows(text)
+  spec given = written.items(text)
+  prove given.size == found.size
+  for done, record in found {
+    invariant every index in 0..done {
+      any item in items { item == given[index] }
     }
 
+    invariant every item in items {
+      if records.get(item) is some(kept) {
+        written.only_index(given[..done], item) is some(index)
+          and kept.is_row(rows[0], rows[index + 1], columns)
+      } else {
+        every index in 0..done { given[index] != item }
+      }
+    }
+
+    prove record.is_row(rows[0], rows[done + 1], columns) and columns[0] == "item"
     item = record.cell("item").text.lower_ascii()
+    prove item == given[done]
     if not items.has(item) {
       fail Mistake {
         line: record.line,

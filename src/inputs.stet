@@ -1,16 +1,28 @@
 // The formats of the input files, which README.md describes.
 must not panic
 
-import ./drafts { Pair, Readings, Weights }
+import ./drafts { Factor, Pair, Readings, Weights }
 import ./form { Form }
 import ./hydrostatics { Row, Table }
 import ./sheet { Mistake, Record }
 import ./survey { Condition, Survey, Visit }
-import ./units { Length, Metres, Tonnes, TonnesPerCm }
+import ./units { Length, Metres, Tonnes, TonnesPerCm, TonnesPerCubicMetre }
 import ./weighing { Vessel }
-import ./written { is_number }
+import ./written { entry, is_number }
+
+pub spec fn is_vessel_in(file: [u8], vessel: Vessel) -> Bool {
+  is_number<Metres>(entry(file, "length_between_marks_m", "value"), vessel.length)
+    and is_number<Factor>(entry(file, "end_weight", "value"), vessel.weights.ends)
+    and is_number<Factor>(entry(file, "middle_weight", "value"), vessel.weights.middle)
+    and is_number<TonnesPerCubicMetre>(
+      entry(file, "table_density_t_m3", "value"),
+      vessel.table_density,
+    )
+}
 
 pub fn read_vessel(text: Str) -> Vessel {
+  claim if succeeds { is_vessel_in(text, result) }
+
   items: [Str] = ["length_between_marks_m", "end_weight", "middle_weight", "table_density_t_m3"]
   form = Form.read(text, items, ["value"])
   length = form.cell("length_between_marks_m", "value").length()
@@ -34,13 +46,38 @@ const survey_items: [Str] = [
   "stern_starboard_m", "density_t_m3", "ballast_t", "fuel_t",
 ]
 
+pub spec fn is_survey_in(file: [u8], survey: Survey) -> Bool {
+  is_condition_in(file, "before", survey.before) and is_condition_in(file, "after", survey.after)
+}
+
+spec fn is_condition_in(file: [u8], column: [u8], condition: Condition) -> Bool {
+  Readings { bow, middle, stern } = condition.readings
+
+  is_number<Metres>(entry(file, "bow_port_m", column), bow.port_side)
+    and is_number<Metres>(entry(file, "bow_starboard_m", column), bow.starboard_side)
+    and is_number<Metres>(entry(file, "middle_port_m", column), middle.port_side)
+    and is_number<Metres>(entry(file, "middle_starboard_m", column), middle.starboard_side)
+    and is_number<Metres>(entry(file, "stern_port_m", column), stern.port_side)
+    and is_number<Metres>(entry(file, "stern_starboard_m", column), stern.starboard_side)
+    and is_number<TonnesPerCubicMetre>(entry(file, "density_t_m3", column), condition.density)
+    and is_number<Tonnes>(entry(file, "ballast_t", column), condition.ballast)
+    and is_number<Tonnes>(entry(file, "fuel_t", column), condition.fuel)
+}
+
 pub fn read_survey(text: Str) -> Survey {
+  claim if succeeds { is_survey_in(text, result) }
+
   form = Form.read(text, survey_items, ["before", "after"])
   Survey { before: read_condition(form, :before), after: read_condition(form, :after) }
 }
 
 fn read_condition(form: Form, visit: Visit) -> Condition {
   proved require every item in survey_items { form.has(item, visit.name) }
+  claim every file: Text {
+    if succeeds and every item in survey_items { form.is_from(file, item, visit.name) } {
+      is_condition_in(file, visit.name, result)
+    }
+  }
 
   Condition {
     readings: Readings {

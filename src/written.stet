@@ -15,7 +15,8 @@ pub spec fn is_blank(row: [[u8]]) -> Bool {
   }
 }
 
-pub spec fn name(text: [u8]) -> [u8] { text.trim().map(byte => byte.lower_ascii()) }
+pub spec fn lowercase(text: [u8]) -> [u8] { text.map(byte => byte.lower_ascii()) }
+pub spec fn name(text: [u8]) -> [u8] { lowercase(text.trim()) }
 
 // Where `wanted` is, or none if it's missing or repeated.
 pub spec fn only_index(names: [[u8]], wanted: [u8]) -> Int? {
@@ -28,6 +29,19 @@ pub spec fn only_index(names: [[u8]], wanted: [u8]) -> Int? {
 pub spec fn cell(header: [[u8]], row: [[u8]], column: [u8]) -> [u8]? {
   index = try only_index(header.map(text => name(text)), column)
   if row.size == header.size { row[index].trim() } else { none }
+}
+
+// The item that each row of a form is for.
+pub spec fn items(file: [u8]) -> [[u8]] {
+  all = rows(file)
+  header = all.first() else return []
+  all[1..].map(row => lowercase(cell(header, row, "item") else ""))
+}
+
+// A form's text for `item` under `column`. There's none unless just one row is for that item.
+pub spec fn entry(file: [u8], item: [u8], column: [u8]) -> [u8]? {
+  index = try only_index(items(file), item)
+  cell(rows(file)[0], rows(file)[index + 1], column)
 }
 
 // Says that the cell is there and is exactly this number, since Decimal.read never rounds.
