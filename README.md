@@ -73,7 +73,6 @@ and tonnes to 3. Later steps use the figure as it's printed, so any line can be 
   deeper at its pivot than at its middle.
 - There's no cargo figure unless, at both visits, the mean draft and the trim-corrected displacement
   are inside the table. The calculation only stops if one of those is outside it.
-  Nothing of the report is printed unless the calculation went through.
 - The mean draft lies among the three pair means, and an interpolated displacement between its rows.
 - Trim can only add weight if the pivot is toward the deeper end, and only take it away if the pivot
   is toward the shallower end. Water that's lighter than the table's never adds weight.
@@ -81,8 +80,12 @@ and tonnes to 3. Later steps use the figure as it's printed, so any line can be 
 - The table that's read is the file's rows, all of them and in order. Each number is exactly the one
   in the only column that has its name. The same goes for the vessel and the survey, where it's
   also in the only row for its item, and there's no unknown row or column.
+- The calculation is given those numbers, from the three files that the command line names. Apart
+  from `--help`, all that's ever printed on standard output is one report of that calculation.
+- Once the command line is accepted, the exit code is 0 just when the whole report was written, 1
+  just when the calculation stopped, and 3 just when the write failed. A stop is always explained.
 - The program can't overflow or crash, whatever is in the files, unless it runs out of memory.
 
-**Only tested:** that a valid file is accepted, the exit codes, the explanations, and
+**Only tested:** that a valid file is accepted, the explanations, and
 that the report prints each figure on its right line. test/redo_by_hand.py redoes 500 random surveys
 in exact fractions, and compares every printed figure.

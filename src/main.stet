@@ -10,7 +10,8 @@ import system
 import ./inputs
 import ./report
 import ./sheet { Mistake }
-import ./survey
+import ./survey { Outcome, Survey }
+import ./weighing { Vessel }
 
 // Calculates a barge's cargo weight from its drafts before and after loading.
 // The files are CSV, in metres and tonnes. Trim is positive when the stern is deeper,
@@ -37,6 +38,10 @@ fn read<T: Owned>(file: cli.File, parse: fn(Str) -> T fails Mistake) -> T {
   }
 }
 
+fn page(options: Options, observed: Survey, vessel: Vessel, outcome: Outcome) -> Text {
+  "{title(options)}\n{report.full(observed, vessel, outcome)}"
+}
+
 fn title(options: Options) -> Text {
   """
     Barge draft survey
@@ -47,11 +52,34 @@ fn title(options: Options) -> Text {
     """
 }
 
-fn run(options: Options) {
-  // Nothing is printed that could be copied to a bill, unless the whole calculation went through.
-  claim before io.write_stdout(_) { survey.calculate returned _ }
-  claim never uses Stdout except [io.write_stdout]
+// The calculation is only ever given the numbers in the three files that the command line names.
+claim before survey.calculate(observed, vessel, table) {
+  any cli.read<Options>(_, _, _, _, _) returned options {
+    (any io.read_text(path, _) returned text {
+      path == options.vessel.path() and inputs.is_vessel_in(text, vessel)
+    })
+      and (any io.read_text(path, _) returned text {
+        path == options.table.path() and inputs.is_table_in(text, table)
+      })
+      and (any io.read_text(path, _) returned text {
+        path == options.survey.path() and inputs.is_survey_in(text, observed)
+      })
+  }
+}
 
+// Nothing is printed that could be copied to a bill, except the report of a calculation that went
+// through.
+claim before io.write_stdout(printed) {
+  any cli.read<Options>(_, _, _, _, _) returned options {
+    any survey.calculate(observed, vessel, _) returned outcome {
+      printed == page(options, observed, vessel, outcome)
+    }
+  }
+}
+
+claim never uses Stdout except [io.write_stdout, cli.read, cli.report]
+
+fn run(options: Options) {
   vessel = read(options.vessel, text => inputs.read_vessel(text))
   table = read(options.table, text => inputs.read_table(text, vessel.length))
   observed = read(options.survey, text => inputs.read_survey(text))
@@ -59,7 +87,7 @@ fn run(options: Options) {
     fail Failure.outside_table(report.explanation(stopped, table))
   }
 
-  io.write_stdout("{title(options)}\n{report.full(observed, vessel, outcome)}") catch error {
+  io.write_stdout(page(options, observed, vessel, outcome)) catch error {
     fail Failure.write_failed("the report is incomplete: {error.text()}")
   }
 }
@@ -70,6 +98,22 @@ fn report_error(exit_code: u8, message: Str) -> u8 {
 }
 
 fn main() -> u8 {
+  claim survey.calculate.calls.size <= 1 and io.write_stdout.calls.size <= 1
+
+  // A script can tell from the exit code whether it has a whole report.
+  claim if cli.read<Options> returned _ {
+    (result == 0) == (io.write_stdout returned _)
+      and (result == 1) == (survey.calculate failed _)
+      and (result == 3) == (io.write_stdout failed _)
+  }
+
+  // A refusal is always explained, by its own figures.
+  claim after survey.calculate(_, _, table) failed stopped {
+    any io.print_error(text) returned _ {
+      text == "draft-survey: {report.explanation(stopped, table)}"
+    }
+  }
+
   options = cli.read<Options>("draft-survey") catch error { return cli.report(error) }
   run(options) catch failure {
     return match failure {
