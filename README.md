@@ -82,6 +82,8 @@ and tonnes to 3. Later steps use the figure as it's printed, so any line can be 
   also in the only row for its item, and there's no unknown row or column.
 - The calculation is given those numbers, from the three files that the command line names. Apart
   from `--help`, all that's ever printed on standard output is one report of that calculation.
+- The report's last line gives that calculation's cargo, as loaded or discharged by its sign. No
+  figure loses a digit or its sign in being written out.
 - Once the command line is accepted, the exit code is 0 just when the whole report was written, 1
   just when the calculation stopped, and 3 just when the write failed. A stop is always explained.
 - The program can't overflow or crash, whatever is in the files, unless it runs out of memory.

@@ -8,6 +8,15 @@ import ./units { Metres, Tonnes, TonnesPerCm, TonnesPerCubicMetre }
 import ./weighing { Flotation, Vessel }
 
 pub fn full(survey: Survey, vessel: Vessel, outcome: Outcome) -> Text {
+  // The last line is the one that goes on a bill.
+  claim if outcome.cargo >= 0 {
+    result.ends_with("\nCargo loaded: {figure(outcome.cargo)} t\n")
+  }
+
+  claim if outcome.cargo < 0 {
+    result.ends_with("\nCargo discharged: {figure(-outcome.cargo)} t\n")
+  }
+
   (before, after) = (outcome.before.flotation, outcome.after.flotation)
   sections = [
     pair_section(survey, before, after),
@@ -16,10 +25,9 @@ pub fn full(survey: Survey, vessel: Vessel, outcome: Outcome) -> Text {
     trim_section(vessel, before, after),
     density_section(survey, vessel, outcome),
     cargo_section(survey, outcome),
-    "{conclusion(outcome.cargo)}\n",
   ]
 
-  sections.join("\n")
+  "{sections.join("\n")}\n{conclusion(outcome.cargo)}\n"
 }
 
 fn pair_section(survey: Survey, before: Flotation, after: Flotation) -> Text {
@@ -127,11 +135,37 @@ fn explain_trim(flotation: Flotation, table: Table) -> Text {
     """
 }
 
+// Says that `text` is exactly `units` / `scale`, with commas, and with three to six places.
+spec fn is_figure(text: [u8], units: Int, scale: Int) -> Bool {
+  require scale >= 1
+
+  size = max(units, -units)
+  sign = if units < 0 { "-" } else { "" }
+  any places in 3..=6 {
+    shifted = size % scale * pow10(places)
+    shifted % scale == 0
+      and text
+        == sign + decimal_with_commas(size / scale) + "." + zero_padded(shifted / scale, places)
+  }
+}
+
 // Drops trailing zeros, down to three decimal places.
 fn figure<D: Decimal>(number: D) -> Text {
-  text = number.text().with_commas().without_trailing_zeros()
-  (whole, fraction) = text.cut('.')
-  "{whole}.{(fraction else "").pad_end(3, '0')}"
+  claim is_figure(result, number.units, pow10(D.places))
+
+  scale = 10.pow(D.places)
+  whole = (number.units / scale).abs()
+  var fraction = (number.units % scale).abs(), places = D.places
+  while places > 3 and fraction % 10 == 0 {
+    invariant 3 <= places <= D.places and fraction >= 0
+    invariant fraction * scale == (number.units % scale).abs() * pow10(places)
+
+    fraction /= 10
+    places -= 1
+  }
+
+  sign = if number.units < 0 { "-" } else { "" }
+  "{sign}{whole.with_commas()}.{fraction.zero_pad(places)}"
 }
 
 const label_width = 30
