@@ -89,5 +89,5 @@ and tonnes to 3. Later steps use the figure as it's printed, so any line can be 
 - The program can't overflow or crash, whatever is in the files, unless it runs out of memory.
 
 **Only tested:** that a valid file is accepted, the explanations, and
-that the report prints each figure on its right line. test/redo_by_hand.py redoes 500 random surveys
-in exact fractions, and compares every printed figure.
+that the report prints each figure on its right line. test/redo_by_hand.py redoes 800 random surveys
+in exact fractions, and compares every word and figure of each report or explanation.

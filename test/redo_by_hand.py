@@ -1,22 +1,23 @@
 #!/usr/bin/env python3
-"""Redoes random surveys in exact fractions, from README.md's formulas, and compares every figure
-that the built program prints. The proofs count in units and stop short of the report, so this is
-what would catch a misplaced decimal point, or a figure on the wrong line."""
+"""Redoes random surveys in exact fractions, from README.md's formulas, and compares every word and
+figure that the built program prints. The proofs don't say which line of the report or of an
+explanation a figure goes on, so this is what would catch one under the wrong label."""
 import collections
+import difflib
 import math
 import os
 import random
-import re
 import subprocess
 from fractions import Fraction
 
 PLACES = ["bow", "middle", "stern"]
 READINGS = [f"{place}_{side}_m" for place in PLACES for side in ["port", "starboard"]]
+ROW_LABELS = ["Draft (m)", "Displacement (t)", "Tonnes per cm", "LCF (m, + aft of middle)"]
 rng = random.Random(1)
 
 
 class Outside(Exception):
-    """Holds the words that the program's explanation has to have."""
+    """Holds the limit that was passed, and the lines that have to explain it."""
 
 
 def rounded(number, places):
@@ -24,19 +25,36 @@ def rounded(number, places):
     return size if number >= 0 else -size
 
 
+def figure(number):
+    whole, millionths = divmod(int(abs(number) * 10**6), 10**6)
+    places = f"{millionths:06}".rstrip("0").ljust(3, "0")
+    return f"{'-' if number < 0 else ''}{whole:,}.{places}"
+
+
 def weigh(vessel, table, seen):
-    """Returns one visit's column of the report, down to its corrected displacement."""
+    """Returns a visit's displacement and its column of the report. Each line of that is a label and
+    a figure, or else just words."""
     length, ends, middle_weight, table_density = vessel.values()
-    column, means = [], []
+    first, last = table[0], table[-1]
+    column, means = [("1. Mean of each pair Before After",)], []
     for place in PLACES:
         port, starboard = seen[f"{place}_port_m"], seen[f"{place}_starboard_m"]
         means.append(rounded((port + starboard) / 2, 6))
-        column += [port, starboard, means[-1]]
+        column += [
+            (f"{place.title()}, port (m)", port),
+            (f"{place.title()}, starboard (m)", starboard),
+            (f"{place.title()} mean (m)", means[-1]),
+        ]
 
     bow, middle, stern = means
     mean = rounded((ends * (bow + stern) + middle_weight * middle) / (2 * ends + middle_weight), 6)
-    if not table[0][0] <= mean <= table[-1][0]:
-        raise Outside("The mean draft is")
+    if not first[0] <= mean <= last[0]:
+        raise Outside("shallow" if mean < first[0] else "deep", [
+            f"The mean draft is {figure(mean)} m, "
+            f"but the table only covers {figure(first[0])} to {figure(last[0])} m.",
+            f"It's the weighted mean of bow {figure(bow)} m, middle {figure(middle)} m "
+            f"and stern {figure(stern)} m.",
+        ])
 
     low, high = next(rows for rows in zip(table, table[1:]) if mean <= rows[1][0])
     share = (mean - low[0]) / (high[0] - low[0])
@@ -46,13 +64,38 @@ def weigh(vessel, table, seen):
     trim = stern - bow
     correction = rounded(trim * lcf / length * 100 * tonnes_per_cm, 3)
     trimmed = displacement + correction
-    if not table[0][1] <= trimmed <= table[-1][1]:
-        raise Outside("The correction for a trim")
+    if not first[1] <= trimmed <= last[1]:
+        raise Outside("light" if trimmed < first[1] else "heavy", [
+            f"The mean draft of {figure(mean)} m gives {figure(displacement)} t.",
+            f"The correction for a trim of {figure(trim)} m is {figure(correction)} t.",
+            f"That makes {figure(trimmed)} t, "
+            f"but the table only covers {figure(first[1])} to {figure(last[1])} t.",
+        ])
 
-    density = seen["density_t_m3"]
-    return column + [
-        mean, *low, *high, *found, trim, length, correction, trimmed,
-        density, table_density, rounded(trimmed * density / table_density, 3),
+    weight = rounded(trimmed * seen["density_t_m3"] / table_density, 3)
+    e, m = (f"{float(factor):.6f}".rstrip("0").rstrip(".") for factor in (ends, middle_weight))
+    return weight, column + [
+        ("2. Mean for hull bending Before After",),
+        ("Mean draft (m)", mean),
+        (f"= ({e} x bow + {m} x middle + {e} x stern) / ({e} + {m} + {e})",),
+        ("3. Hydrostatic table Before After",),
+        ("Shallower row",), *zip(ROW_LABELS, low),
+        ("Deeper row",), *zip(ROW_LABELS, high),
+        ("Interpolated at the mean draft",), *zip(ROW_LABELS, found),
+        ("4. Trim correction Before After",),
+        ("Trim (m, + stern deeper)", trim),
+        ("Length between marks (m)", length),
+        ("Trim correction (t)", correction),
+        ("= trim x LCF / length x 100 x tonnes per cm",),
+        ("Corrected for trim (t)", trimmed),
+        ("5. Density correction Before After",),
+        ("Measured density (t/m3)", seen["density_t_m3"]),
+        ("Table density (t/m3)", table_density),
+        ("Corrected for density (t)", weight),
+        ("= corrected for trim x measured density / table density",),
+        ("6. Cargo Before After",),
+        ("Ballast (t)", seen["ballast_t"]),
+        ("Fuel (t)", seen["fuel_t"]),
     ]
 
 
@@ -65,11 +108,10 @@ def write_csv(name, header, rows):
         file.writelines(",".join(map(text, row)) + "\n" for row in rows)
 
 
-def printed_figures(report):
-    """Returns the figures on each line of the report's sections that has any."""
-    lines = [line for line in report.splitlines() if line.startswith("  ") and "=" not in line]
-    rows = [re.findall(r"-?[\d,]+\.\d+", line) for line in lines]
-    return [[Fraction(figure.replace(",", "")) for figure in row] for row in rows if row]
+def expect_lines(printed, expected):
+    """Compares all but the spacing, which example/report.txt pins."""
+    lines = [" ".join(line.split()) for line in printed.splitlines() if line]
+    assert lines == expected, "\n".join(difflib.unified_diff(expected, lines, lineterm=""))
 
 
 def check(vessel, table, before, after):
@@ -80,23 +122,38 @@ def check(vessel, table, before, after):
     command = [os.environ["PROGRAM"], "vessel.csv", "table.csv", "survey.csv"]
     run = subprocess.run(command, capture_output=True, text=True)
 
-    columns = []
+    weighings = []
     for visit, seen in [("before", before), ("after", after)]:
         try:
-            columns.append(weigh(vessel, table, seen) + [seen["ballast_t"], seen["fuel_t"]])
-        except Outside as reason:
+            weighings.append(weigh(vessel, table, seen))
+        except Outside as outside:
+            limit, reason = outside.args
             assert (run.returncode, run.stdout) == (1, ""), run
-            assert f'"{visit}"' in run.stderr and str(reason) in run.stderr, run
-            return str(reason)
+            expect_lines(run.stderr, [
+                f'draft-survey: stopped, because the "{visit}" readings '
+                "are outside the hydrostatic table.",
+                *reason,
+                "No weight is given, since it would be extrapolated.",
+                "Check the readings, or use a table that covers them.",
+            ])
+            return f"too {limit} {visit}"
 
-    expected = [list(pair) for pair in zip(*columns)]
-    displacement, ballast, fuel = [last - first for first, last in expected[-3:]]
+    weights, columns = zip(*weighings)
+    displacement = weights[1] - weights[0]
+    ballast, fuel = (after[item] - before[item] for item in ["ballast_t", "fuel_t"])
     cargo = displacement - ballast - fuel
-    expected += [[displacement], [ballast], [fuel], [cargo]]
-    assert run.returncode == 0, run
-    assert printed_figures(run.stdout) == expected, (run.stdout, expected)
     direction = "discharged" if cargo < 0 else "loaded"
-    assert run.stdout.endswith(f"\nCargo {direction}: {float(abs(cargo)):,.3f} t\n"), run.stdout
+    assert (run.returncode, run.stderr) == (0, ""), run
+    expect_lines(run.stdout, [
+        "Barge draft survey", "Vessel vessel.csv", "Table table.csv", "Survey survey.csv",
+        *(" ".join([left[0], *map(figure, left[1:] + right[1:])]) for left, right in zip(*columns)),
+        "Change",
+        f"Displacement change (t) {figure(displacement)}",
+        f"Less ballast change (t) {figure(ballast)}",
+        f"Less fuel change (t) {figure(fuel)}",
+        f"Cargo (t, + loaded) {figure(cargo)}",
+        f"Cargo {direction}: {figure(abs(cargo))} t",
+    ])
     return direction
 
 
@@ -127,16 +184,22 @@ def random_visit(table):
     draft = rng.choice([table[0][0], table[-1][0]] + [between(table[0][0], table[-1][0], 2)] * 4)
     places = rng.choice([2, 3, 6])
     readings = [draft + between(-0.3, 0.3, places) for _ in READINGS]
+    if rng.random() < 0.3:
+        # An evenly trimmed hull's mean is its middle draft. On an end row, only trim can refuse it.
+        half_trim = between(-0.3, 0.3, places)
+        readings = [draft - half_trim] * 2 + [draft] * 2 + [draft + half_trim] * 2
     return visit_of(*readings, between(0.99, 1.03, 4), between(0, 90, 3), between(0, 9, 1))
 
 
 endings = collections.Counter()
-for _ in range(500):
+for _ in range(800):
     table = random_table(rng.randint(2, 9))
     weights = rng.choice([(1, 6), (1, 4), (3, 14), ("0.125", "0.75"), (0, 1), (2, 3)])
     vessel = vessel_of(between(20, 120, 2), *weights, rng.choice(["1", "1.025"]))
     endings[check(vessel, table, random_visit(table), random_visit(table))] += 1
-assert len(endings) == 4, f"some ending was never tried: {endings}"
+
+# Each visit can pass either end of the table in two ways, and a cargo can go in or out.
+assert len(endings) == 10 and min(endings.values()) >= 5, f"some ending was hardly tried: {endings}"
 
 # Every number is at the end of its range.
 half = Fraction(1, 2)
@@ -144,7 +207,7 @@ extreme = [[Fraction(0), 0, 10_000, half], [Fraction(1000), 10**7, 10_000, half]
 vessel = vessel_of(1, "999.999999", 1000, half)
 empty, full = visit_of(*[0] * 6, half, 10**7, 10**7), visit_of(*[1000] * 6, 2, 0, 0)
 assert check(vessel, extreme, empty, full) == "loaded"
-assert check(vessel, extreme, empty, visit_of(0, 0, *[1000] * 4, 2, 0, 0)).startswith("The corr")
+assert check(vessel, extreme, empty, visit_of(0, 0, *[1000] * 4, 2, 0, 0)) == "too heavy after"
 
 # A table has no limit on its rows. This one has a row for each millimetre of 100 m.
 long = [[Fraction(mm, 1000), Fraction(mm), 10, 1] for mm in range(100_001)]
