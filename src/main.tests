@@ -105,6 +105,24 @@ test "an empty cell isn't taken as zero" with scenarios {
   })
 }
 
+test "a file that isn't UTF-8 is refused, and not repaired" with scenarios {
+  with_tool(() => {
+    write_file("survey.csv", concat([survey_csv, [0xa0]]))
+    expect run_tool() == bad_input("survey.csv: it isn't UTF-8 text")
+  })
+}
+
+test "files that are given in the wrong order are refused" with scenarios {
+  with_tool(() => {
+    names = ["vessel.csv", "table.csv", "survey.csv"]
+    arguments = "{names[each(0..3)]} {names[each(0..3)]} {names[each(0..3)]}"
+    if arguments == "vessel.csv table.csv survey.csv" { return }
+    result = run_command(arguments)
+    expect result.exit_code == 2 and result.stdout == ""
+    expect result.stderr.contains("there's no column")
+  })
+}
+
 test "a wrong command line is explained" with scenarios {
   with_tool(() => {
     expect run_command("vessel.csv table.csv x") == bad_input("x: no such file or folder")
