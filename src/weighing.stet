@@ -118,7 +118,9 @@ pub fn weigh(readings: Readings, density: Density, vessel: Vessel, table: Table)
   claim if fails Refusal(:trim_outside_table(flotation)) { flotation.trim != 0 }
 
   // No barge weighs less than nothing, or more than its table's last row could in any water.
-  claim if succeeds { 0 <= result.displacement <= table.last().displacement * 4 }
+  claim if succeeds {
+    0 <= result.displacement <= table.rows[table.rows.size - 1].displacement * 4
+  }
 
   // Trim can only add weight if the pivot is toward the deeper end, and only take it away if the
   // pivot is toward the shallower one.
