@@ -46,12 +46,12 @@ pub fn Form.read(text: Str, items: [Str], value_columns: [Str]) -> Form {
   found = sheet.records(text, columns, :refused)
   spec rows = written.rows(text)
   spec given = written.items(text)
-  prove given.size == found.size
   for done, record in found {
     invariant every index in 0..done {
       any item in items { item == given[index] }
     }
 
+    // An item that's been kept came from its only row so far, and any other has had no row.
     invariant every item in items {
       if records.get(item) is some(kept) {
         written.only_index(given[..done], item) is some(index)

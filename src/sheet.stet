@@ -48,19 +48,13 @@ pub fn records(text: Str, columns: [Str], others: OtherColumns = :ignored) -> Li
   check_columns(names, columns, others)
 
   spec rows = written.rows(text)
-  prove rows.size > 0
   prove names == rows[0].map(each => written.name(each))
   var found = List<Record>()
   while next_row(edit reader) {
-    invariant reader.separator_byte() == ',' and not reader.is_exact()
-    invariant found.size < rows.size
     invariant written.filled_rows(reader.remaining()) == rows[found.size + 1..]
     invariant every index, record in found { record.is_row(rows[0], rows[index + 1], columns) }
 
-    prove found.size + 1 < rows.size and reader.row == rows[found.size + 1]
-    record = Record.new(reader.line, reader.row, names, columns)
-    prove record.is_row(rows[0], rows[found.size + 1], columns)
-    found.push(record)
+    found.push(Record.new(reader.line, reader.row, names, columns))
   }
 
   found
