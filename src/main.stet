@@ -2,6 +2,7 @@
 //
 // Reads the three files and prints the report. This is the only module that uses ports.
 must not panic
+must be proved
 
 import cli
 import io
@@ -10,8 +11,7 @@ import system
 import ./inputs
 import ./report
 import ./sheet { Mistake }
-import ./survey { Outcome, Survey }
-import ./weighing { Vessel }
+import ./survey
 
 // Calculates a barge's cargo weight from its drafts before and after loading.
 // The files are CSV, in metres and tonnes. Trim is positive when the stern is deeper,
@@ -36,10 +36,6 @@ fn read<T: Owned>(file: cli.File, parse: fn(Str) -> T fails Mistake) -> T {
     place = if mistake.line is some(line) { ", line {line}" } else { "" }
     fail Failure.bad_input("{file.text()}{place}: {mistake.message}")
   }
-}
-
-fn page(options: Options, observed: Survey, vessel: Vessel, outcome: Outcome) -> Text {
-  "{title(options)}\n{report.full(observed, vessel, outcome)}"
 }
 
 fn title(options: Options) -> Text {
@@ -72,7 +68,7 @@ claim before survey.calculate(observed, vessel, table) {
 claim before io.write_stdout(printed) {
   any cli.read<Options>(_, _, _, _, _) returned options {
     any survey.calculate(observed, vessel, _) returned outcome {
-      printed == page(options, observed, vessel, outcome)
+      printed == title(options) + "\n" + report.full(observed, vessel, outcome)
     }
   }
 }
@@ -87,7 +83,7 @@ fn run(options: Options) {
     fail Failure.outside_table(report.explanation(stopped, table))
   }
 
-  io.write_stdout(page(options, observed, vessel, outcome)) catch error {
+  io.write_stdout("{title(options)}\n{report.full(observed, vessel, outcome)}") catch error {
     fail Failure.write_failed("the report is incomplete: {error.text()}")
   }
 }
@@ -98,6 +94,7 @@ fn report_error(exit_code: u8, message: Str) -> u8 {
 }
 
 fn main() -> u8 {
+  claim cli.read<Options> called
   claim survey.calculate.calls.size <= 1 and io.write_stdout.calls.size <= 1
 
   // A script can tell from the exit code whether it has a whole report.
