@@ -27,11 +27,14 @@
 - If both visits are outside the table, the explanation is about the one before loading.
 - The first mistake in the files stops the run. They're read in the order vessel, table, survey.
 - A number with more places than are kept is refused and not rounded. Densities and weighting
-  factors may have 6. Numbers have a decimal point, and no commas or units.
+  factors may have 6, and zeros at the end don't count. Numbers have no commas or units. They may be
+  written as `12`, `12.`, `.5`, `+0.5` or `1.25e1`.
 - A density has to be from 0.5 to 2, which catches one that's in kg/m3.
 - Each row's LCF has to be between the bow and stern marks.
 - The other ranges only keep the arithmetic from overflowing: drafts 0 to 1,000 m, the length 1 to
   1,000 m, weights 0 to 10,000,000 t, tonnes per cm above 0 and up to 10,000, and factors 0 to 1,000.
 - The vessel and survey files refuse an unknown item or column, and an empty cell.
-- Columns and items may come in any order and any case. Spaces around a cell and blank rows are
-  ignored. Files are UTF-8, with or without a byte-order mark.
+- Columns and items may come in any order and any case. Spaces around a cell are ignored, and so is
+  a row with nothing but spaces and commas, even above the header.
+- No two columns may have the same name, even ones that the table ignores, unless the name is empty.
+- Files are UTF-8, with or without a byte-order mark.

@@ -67,7 +67,16 @@ Each figure is rounded once, with ties going away from zero: metres to 6 places,
 and tonnes to 3. Later steps use the figure as it's printed, so any line can be redone by hand.
 
 ## What's proved, and what's tested
-**Proved,** for all numbers in the accepted ranges:
+### Proved
+**Reading,** for any text that's accepted. src/written.stet says what a file's cells are.
+- Each number is exactly the one in its cell: under the only column with that name, in a row that's as
+  wide as the header, and in the vessel and survey files, in the only row for its item. So nothing
+  that's missing, repeated or unreadable is guessed at.
+- The table is its file's rows, all of them and in order, with drafts and displacements rising and
+  each LCF between the marks. The other two files have no unknown row or column.
+
+**The calculation,** for all numbers in the accepted ranges.
+- It's given the numbers that were read from the three files that the command line names.
 - Each figure is the correctly rounded result of its formula, applied to the figures before it.
 - The trim correction is in tonnes: the tonnes per cm, once for each centimetre that the hull is
   deeper at its pivot than at its middle.
@@ -77,17 +86,31 @@ and tonnes to 3. Later steps use the figure as it's printed, so any line can be 
 - Trim can only add weight if the pivot is toward the deeper end, and only take it away if the pivot
   is toward the shallower end. Water that's lighter than the table's never adds weight.
 - The cargo is zero exactly when ballast and fuel account for the whole change in displacement.
-- The table that's read is the file's rows, all of them and in order. Each number is exactly the one
-  in the only column that has its name. The same goes for the vessel and the survey, where it's
-  also in the only row for its item, and there's no unknown row or column.
-- The calculation is given those numbers, from the three files that the command line names. Apart
-  from `--help`, all that's ever printed on standard output is one report of that calculation.
-- The report's last line gives that calculation's cargo, as loaded or discharged by its sign. No
-  figure loses a digit or its sign in being written out.
+
+**Printing and exiting.**
+- Apart from help, standard output gets at most a title and one report, which is made from that
+  calculation and its inputs. Its last line gives the cargo exactly, as loaded or discharged by its sign.
+- If the calculation stops, an explanation is made from that refusal and that table, and is printed.
 - Once the command line is accepted, the exit code is 0 just when the whole report was written, 1
-  just when the calculation stopped, and 3 just when the write failed. A stop is always explained.
+  just when the calculation stopped, and 3 just when the write failed.
 - The program can't overflow or crash, whatever is in the files, unless it runs out of memory.
 
-**Only tested:** that a valid file is accepted, the explanations, and
-that the report prints each figure on its right line. test/redo_by_hand.py redoes 800 random surveys
-in exact fractions, and compares every word and figure of each report or explanation.
+The proofs rely on Stet's libraries, which are proved separately, for what CSV and a decimal number
+are. No rule is left to a check at run time.
+
+### Only tested
+- **That valid files are accepted.** src/inputs.tests writes random vessels, tables and surveys, with
+  their rows, columns, case, spaces, quotes and blank rows varied, and reads them back.
+- **What's said about a mistake.** The same tests make 14 kinds of mistake at random places, and expect
+  a refusal that names the right line. The wording, the exit code 2 and the ends of each number's
+  range rest on fixed examples.
+- **The other lines of the report, and the explanations.** The function that writes a figure is proved
+  to be exact, but not which figure goes beside which label. test/redo_by_hand.py redoes 800 random
+  surveys in exact fractions, and compares every word and figure that's printed. The spacing is only
+  compared with fixed examples.
+- **The order of the three files on the command line.**
+
+### Neither
+The program can't notice a mistake that leaves a valid file. Examples are a mistyped reading, a
+reversed LCF, a file that's cut off inside its last number, and a table's row that both lacks an
+ignored column's cell and has a decimal comma. Check the report's inputs against your own records.

@@ -39,6 +39,10 @@ test "each quantity is read exactly, to the ends of its range" {
   expect cell("0").weight() == 0 and cell("0.125").weight() == 0.125
 }
 
+test "a number may be spelled in any of the usual ways" {
+  expect cell(each("12", "12.", "+12", "012", "12.00000", "1.2e1", ".12E2")).load() == 12
+}
+
 test "anything else is refused, and nothing is rounded" {
   expect cell(each("", "-0.001", "1000.001", "2.0000001", "2,5", "2.5 m", "NaN", "inf"))
     .draft() fails Mistake { line: some(7), .. }
