@@ -15,6 +15,17 @@ test "a table is read, and columns that aren't needed are ignored" {
   expect read_table(text, 50).rows == samples.table().rows
 }
 
+test "two ditto marks can't turn a row into a remark" {
+  text = """
+    draft_m,displacement_t,tonnes_per_cm,lcf_aft_m,remarks
+    2.00,1728.0,9.08,0.06,measured
+    2.50,2187.5,9.30,-0.15,"
+    3.00,2658.0,9.52,-0.36,"
+    3.50,3139.5,9.74,-0.57,
+    """
+  expect read_table(text, 54) fails Mistake { line: some(3), .. }
+}
+
 test "a table with fewer than two rows is refused" {
   expect read_table(table_header + each("", "1,100,1,0\n"), 50) fails Mistake { line: none, .. }
 }
