@@ -147,3 +147,24 @@ test "a table's rows are never put back in order" (rises: Rises, length: Length,
   file = grids.export(grid, edit rng)
   expect read_table(file.text, length) fails Mistake(mistake) and mistake.line == file.lines[row]
 }
+
+test "no remark can lose or change a row of the table" (rises: Rises, length: Length, seed: u64) {
+  rows = grids.rising_rows(rises, length)
+  var rng = random.new(seed), grid = grids.of_table(rows)
+  for edit cells in grid { cells.push(typed_remark(edit rng)) }
+  grids.shuffle_columns(edit grid, edit rng)
+
+  // It's typed by hand, a row to a line, so nothing is quoted for CSV's sake.
+  text = grid.map(cells => cells.join(",")).join(grids.pick(["\n", "\r\n"], edit rng))
+  table = read_table(text, length) catch _ { return }
+  expect table.rows == rows
+}
+
+// Half are empty, so that many tables are accepted.
+fn typed_remark(edit rng: random.Rng) -> Text {
+  if rng.chance(0.5) { return "" }
+  grids.pick(
+    ["light", "\"", "\"\"", "\"light", "9' 10\"", "\"light, dry\"", "\",", ",\""],
+    edit rng,
+  )
+}
