@@ -36,5 +36,7 @@
 - The vessel and survey files refuse an unknown item or column, and an empty cell.
 - Columns and items may come in any order and any case. Spaces around a cell are ignored, and so is
   a row with nothing but spaces and commas, even above the header.
+- A quoted cell may have commas or line breaks, but not both, even in a column that's ignored. That's
+  how rows look when they're caught between two stray quotes, such as ditto marks.
 - No two columns may have the same name, even ones that the table ignores, unless the name is empty.
 - Files are UTF-8, with or without a byte-order mark.

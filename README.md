@@ -101,6 +101,8 @@ are. No rule is left to a check at run time.
 ### Only tested
 - **That valid files are accepted.** src/inputs.tests writes random vessels, tables and surveys, with
   their rows, columns, case, spaces, quotes and blank rows varied, and reads them back.
+- **That a stray quote can't hide a row.** The proofs take CSV's word for where a row ends. A test
+  types remarks with quotes into random tables, and expects a refusal or else every row unchanged.
 - **What's said about a mistake.** The same tests make 14 kinds of mistake at random places, and expect
   a refusal that names the right line. The wording, the exit code 2 and the ends of each number's
   range rest on fixed examples.

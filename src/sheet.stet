@@ -107,7 +107,19 @@ fn next_row(edit reader: csv.Reader) -> Bool {
     }
 
     if not has_row { return false }
+    check_quotes(reader.row, reader.line)
     if not reader.row.all(cell => cell.is_blank()) { return true }
+  }
+}
+
+// To CSV, two stray quotes such as ditto marks make one cell of all the rows between them. Those
+// rows bring their commas along, which tells them from a heading that's wrapped onto a second line.
+fn check_quotes(row: [Text], line: Size) {
+  if row.any(cell => cell.has('\n') and cell.has(',')) {
+    fail Mistake {
+      line,
+      message: "a quote isn't closed on its line, and could hide other rows. Remove it, or keep its cell on one line",
+    }
   }
 }
 

@@ -13,6 +13,16 @@ test "a blank row is skipped wherever it is, however many commas it has" {
   expect found.map(record => record.cell("b")) == [Cell { line: 4, name: "b", text: "2" }]
 }
 
+test "a quoted cell may have a line break or a comma, but not both" {
+  found = records("a,\"moment\nto trim\"\n1,\"one, two\"\n", ["a"])
+  expect found.map(record => record.cell("a")) == [Cell { line: 3, name: "a", text: "1" }]
+  expect records("a,\"b\n1,\"\n2,\n", ["a"]) fails Mistake { line: some(1), .. }
+  expect records("a,b\n1,\"one,\ntwo\"\n", ["a"]) fails Mistake {
+    line: some(2),
+    message: "a quote isn't closed on its line, and could hide other rows. Remove it, or keep its cell on one line",
+  }
+}
+
 test "a missing column is refused" {
   expect records(each("", "a,c\n1,2\n", "a;b\n1;2\n"), ["b"]) fails Mistake {
     line: none,
