@@ -77,6 +77,14 @@ test "so does a trim correction that leaves the table" with scenarios {
   })
 }
 
+test "ballast that's written in kilograms isn't billed as cargo" with scenarios {
+  with_tool(() => {
+    write_file("survey.csv", survey_csv.replace("60,12.5", "60000,12500"))
+    result = run_tool()
+    expect result.exit_code == 1 and result.stdout == ""
+  })
+}
+
 test "a mistake is reported with its file and line" with scenarios {
   with_tool(() => {
     write_file("survey.csv", survey_csv.replace("1.014", "1014"))
