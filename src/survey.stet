@@ -62,6 +62,9 @@ pub fn calculate(survey: Survey, vessel: Vessel, table: Table) -> Outcome {
     (result.cargo == 0) == (dry_before == dry_after)
   }
 
+  // Nobody is billed for more cargo than the whole barge weighed with that cargo on board.
+  claim if succeeds { -result.before.displacement <= result.cargo <= result.after.displacement }
+
   before = weigh(survey.before.readings, survey.before.density, vessel, table) catch refusal {
     fail Stopped { visit: :before, refusal }
   }
