@@ -1,6 +1,9 @@
 # Notes
 
 ## Open questions about the spec
+- **May ballast and fuel weigh more than the whole barge?** The spec only says to subtract them. But
+  no true survey has such figures, and they can bill more cargo than the barge weighs, so they're
+  refused. The alternative is a report with a warning.
 - **May the trim correction carry a weight past the end of the table?** The spec stops any *lookup*
   outside the table. But a mean draft just inside it, with some trim, can give a corrected
   displacement beyond the first or last row. That is the table's slope carried past its end, which
@@ -15,16 +18,17 @@
 ## Rules that must always hold
 1. I'm never given a weight from outside the table. The calculation stops, and tells me why.
 2. A survey whose mean drafts and trim-corrected weights are inside the table is never refused, even
-   on its first or last row.
+   on its first or last row, unless its ballast and fuel outweigh the barge.
 3. The corrections run in order: pair means, weighted mean, interpolation, trim, density.
 4. Every figure is shown, and I can redo each one by hand from the figures above it.
 5. The trim correction goes the right way: it adds weight when the pivot is toward the deeper end.
-6. Ballast water and fuel are never billed as cargo.
+6. Ballast water and fuel are never billed as cargo, and the cargo never outweighs the barge.
 7. A missing, repeated or unreadable input is never guessed at.
 
 ## Other rules that a user would notice
 - Only the mean draft is looked up, as rounded and printed. A single reading may be outside the table.
-- If both visits are outside the table, the explanation is about the one before loading.
+- If both visits are outside the table, the explanation is about the one before loading. The same
+  goes for ballast and fuel, which are only checked once both visits are inside the table.
 - The first mistake in the files stops the run. They're read in the order vessel, table, survey.
 - A number with more places than are kept is refused and not rounded. Densities and weighting
   factors may have 6, and zeros at the end don't count. Numbers have no commas or units. They may be

@@ -12,7 +12,7 @@ That prints [example/report.txt](example/report.txt), which ends with `Cargo loa
 | Exit code | Meaning |
 |-|-|
 | 0 | The report was printed. |
-| 1 | The readings are outside the table. Standard error says why, and there's no report. |
+| 1 | The readings are outside the table, or ballast and fuel outweigh the barge. Standard error says why, and there's no report. |
 | 2 | The command line or a file is wrong. The message names the file, and the line if it has one. |
 | 3 | The report couldn't be written in full. |
 
@@ -61,7 +61,8 @@ Steps 1 to 5 are done for each of the two visits.
 4. The trim correction, trim × LCF / length × 100 × tonnes per cm, is added. **It stops if that takes
    the displacement outside the table.**
 5. The result is multiplied by measured density / table density.
-6. Cargo = change in displacement − change in ballast − change in fuel.
+6. Cargo = change in displacement − change in ballast − change in fuel. **It stops if a visit's
+   ballast and fuel weigh more than its displacement,** as they do if they're written in kilograms.
 
 Each figure is rounded once, with ties going away from zero: metres to 6 places, tonnes per cm to 4
 and tonnes to 3. Later steps use the figure as it's printed, so any line can be redone by hand.
@@ -81,7 +82,9 @@ and tonnes to 3. Later steps use the figure as it's printed, so any line can be 
 - The trim correction is in tonnes: the tonnes per cm, once for each centimetre that the hull is
   deeper at its pivot than at its middle.
 - There's no cargo figure unless, at both visits, the mean draft and the trim-corrected displacement
-  are inside the table. The calculation only stops if one of those is outside it.
+  are inside the table, and ballast and fuel weigh no more than the barge. Nothing else stops the
+  calculation.
+- The cargo is never more than the whole barge weighed with it on board.
 - The mean draft lies among the three pair means, and an interpolated displacement between its rows.
 - Trim can only add weight if the pivot is toward the deeper end, and only take it away if the pivot
   is toward the shallower end. Water that's lighter than the table's never adds weight.

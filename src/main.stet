@@ -28,7 +28,7 @@ data Options {
 Options is cli.Cli { vessel as "VESSEL", table as "TABLE", survey as "SURVEY" }
 
 // The ways that a run can fail. Each one holds the message for the user.
-type Failure = outside_table(Text) | bad_input(Text) | write_failed(Text)
+type Failure = stopped(Text) | bad_input(Text) | write_failed(Text)
 
 fn read<T: Owned>(file: cli.File, parse: fn(Str) -> T fails Mistake) -> T {
   text = io.read_text(file.path()) catch error { fail Failure.bad_input("{error.unquoted()}") }
@@ -80,7 +80,7 @@ fn run(options: Options) {
   table = read(options.table, text => inputs.read_table(text, vessel.length))
   observed = read(options.survey, text => inputs.read_survey(text))
   outcome = survey.calculate(observed, vessel, table) catch stopped {
-    fail Failure.outside_table(report.explanation(stopped, table))
+    fail Failure.stopped(report.explanation(stopped, table))
   }
 
   io.write_stdout("{title(options)}\n{report.full(observed, vessel, outcome)}") catch error {
@@ -114,7 +114,7 @@ fn main() -> u8 {
   options = cli.read<Options>("draft-survey") catch error { return cli.report(error) }
   run(options) catch failure {
     return match failure {
-      :outside_table(explanation) => {
+      :stopped(explanation) => {
         io.print_error("draft-survey: {explanation}")
         1
       }

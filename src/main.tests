@@ -80,8 +80,14 @@ test "so does a trim correction that leaves the table" with scenarios {
 test "ballast that's written in kilograms isn't billed as cargo" with scenarios {
   with_tool(() => {
     write_file("survey.csv", survey_csv.replace("60,12.5", "60000,12500"))
-    result = run_tool()
-    expect result.exit_code == 1 and result.stdout == ""
+    stderr = """
+      draft-survey: stopped, because the "before" ballast and fuel weigh more than the whole barge.
+      They're 60,000.000 t and 4.200 t, but its displacement is 530.191 t.
+      No weight is given, since those can't all be right.
+      Check the readings, and that the ballast, the fuel and the table are in tonnes.
+
+      """
+    expect run_tool() == CommandResult { exit_code: 1, stderr }
   })
 }
 

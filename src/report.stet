@@ -3,9 +3,9 @@ must not panic
 
 import ./drafts { Means, Pair }
 import ./hydrostatics { Row, Table }
-import ./survey { Cargo, Outcome, Stopped, Survey }
+import ./survey { Cargo, Outcome, Stopped, Survey, Tanks, Visit }
 import ./units { Metres, Tonnes, TonnesPerCm, TonnesPerCubicMetre }
-import ./weighing { Flotation, Vessel }
+import ./weighing { Flotation, Refusal, Vessel }
 
 pub fn full(survey: Survey, vessel: Vessel, outcome: Outcome) -> Text {
   // The last line is the one that goes on a bill.
@@ -103,13 +103,30 @@ fn conclusion(cargo: Cargo) -> Text {
 }
 
 pub fn explanation(stopped: Stopped, table: Table) -> Text {
-  reason = match stopped.refusal {
+  match stopped.reason {
+    :outside_table(refusal) => explain_outside(stopped.visit, refusal, table)
+    :tanks_too_heavy(tanks) => explain_tanks(stopped.visit, tanks)
+  }
+}
+
+fn explain_tanks(visit: Visit, tanks: Tanks) -> Text {
+  (ballast, fuel) = (figure(tanks.ballast), figure(tanks.fuel))
+  """
+    stopped, because the "{visit.name}" ballast and fuel weigh more than the whole barge.
+    They're {ballast} t and {fuel} t, but its displacement is {figure(tanks.weighing.displacement)} t.
+    No weight is given, since those can't all be right.
+    Check the readings, and that the ballast, the fuel and the table are in tonnes.
+    """
+}
+
+fn explain_outside(visit: Visit, refusal: Refusal, table: Table) -> Text {
+  reason = match refusal {
     :draft_outside_table(means) => explain_draft(means, table)
     :trim_outside_table(flotation) => explain_trim(flotation, table)
   }
 
   """
-    stopped, because the "{stopped.visit.name}" readings are outside the hydrostatic table.
+    stopped, because the "{visit.name}" readings are outside the hydrostatic table.
     {reason}
     No weight is given, since it would be extrapolated.
     Check the readings, or use a table that covers them.

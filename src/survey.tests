@@ -31,3 +31,12 @@ test "a refusal says which visit was outside the table" {
   expect cargo(level(1), level(3.1)) fails Stopped { visit: :after, .. }
   expect cargo(level(0.4), level(3.1)) fails Stopped { visit: :before, .. }
 }
+
+test "ballast and fuel together may not outweigh the barge, at either visit" {
+  full = level(0.5, ballast: 390, fuel: 10)
+  overfull = level(0.5, ballast: 390, fuel: 10.001)
+  expect cargo(full, level(3)) == 2715
+  expect cargo(overfull, level(3)) fails Stopped { visit: :before, reason: :tanks_too_heavy(_) }
+  expect cargo(level(3), overfull) fails Stopped { visit: :after, reason: :tanks_too_heavy(_) }
+  expect cargo(overfull, level(3.1)) fails Stopped { visit: :after, reason: :outside_table(_) }
+}

@@ -139,6 +139,19 @@ def check(vessel, table, before, after):
             return f"too {limit} {visit}"
 
     weights, columns = zip(*weighings)
+    for visit, seen, weight in zip(["before", "after"], [before, after], weights):
+        if seen["ballast_t"] + seen["fuel_t"] > weight:
+            assert (run.returncode, run.stdout) == (1, ""), run
+            expect_lines(run.stderr, [
+                f'draft-survey: stopped, because the "{visit}" ballast and fuel '
+                "weigh more than the whole barge.",
+                f"They're {figure(seen['ballast_t'])} t and {figure(seen['fuel_t'])} t, "
+                f"but its displacement is {figure(weight)} t.",
+                "No weight is given, since those can't all be right.",
+                "Check the readings, and that the ballast, the fuel and the table are in tonnes.",
+            ])
+            return f"overfull {visit}"
+
     displacement = weights[1] - weights[0]
     ballast, fuel = (after[item] - before[item] for item in ["ballast_t", "fuel_t"])
     cargo = displacement - ballast - fuel
@@ -188,7 +201,8 @@ def random_visit(table):
         # An evenly trimmed hull's mean is its middle draft. On an end row, only trim can refuse it.
         half_trim = between(-0.3, 0.3, places)
         readings = [draft - half_trim] * 2 + [draft] * 2 + [draft + half_trim] * 2
-    return visit_of(*readings, between(0.99, 1.03, 4), between(0, 90, 3), between(0, 9, 1))
+    ballast = between(0, 3000 if rng.random() < 0.1 else 90, 3)
+    return visit_of(*readings, between(0.99, 1.03, 4), ballast, between(0, 9, 1))
 
 
 endings = collections.Counter()
@@ -198,15 +212,18 @@ for _ in range(800):
     vessel = vessel_of(between(20, 120, 2), *weights, rng.choice(["1", "1.025"]))
     endings[check(vessel, table, random_visit(table), random_visit(table))] += 1
 
-# Each visit can pass either end of the table in two ways, and a cargo can go in or out.
-assert len(endings) == 10 and min(endings.values()) >= 5, f"some ending was hardly tried: {endings}"
+# Each visit can pass either end of the table in two ways or have too much in its tanks, and a
+# cargo can go in or out.
+assert len(endings) == 12 and min(endings.values()) >= 5, f"some ending was hardly tried: {endings}"
 
 # Every number is at the end of its range.
 half = Fraction(1, 2)
 extreme = [[Fraction(0), 0, 10_000, half], [Fraction(1000), 10**7, 10_000, half]]
 vessel = vessel_of(1, "999.999999", 1000, half)
 empty, full = visit_of(*[0] * 6, half, 10**7, 10**7), visit_of(*[1000] * 6, 2, 0, 0)
-assert check(vessel, extreme, empty, full) == "loaded"
+assert check(vessel, extreme, empty, full) == "overfull before"
+assert check(vessel, extreme, visit_of(*[0] * 6, half, 0, 0), full) == "loaded"
+assert check(vessel, extreme, full, visit_of(*[500] * 6, 2, 10**7, 10**7)) == "discharged"
 assert check(vessel, extreme, empty, visit_of(0, 0, *[1000] * 4, 2, 0, 0)) == "too heavy after"
 
 # A table has no limit on its rows. This one has a row for each millimetre of 100 m.
