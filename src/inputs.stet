@@ -116,12 +116,14 @@ spec fn is_row_in(header: [[u8]], cells: [[u8]], row: Row) -> Bool {
     and is_number<Metres>(written.cell(header, cells, "lcf_aft_m"), row.pivot)
 }
 
+pub spec fn pivots_between_marks(table: Table, length: Length) -> Bool {
+  every row in table.rows { -length <= row.pivot * 2 <= length }
+}
+
 // `length` is the vessel's, between its bow and stern marks.
 pub fn read_table(text: Str, length: Length) -> Table {
   claim if succeeds { is_table_in(text, result) }
-  claim if succeeds {
-    every row in result.rows { -length <= row.pivot * 2 <= length }
-  }
+  claim if succeeds { pivots_between_marks(result, length) }
 
   records = sheet.records(text, table_columns)
   rows = records.map(record => read_row(record, length))

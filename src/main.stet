@@ -63,6 +63,11 @@ claim before survey.calculate(observed, vessel, table) {
   }
 }
 
+// The table was checked against this vessel's own marks.
+claim before survey.calculate(_, vessel, table) {
+  inputs.pivots_between_marks(table, vessel.length)
+}
+
 // Nothing is printed that could be copied to a bill, except the report of a calculation that went
 // through.
 claim before io.write_stdout(printed) {

@@ -109,6 +109,15 @@ test "a mistake is reported with its file and line" with scenarios {
   })
 }
 
+test "an LCF that's measured from the stern is refused, by this vessel's length" with scenarios {
+  with_tool(() => {
+    write_file("table.csv", table_csv.replace("-0.15", "27.15"))
+    expect run_tool() == bad_input(
+      "table.csv, line 6: lcf_aft_m is beyond the bow or stern marks. Measure it from the middle marks"
+    )
+  })
+}
+
 test "an empty cell isn't taken as zero" with scenarios {
   with_tool(() => {
     write_file("survey.csv", survey_csv.replace("12.5", ""))
