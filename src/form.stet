@@ -31,13 +31,7 @@ pub fn Form.read(text: Str, items: [Str], value_columns: [Str]) -> Form {
   }
 
   // Nothing in the file is passed over.
-  claim if succeeds {
-    every given in written.items(text) {
-      any item in items { item == given }
-    }
-  }
-
-  claim if succeeds { written.rows(text)[0].size <= value_columns.size + 1 }
+  claim if succeeds { written.has_only(text, items, value_columns.size + 1) }
 
   var columns: List<Str> = ["item"]
   columns.extend(value_columns)

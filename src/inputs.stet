@@ -10,8 +10,13 @@ import ./units { Length, Metres, Tonnes, TonnesPerCm, TonnesPerCubicMetre }
 import ./weighing { Vessel }
 import ./written { entry, is_number }
 
+// This and is_survey_in spell their items out again, so that a reader can't take a row that has no
+// place in the calculation.
 pub spec fn is_vessel_in(file: [u8], vessel: Vessel) -> Bool {
-  is_number<Metres>(entry(file, "length_between_marks_m", "value"), vessel.length)
+  used: [Str] = ["length_between_marks_m", "end_weight", "middle_weight", "table_density_t_m3"]
+
+  written.has_only(file, used, 2)
+    and is_number<Metres>(entry(file, "length_between_marks_m", "value"), vessel.length)
     and is_number<Factor>(entry(file, "end_weight", "value"), vessel.weights.ends)
     and is_number<Factor>(entry(file, "middle_weight", "value"), vessel.weights.middle)
     and is_number<TonnesPerCubicMetre>(
@@ -47,7 +52,14 @@ const survey_items: [Str] = [
 ]
 
 pub spec fn is_survey_in(file: [u8], survey: Survey) -> Bool {
-  is_condition_in(file, "before", survey.before) and is_condition_in(file, "after", survey.after)
+  used: [Str] = [
+    "bow_port_m", "bow_starboard_m", "middle_port_m", "middle_starboard_m", "stern_port_m",
+    "stern_starboard_m", "density_t_m3", "ballast_t", "fuel_t",
+  ]
+
+  written.has_only(file, used, 3)
+    and is_condition_in(file, "before", survey.before)
+    and is_condition_in(file, "after", survey.after)
 }
 
 spec fn is_condition_in(file: [u8], column: [u8], condition: Condition) -> Bool {

@@ -38,6 +38,13 @@ pub spec fn items(file: [u8]) -> [[u8]] {
   all[1..].map(row => lowercase(cell(header, row, "item") else ""))
 }
 
+// Says that a form has no row but for these items, and no more than this many columns.
+pub spec fn has_only(file: [u8], known: [Str], width: Int) -> Bool {
+  rows(file)[0].size <= width and every given in items(file) {
+    any item in known { item == given }
+  }
+}
+
 // A form's text for `item` under `column`. There's none unless just one row is for that item.
 pub spec fn entry(file: [u8], item: [u8], column: [u8]) -> [u8]? {
   index = try only_index(items(file), item)
