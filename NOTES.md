@@ -14,6 +14,14 @@
   measured, and the middle marks are taken to be halfway between them.
 - **May the bow and stern have different weights in the mean?** They share one. Otherwise the mean
   wouldn't be the draft at the middle marks, which is where the trim correction starts from.
+- **Should a file have to end with a line break?** It needn't, since many editors and spreadsheets
+  leave it off. So a file that's cut off inside its last number is read: 2.70 becomes 2.
+- **Should unlikely figures be refused, and past what limit?** The spec gives none, so these are
+  accepted: port and starboard readings that are metres apart, and a `tonnes_per_cm` that's far from
+  the table's own slope, as when it's per metre or a decimal comma has shifted its row.
+- **Should a space outside a cell's quotes be accepted, as in `1, "a, b"`?** It isn't valid CSV, so
+  it's refused. Stet's CSV library can drop such spaces first, but that step isn't proved to leave
+  the numbers alone.
 
 ## Rules that must always hold
 1. I'm never given a weight from outside the table. The calculation stops, and tells me why.
@@ -38,8 +46,10 @@
 - The other ranges only keep the arithmetic from overflowing: drafts 0 to 1,000 m, the length 1 to
   1,000 m, weights 0 to 10,000,000 t, tonnes per cm above 0 and up to 10,000, and factors 0 to 1,000.
 - The vessel and survey files refuse an unknown item or column, and an empty cell.
-- Columns and items may come in any order and any case. Spaces around a cell are ignored, and so is
-  a row with nothing but spaces and commas, even above the header.
+- Columns and items may come in any order and any case. A row with nothing but spaces and commas
+  is ignored, even above the header.
+- Spaces and tabs around a cell's text are ignored. A space outside a cell's quotes is refused, and so
+  is a no-break space beside a name or a number.
 - A quoted cell may have commas or line breaks, but not both, even in a column that's ignored. That's
   how rows look when they're caught between two stray quotes, such as ditto marks.
 - No two columns may have the same name, even ones that the table ignores, unless the name is empty.

@@ -116,6 +116,7 @@ are. No rule is left to a check at run time.
 - **The order of the three files on the command line.**
 
 ### Neither
-The program can't notice a mistake that leaves a valid file. Examples are a mistyped reading, a
-reversed LCF, a file that's cut off inside its last number, and a table's row that both lacks an
-ignored column's cell and has a decimal comma. Check the report's inputs against your own records.
+Most mistakes that leave a valid file go unnoticed. Examples are a mistyped reading, a reversed LCF,
+tonnes per metre in place of tonnes per cm, a file that's cut off inside its last number, and a
+table's row that both lacks an ignored column's cell and has a decimal comma. Check the report's
+inputs against your own records.

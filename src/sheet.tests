@@ -23,6 +23,11 @@ test "a quoted cell may have a line break or a comma, but not both" {
   }
 }
 
+test "spaces may be inside a cell's quotes, but not outside them" {
+  expect records("a\n\" 1 \"\n", ["a"])[0].cell("a").text == "1"
+  expect records(each("a\n \"1\"\n", "a\n\"1\" \n"), ["a"]) fails Mistake { line: some(2), .. }
+}
+
 test "a missing column is refused" {
   expect records(each("", "a,c\n1,2\n", "a;b\n1;2\n"), ["b"]) fails Mistake {
     line: none,
@@ -56,6 +61,7 @@ test "a number may be spelled in any of the usual ways" {
 test "anything else is refused, and nothing is rounded" {
   expect cell(each("", "-0.001", "1000.001", "2.0000001", "2,5", "2.5 m", "NaN", "inf"))
     .draft() fails Mistake { line: some(7), .. }
+  expect records("a\n2.5\u{a0}\n", ["a"])[0].cell("a").draft() fails Mistake { line: some(2), .. }
   expect cell(each("-1000.1", "0.3A")).position() fails Mistake { .. }
   expect cell(each("-1", "10000001", "1.0001", "1e99")).load() fails Mistake { .. }
   expect cell(each("0", "10000.1")).immersion() fails Mistake { .. }
