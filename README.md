@@ -62,7 +62,7 @@ Steps 1 to 5 are done for each of the two visits.
    the displacement outside the table.**
 5. The result is multiplied by measured density / table density.
 6. Cargo = change in displacement − change in ballast − change in fuel. **It stops if a visit's
-   ballast and fuel weigh more than its displacement,** as they do if they're written in kilograms.
+   ballast and fuel weigh more than its displacement,** which catches most that are in kilograms.
 
 Each figure is rounded once, with ties going away from zero: metres to 6 places, tonnes per cm to 4
 and tonnes to 3. Later steps use the figure as it's printed, so any line can be redone by hand.
