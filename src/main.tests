@@ -91,6 +91,14 @@ test "ballast that's written in kilograms isn't billed as cargo" with scenarios 
   })
 }
 
+test "a slip in one reading isn't billed as cargo" with scenarios {
+  with_tool(() => {
+    write_file("survey.csv", survey_csv.replace("2.70", "7.20"))
+    result = run_tool()
+    expect result.exit_code == 2 and result.stdout == ""
+  })
+}
+
 test "a mistake is reported with its file and line" with scenarios {
   with_tool(() => {
     write_file("survey.csv", survey_csv.replace("1.014", "1014"))
