@@ -14,6 +14,13 @@ pub data Weights { ends: Weight, middle: Weight } where ends < middle
 
 pub data Means { bow: Draft, middle: Draft, stern: Draft, weighted: Draft }
 
+// Says that at no place is either side deeper than the other by more than `limit`.
+pub spec fn sides_agree(readings: Readings, limit: Draft) -> Bool {
+  every pair in [readings.bow, readings.middle, readings.stern] {
+    pair.port_side <= pair.starboard_side + limit and pair.starboard_side <= pair.port_side + limit
+  }
+}
+
 pub spec fn is_pair_mean(mean: Draft, pair: Pair) -> Bool {
   is_rounded(mean.units, pair.port_side.units + pair.starboard_side.units, 2)
 }

@@ -8,6 +8,7 @@ import cli
 import io
 import printf
 import system
+import ./drafts { sides_agree }
 import ./inputs
 import ./report
 import ./sheet { Mistake }
@@ -66,6 +67,11 @@ claim before survey.calculate(observed, vessel, table) {
 // The table was checked against this vessel's own marks.
 claim before survey.calculate(_, vessel, table) {
   inputs.pivots_between_marks(table, vessel.length)
+}
+
+// No weight is worked out from readings that contradict each other.
+claim before survey.calculate(observed, _, _) {
+  sides_agree(observed.before.readings, 0.5) and sides_agree(observed.after.readings, 0.5)
 }
 
 // Nothing is printed that could be copied to a bill, except the report of a calculation that went
