@@ -2,18 +2,19 @@
 
 ## Open questions about the spec
 - **Should unlikely figures be refused, and past what limit?** The spec gives none, so these are
-  accepted: port and starboard readings that are metres apart, and a `tonnes_per_cm` that's far from
+  accepted: a `tonnes_per_cm` that's far from
   the table's own slope, as when it's per metre or a decimal comma has shifted its row.
 
 ## Rules that must always hold
 1. I'm never given a weight from outside the table. The calculation stops, and tells me why.
-2. A survey whose mean drafts and trim-corrected weights are inside the table is never refused, even
-   on its first or last row, unless its ballast and fuel outweigh the barge.
+2. If the files have no mistake, a survey whose mean drafts and trim-corrected weights are inside the
+   table is never refused, even on its first or last row, unless its ballast and fuel outweigh the barge.
 3. The corrections run in order: pair means, weighted mean, interpolation, trim, density.
 4. Every figure is shown, and I can redo each one by hand from the figures above it.
 5. The trim correction goes the right way: it adds weight when the pivot is toward the deeper end.
 6. Ballast water and fuel are never billed as cargo, and the cargo never outweighs the barge.
 7. A missing, repeated or unreadable input is never guessed at.
+8. I'm never given a weight when a pair of readings is further apart than the limit.
 
 ## Other rules that a user would notice
 - Ballast and fuel that outweigh the barge are refused, and not reported with a warning.
@@ -27,6 +28,8 @@
 - If both visits are outside the table, the explanation is about the one before loading. The same
   goes for ballast and fuel, which are only checked once both visits are inside the table.
 - The first mistake in the files stops the run. They're read in the order vessel, table, survey.
+- Port and starboard are compared once the survey file has no other mistake, and ahead of any lookup.
+  The first pair at fault is named: before, then after, and within a visit bow, middle, stern.
 - A number with more places than are kept is refused and not rounded. Densities and weighting
   factors may have 6, and zeros at the end don't count. Numbers have no commas or units. They may be
   written as `12`, `12.`, `.5`, `+0.5` or `1.25e1`.

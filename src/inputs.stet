@@ -1,12 +1,12 @@
 // The formats of the input files, which README.md describes.
 must not panic
 
-import ./drafts { Factor, Pair, Readings, Weights }
+import ./drafts { Factor, Pair, Readings, Weights, sides_agree }
 import ./form { Form }
 import ./hydrostatics { Row, Table }
 import ./sheet { Mistake, Record }
 import ./survey { Condition, Survey, Visit }
-import ./units { Length, Metres, Tonnes, TonnesPerCm, TonnesPerCubicMetre }
+import ./units { Draft, Length, Metres, Tonnes, TonnesPerCm, TonnesPerCubicMetre }
 import ./weighing { Vessel }
 import ./written { entry, is_number }
 
@@ -76,11 +76,23 @@ spec fn is_condition_in(file: [u8], column: [u8], condition: Condition) -> Bool 
     and is_number<Tonnes>(entry(file, "fuel_t", column), condition.fuel)
 }
 
-pub fn read_survey(text: Str) -> Survey {
+pub const default_max_side_difference: Draft = 0.5
+
+pub fn read_survey(text: Str, max_side_difference: Draft) -> Survey {
   claim if succeeds { is_survey_in(text, result) }
+  claim if succeeds {
+    sides_agree(result.before.readings, max_side_difference)
+      and sides_agree(result.after.readings, max_side_difference)
+  }
 
   form = Form.read(text, survey_items, ["before", "after"])
-  Survey { before: read_condition(form, :before), after: read_condition(form, :after) }
+  before = read_condition(form, :before)
+  after = read_condition(form, :after)
+
+  // Any other mistake in the file is reported ahead of these.
+  check_sides(before.readings, :before, max_side_difference)
+  check_sides(after.readings, :after, max_side_difference)
+  Survey { before, after }
 }
 
 fn read_condition(form: Form, visit: Visit) -> Condition {
@@ -111,6 +123,28 @@ fn read_pair(form: Form, place: Str, visit: Visit) -> Pair {
     starboard_side: form.cell("{place}_starboard_m", visit.name).draft(),
   }
 }
+
+fn check_sides(readings: Readings, visit: Visit, limit: Draft) {
+  claim succeeds == sides_agree(readings, limit)
+
+  check_pair(readings.bow, "bow", visit, limit)
+  check_pair(readings.middle, "middle", visit, limit)
+  check_pair(readings.stern, "stern", visit, limit)
+}
+
+// The mistake has no line, since either reading could be the wrong one.
+fn check_pair(pair: Pair, place: Str, visit: Visit, limit: Draft) {
+  if (pair.port_side - pair.starboard_side).abs() > limit {
+    fail Mistake {
+      message: "the \"{visit.name}\" readings at the {place} are {plain(pair.port_side)} m to port "
+        + "and {plain(pair.starboard_side)} m to starboard, but may differ by at most "
+        + "{plain(limit)} m. Check them both",
+    }
+  }
+}
+
+// Writes a number as it would be in a file, with no commas.
+fn plain<D: Decimal>(number: D) -> Text { number.text().without_trailing_zeros() }
 
 const table_columns: [Str] = ["draft_m", "displacement_t", "tonnes_per_cm", "lcf_aft_m"]
 

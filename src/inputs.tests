@@ -75,7 +75,7 @@ test "each cell of a survey goes to its own place" {
     density_t_m3,1.02,1.01
     ballast_t,10,60
     """
-  Survey { before, after } = read_survey(text)
+  Survey { before, after } = read_survey(text, 0.5)
   expect before.readings.bow == Pair { port_side: 1.1, starboard_side: 1.2 }
   expect before.readings.middle == Pair { port_side: 1.3, starboard_side: 1.4 }
   expect before.readings.stern == Pair { port_side: 1.5, starboard_side: 1.6 }
@@ -84,6 +84,48 @@ test "each cell of a survey goes to its own place" {
   expect after.readings.middle == Pair { port_side: 2.3, starboard_side: 2.4 }
   expect after.readings.stern == Pair { port_side: 2.5, starboard_side: 2.6 }
   expect after.density == 1.02 and after.ballast == 10 and after.fuel == 4.5
+}
+
+// A survey whose readings are all 2 m, but for these, which are given by their item and visit.
+fn survey_text(others: [(Str, Visit, Metres)]) -> Text {
+  level = Condition { readings: samples.upright(2, 2, 2), density: 1, ballast: 0, fuel: 0 }
+  var grid = grids.of_survey(Survey { before: level, after: level })
+  for (item, visit, draft) in others {
+    edit row = grid.first_where(cells => cells[0] == item) else panic("no such item")
+    row[1 + Int(visit)] = "{draft}"
+  }
+
+  grid.map(cells => cells.join(",")).join("\n")
+}
+
+test "any reading may differ from its other side's by the limit, and no more" {
+  (visit, place) = (each(Visit.all), each("bow", "middle", "stern"))
+  item = "{place}_{each("port", "starboard")}_m"
+  edges: (Metres, Metres) = each((2.5, 2.500001), (1.5, 1.499999))
+  expect read_survey(survey_text([(item, visit, edges.0)]), 0.5) succeeds
+  expect read_survey(survey_text([(item, visit, edges.1)]), 0.5) fails Mistake(mistake)
+    and mistake.message.starts_with("the \"{visit.name}\" readings at the {place} ")
+}
+
+test "the first pair at fault is named, by visit and then from bow to stern" {
+  pairs: List<(Visit, Str)> = [
+    (:before, "bow"),
+    (:before, "middle"),
+    (:before, "stern"),
+    (:after, "bow"),
+    (:after, "middle"),
+    (:after, "stern"),
+  ]
+
+  first = each(0..5)
+  (visit, place) = pairs[first]
+  (later_visit, later_place) = pairs[each(first + 1..6)]
+  (item, later_item) = ("{place}_port_m", "{later_place}_port_m")
+  expect read_survey(
+    survey_text([(item, visit, 3), (later_item, later_visit, 9)]),
+    0.5,
+  ) fails Mistake(mistake)
+    and mistake.message.starts_with("the \"{visit.name}\" readings at the {place} ")
 }
 
 test "a vessel reads back, however its file is arranged" (vessel: Vessel, seed: u64) {
@@ -97,7 +139,7 @@ test "so does a survey" (survey: Survey, seed: u64) {
   var rng = random.new(seed), grid = grids.of_survey(survey)
   grids.shuffle_rows(edit grid, edit rng)
   grids.shuffle_columns(edit grid, edit rng)
-  expect read_survey(grids.export(grid, edit rng).text) == survey
+  expect read_survey(grids.export(grid, edit rng).text, 1000) == survey
 }
 
 test "so does a table, among other columns" (rises: Rises, length: Length, seed: u64) {
@@ -122,12 +164,13 @@ test "a damaged vessel file is refused, at the line that's wrong" (vessel: Vesse
   }
 }
 
-test "so is a damaged survey" (survey: Survey, seed: u64) {
+// Most of these also have a pair that's over the limit, which has to wait its turn.
+test "so is a damaged survey" (survey: Survey, limit: Draft, seed: u64) {
   var rng = random.new(seed), grid = grids.of_survey(survey)
   grids.shuffle_rows(edit grid, edit rng)
   for damage in Damage.all {
     damaged = damage.apply(grid, edit rng)
-    expect read_survey(damaged.text) fails Mistake(mistake) and mistake.line == damaged.line
+    expect read_survey(damaged.text, limit) fails Mistake(mistake) and mistake.line == damaged.line
   }
 }
 

@@ -89,7 +89,8 @@ claim never uses Stdout except [io.write_stdout, cli.read, cli.report]
 fn run(options: Options) {
   vessel = read(options.vessel, text => inputs.read_vessel(text))
   table = read(options.table, text => inputs.read_table(text, vessel.length))
-  observed = read(options.survey, text => inputs.read_survey(text))
+  observed =
+    read(options.survey, text => inputs.read_survey(text, inputs.default_max_side_difference))
   outcome = survey.calculate(observed, vessel, table) catch stopped {
     fail Failure.stopped(report.explanation(stopped, table))
   }

@@ -45,7 +45,7 @@ test "the same survey backward is a discharge of the same weight" with scenarios
 
 test "a draft that's too deep stops with an explanation, and no report" with scenarios {
   with_tool(() => {
-    write_file("survey.csv", survey_csv.replace("2.86", "4.86"))
+    write_file("survey.csv", survey_csv.replace("2.86", "3.86").replace("2.90", "3.90"))
     reason = """
       The mean draft is 3.620 m, but the table only covers 0.500 to 3.500 m.
       It's the weighted mean of bow 2.720 m, middle 3.880 m and stern 2.960 m.
@@ -94,8 +94,27 @@ test "ballast that's written in kilograms isn't billed as cargo" with scenarios 
 test "a slip in one reading isn't billed as cargo" with scenarios {
   with_tool(() => {
     write_file("survey.csv", survey_csv.replace("2.70", "7.20"))
+    expect run_tool() == bad_input(
+      "survey.csv: the \"after\" readings at the bow are 7.2 m to port and 2.74 m to starboard, "
+        + "but may differ by at most 0.5 m. Check them both"
+    )
+  })
+}
+
+test "a slip is reported ahead of any lookup" with scenarios {
+  with_tool(() => {
+    write_file("survey.csv", survey_csv.replace("0.62", "0.22").replace("2.86", "4.86"))
     result = run_tool()
     expect result.exit_code == 2 and result.stdout == ""
+    expect result.stderr.contains("\"after\" readings at the middle")
+  })
+}
+
+test "readings that are exactly 0.5 m apart give the same cargo" with scenarios {
+  with_tool(() => {
+    write_file("survey.csv", survey_csv.replace("2.86", "2.63").replace("2.90", "3.13"))
+    stdout = report_txt.replace("2.860", "2.630").replace("2.900", "3.130")
+    expect run_tool() == CommandResult { stdout }
   })
 }
 

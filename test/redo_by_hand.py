@@ -31,6 +31,10 @@ def figure(number):
     return f"{'-' if number < 0 else ''}{whole:,}.{places}"
 
 
+def plain(number):
+    return f"{float(number):.6f}".rstrip("0").rstrip(".")
+
+
 def weigh(vessel, table, seen):
     """Returns a visit's displacement and its column of the report. Each line of that is a label and
     a figure, or else just words."""
@@ -73,7 +77,7 @@ def weigh(vessel, table, seen):
         ])
 
     weight = rounded(trimmed * seen["density_t_m3"] / table_density, 3)
-    e, m = (f"{float(factor):.6f}".rstrip("0").rstrip(".") for factor in (ends, middle_weight))
+    e, m = plain(ends), plain(middle_weight)
     return weight, column + [
         ("2. Mean for hull bending Before After",),
         ("Mean draft (m)", mean),
@@ -99,6 +103,20 @@ def weigh(vessel, table, seen):
     ]
 
 
+def contradiction(before, after):
+    """Returns the first way in which a file contradicts itself, and the message for it, if any."""
+    limit = Fraction(1, 2)
+    for visit, seen in [("before", before), ("after", after)]:
+        for place in PLACES:
+            port, starboard = seen[f"{place}_port_m"], seen[f"{place}_starboard_m"]
+            if abs(port - starboard) > limit:
+                return f"{place} apart {visit}", (
+                    f'survey.csv: the "{visit}" readings at the {place} are {plain(port)} m '
+                    f"to port and {plain(starboard)} m to starboard, "
+                    f"but may differ by at most {plain(limit)} m. Check them both"
+                )
+
+
 def write_csv(name, header, rows):
     def text(cell):
         return cell if isinstance(cell, str) else f"{float(cell):.6f}"
@@ -121,6 +139,11 @@ def check(vessel, table, before, after):
     write_csv("survey.csv", "item,before,after", [(i, before[i], after[i]) for i in before])
     command = [os.environ["PROGRAM"], "vessel.csv", "table.csv", "survey.csv"]
     run = subprocess.run(command, capture_output=True, text=True)
+
+    if found := contradiction(before, after):
+        ending, message = found
+        assert (run.returncode, run.stdout, run.stderr) == (2, "", f"draft-survey: {message}\n"), run
+        return ending
 
     weighings = []
     for visit, seen in [("before", before), ("after", after)]:
@@ -206,15 +229,15 @@ def random_visit(table):
 
 
 endings = collections.Counter()
-for _ in range(800):
+for _ in range(1000):
     table = random_table(rng.randint(2, 9))
     weights = rng.choice([(1, 6), (1, 4), (3, 14), ("0.125", "0.75"), (0, 1), (2, 3)])
     vessel = vessel_of(between(20, 120, 2), *weights, rng.choice(["1", "1.025"]))
     endings[check(vessel, table, random_visit(table), random_visit(table))] += 1
 
 # Each visit can pass either end of the table in two ways or have too much in its tanks, and a
-# cargo can go in or out.
-assert len(endings) == 12 and min(endings.values()) >= 5, f"some ending was hardly tried: {endings}"
+# cargo can go in or out. Any of the six pairs can be too far apart.
+assert len(endings) == 18 and min(endings.values()) >= 5, f"some ending was hardly tried: {endings}"
 
 # Every number is at the end of its range.
 half = Fraction(1, 2)
