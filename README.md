@@ -28,7 +28,7 @@ Lengths are in metres, weights in tonnes, and densities in tonnes per cubic metr
 ## The files
 All three are CSV with a header row. To start, copy those in [example/](example).
 
-**VESSEL** has the columns `item,value`, and these four rows:
+**VESSEL** has the columns `item,value`, and these rows, of which only the last may be left out:
 
 | Item | Meaning |
 |-|-|
@@ -36,6 +36,7 @@ All three are CSV with a header row. To start, copy those in [example/](example)
 | `end_weight` | How much the bow and the stern each count in the mean draft. |
 | `middle_weight` | How much the middle counts, which has to be more. 1 and 6 give the usual quarter mean. |
 | `table_density_t_m3` | The density of the water that the table was made for. |
+| `max_side_difference_m` | How far apart port and starboard may be, from 0 to 1,000 m. Without this row, it's 0.5 m. |
 
 **TABLE** has the columns `draft_m,displacement_t,tonnes_per_cm,lcf_aft_m`. It needs two rows or
 more, with both draft and displacement rising. `tonnes_per_cm` is the weight that sinks the hull one
@@ -50,6 +51,13 @@ more centimetre (TPC). Other columns are ignored.
 | `stern_port_m`, `stern_starboard_m` | The drafts at the stern. |
 | `density_t_m3` | The measured density of the water. |
 | `ballast_t`, `fuel_t` | What's on board. Write 0 if there's none. |
+
+## Files that contradict themselves
+These are mistakes in a file, so the exit code is 2 and there's no report.
+
+**Port and starboard may differ by at most 0.5 m,** at the bow, the middle and the stern, at either
+visit. Exactly 0.5 m is accepted. If the barge really lists more, give a higher
+`max_side_difference_m` in the vessel file. A lower one catches smaller slips.
 
 ## The calculation
 Steps 1 to 5 are done for each of the two visits.

@@ -71,7 +71,9 @@ fn Damage.spoil(self, edit grid: Grid, edit rng: Rng) -> Int? {
       return none
     }
     :missing_row => {
-      grid.remove(row)
+      // It's no mistake to leave out the optional item, so its neighbor goes instead.
+      is_optional = grid[row].has("max_side_difference_m")
+      grid.remove(if is_optional { 1 + row % (grid.size - 1) } else { row })
       return none
     }
     :misnamed_row => grid[row][item_column else panic("only a form has items")].add("s")

@@ -19,14 +19,19 @@ pub spec fn Form.is_from(self, file: [u8], item: Str, column: Str) -> Bool {
     and entry == text
 }
 
-// Each item has to be there once, and nothing else may be, since a row that was ignored or
-// defaulted could change the cargo without anyone noticing. Other columns are refused because they
-// would give half of a number such as 1,250 somewhere to go.
-pub fn Form.read(text: Str, items: [Str], value_columns: [Str]) -> Form {
+// Each item has to be there once, unless it's also in `optional` and is left out. Nothing else may
+// be there, since a row that was ignored or defaulted could change the cargo without anyone
+// noticing. Other columns are refused because they would give half of a number such as 1,250
+// somewhere to go.
+pub fn Form.read(text: Str, items: [Str], value_columns: [Str], optional: [Str] = []) -> Form {
   proved require every column in value_columns { column != "" }
   claim if succeeds {
     every item in items {
-      every column in value_columns { result.is_from(text, item, column) }
+      if result.has_row(item) {
+        every column in value_columns { result.is_from(text, item, column) }
+      } else {
+        optional.has(item) and written.has_no_row(text, item)
+      }
     }
   }
 
@@ -72,13 +77,15 @@ pub fn Form.read(text: Str, items: [Str], value_columns: [Str]) -> Form {
     records[item] = record
   }
 
-  missing = items.filter(item => not records.has(item))
+  missing = items.filter(item => not records.has(item) and not optional.has(item))
   if not missing.is_empty() {
     fail Mistake { message: "there's no row for {missing.join(", ")}" }
   }
 
   Form { records }
 }
+
+pub fn Form.has_row(self, item: Str) -> Bool { @records.has(item) }
 
 pub fn Form.cell(self, item: Str, column: Str) -> Cell {
   proved require @has(item, column)

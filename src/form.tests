@@ -29,3 +29,12 @@ test "another column is refused" {
     message: "the first row has to name only item,value",
   }
 }
+
+test "an optional item may be left out, and isn't named as missing" {
+  expect not Form.read("item,value\na,1\n", ["a", "b"], ["value"], ["b"]).has_row("b")
+  expect Form.read("item,value\na,1\nB,\n", ["a", "b"], ["value"], ["b"]).has_row("b")
+  expect Form.read("item,value\n", ["a", "b"], ["value"], ["b"]) fails Mistake {
+    line: none,
+    message: "there's no row for a",
+  }
+}

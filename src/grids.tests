@@ -17,6 +17,7 @@ pub fn of_vessel(vessel: Vessel) -> Grid {
     ["end_weight", "{vessel.weights.ends}"],
     ["middle_weight", "{vessel.weights.middle}"],
     ["table_density_t_m3", "{vessel.table_density}"],
+    ["max_side_difference_m", "{vessel.max_side_difference}"],
   ]
 }
 

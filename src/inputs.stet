@@ -13,7 +13,10 @@ import ./written { entry, is_number }
 // This and is_survey_in spell their items out again, so that a reader can't take a row that has no
 // place in the calculation.
 pub spec fn is_vessel_in(file: [u8], vessel: Vessel) -> Bool {
-  used: [Str] = ["length_between_marks_m", "end_weight", "middle_weight", "table_density_t_m3"]
+  used: [Str] = [
+    "length_between_marks_m", "end_weight", "middle_weight", "table_density_t_m3",
+    "max_side_difference_m",
+  ]
 
   written.has_only(file, used, 2)
     and is_number<Metres>(entry(file, "length_between_marks_m", "value"), vessel.length)
@@ -23,18 +26,33 @@ pub spec fn is_vessel_in(file: [u8], vessel: Vessel) -> Bool {
       entry(file, "table_density_t_m3", "value"),
       vessel.table_density,
     )
+    and if written.has_no_row(file, "max_side_difference_m") {
+      vessel.max_side_difference == 0.5
+    } else {
+      is_number<Metres>(entry(file, "max_side_difference_m", "value"), vessel.max_side_difference)
+    }
 }
+
+const default_max_side_difference: Draft = 0.5
 
 pub fn read_vessel(text: Str) -> Vessel {
   claim if succeeds { is_vessel_in(text, result) }
 
-  items: [Str] = ["length_between_marks_m", "end_weight", "middle_weight", "table_density_t_m3"]
-  form = Form.read(text, items, ["value"])
+  items: [Str] = [
+    "length_between_marks_m", "end_weight", "middle_weight", "table_density_t_m3",
+    "max_side_difference_m",
+  ]
+  form = Form.read(text, items, ["value"], optional: ["max_side_difference_m"])
   length = form.cell("length_between_marks_m", "value").length()
   ends = form.cell("end_weight", "value").weight()
   middle_cell = form.cell("middle_weight", "value")
   middle = middle_cell.weight()
   table_density = form.cell("table_density_t_m3", "value").density()
+  max_side_difference = if form.has_row("max_side_difference_m") {
+    form.cell("max_side_difference_m", "value").draft()
+  } else {
+    default_max_side_difference
+  }
 
   if middle <= ends {
     fail Mistake {
@@ -43,7 +61,7 @@ pub fn read_vessel(text: Str) -> Vessel {
     }
   }
 
-  Vessel { length, weights: Weights { ends, middle }, table_density }
+  Vessel { length, weights: Weights { ends, middle }, table_density, max_side_difference }
 }
 
 const survey_items: [Str] = [
@@ -75,8 +93,6 @@ spec fn is_condition_in(file: [u8], column: [u8], condition: Condition) -> Bool 
     and is_number<Tonnes>(entry(file, "ballast_t", column), condition.ballast)
     and is_number<Tonnes>(entry(file, "fuel_t", column), condition.fuel)
 }
-
-pub const default_max_side_difference: Draft = 0.5
 
 pub fn read_survey(text: Str, max_side_difference: Draft) -> Survey {
   claim if succeeds { is_survey_in(text, result) }
@@ -138,7 +154,8 @@ fn check_pair(pair: Pair, place: Str, visit: Visit, limit: Draft) {
     fail Mistake {
       message: "the \"{visit.name}\" readings at the {place} are {plain(pair.port_side)} m to port "
         + "and {plain(pair.starboard_side)} m to starboard, but may differ by at most "
-        + "{plain(limit)} m. Check them both",
+        + "{plain(limit)} m. Check them both. If the barge really lists that much, "
+        + "max_side_difference_m in the vessel file sets the limit",
     }
   }
 }

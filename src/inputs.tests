@@ -56,6 +56,25 @@ const vessel_text = """
 
 expect read_vessel(vessel_text) == samples.vessel
 
+test "the limit on a pair may be from 0 to 1,000 m" {
+  limit: Draft = each(0, 0.025, 0.7, 1000)
+  expect read_vessel("{vessel_text}\nmax_side_difference_m,{limit}")
+    == Vessel { ..samples.vessel, max_side_difference: limit }
+}
+
+test "a limit that's there but wrong isn't taken as the default" {
+  value = each("", "-0.000001", "1000.000001", "0.5000001", "0.5 m", "0,5")
+  expect read_vessel("{vessel_text}\nmax_side_difference_m,{value}") fails Mistake {
+    line: some(6),
+    ..,
+  }
+
+  expect read_vessel(vessel_text + "\nmax_side_difference_m,0.5".repeat(2)) fails Mistake {
+    line: some(7),
+    ..,
+  }
+}
+
 test "the mean has to favor the middle" {
   expect read_vessel(
     vessel_text.replace("middle_weight,6", "middle_weight,{each(0, 1)}")

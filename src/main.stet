@@ -18,7 +18,8 @@ import ./survey
 // The files are CSV, in metres and tonnes. Trim is positive when the stern is deeper,
 // LCF is positive aft of the middle marks, and cargo is positive when it's loaded.
 data Options {
-  // item,value rows: length_between_marks_m, end_weight, middle_weight, table_density_t_m3
+  // item,value rows: length_between_marks_m, end_weight, middle_weight, table_density_t_m3,
+  // and optionally max_side_difference_m, which is 0.5 if it's left out
   vessel: cli.File,
   table: cli.File,  // the hydrostatic table: draft_m,displacement_t,tonnes_per_cm,lcf_aft_m
   // item,before,after rows: bow_port_m, bow_starboard_m, the same for middle and stern,
@@ -69,9 +70,10 @@ claim before survey.calculate(_, vessel, table) {
   inputs.pivots_between_marks(table, vessel.length)
 }
 
-// No weight is worked out from readings that contradict each other.
-claim before survey.calculate(observed, _, _) {
-  sides_agree(observed.before.readings, 0.5) and sides_agree(observed.after.readings, 0.5)
+// No weight is worked out from readings that are further apart than this vessel's file allows.
+claim before survey.calculate(observed, vessel, _) {
+  sides_agree(observed.before.readings, vessel.max_side_difference)
+    and sides_agree(observed.after.readings, vessel.max_side_difference)
 }
 
 // Nothing is printed that could be copied to a bill, except the report of a calculation that went
@@ -89,8 +91,7 @@ claim never uses Stdout except [io.write_stdout, cli.read, cli.report]
 fn run(options: Options) {
   vessel = read(options.vessel, text => inputs.read_vessel(text))
   table = read(options.table, text => inputs.read_table(text, vessel.length))
-  observed =
-    read(options.survey, text => inputs.read_survey(text, inputs.default_max_side_difference))
+  observed = read(options.survey, text => inputs.read_survey(text, vessel.max_side_difference))
   outcome = survey.calculate(observed, vessel, table) catch stopped {
     fail Failure.stopped(report.explanation(stopped, table))
   }

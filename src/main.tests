@@ -96,7 +96,8 @@ test "a slip in one reading isn't billed as cargo" with scenarios {
     write_file("survey.csv", survey_csv.replace("2.70", "7.20"))
     expect run_tool() == bad_input(
       "survey.csv: the \"after\" readings at the bow are 7.2 m to port and 2.74 m to starboard, "
-        + "but may differ by at most 0.5 m. Check them both"
+        + "but may differ by at most 0.5 m. Check them both. If the barge really lists that much, "
+        + "max_side_difference_m in the vessel file sets the limit"
     )
   })
 }
@@ -115,6 +116,31 @@ test "readings that are exactly 0.5 m apart give the same cargo" with scenarios 
     write_file("survey.csv", survey_csv.replace("2.86", "2.63").replace("2.90", "3.13"))
     stdout = report_txt.replace("2.860", "2.630").replace("2.900", "3.130")
     expect run_tool() == CommandResult { stdout }
+  })
+}
+
+test "the vessel file may raise the limit, for a barge that really lists" with scenarios {
+  with_tool(() => {
+    write_file("survey.csv", survey_csv.replace("2.86", "2.55").replace("2.90", "3.25"))
+    expect run_tool().exit_code == 2
+
+    write_file("vessel.csv", "{vessel_csv}max_side_difference_m,0.7\n")
+    result = run_tool()
+    expect result.exit_code == 0 and result.stdout.ends_with("\nCargo loaded: 2,038.733 t\n")
+  })
+}
+
+test "or it may lower the limit" with scenarios {
+  with_tool(() => {
+    write_file("vessel.csv", "{vessel_csv}max_side_difference_m,0.04\n")
+    expect run_tool() == CommandResult { stdout: report_txt }
+
+    write_file("vessel.csv", "{vessel_csv}max_side_difference_m,0.025\n")
+    expect run_tool() == bad_input(
+      "survey.csv: the \"before\" readings at the middle are 0.62 m to port and 0.65 m to starboard, "
+        + "but may differ by at most 0.025 m. Check them both. If the barge really lists that much, "
+        + "max_side_difference_m in the vessel file sets the limit"
+    )
   })
 }
 

@@ -8,6 +8,7 @@ pub const vessel = Vessel {
   length: 50,
   weights: Weights { ends: 1, middle: 6 },
   table_density: 1.025,
+  max_side_difference: 0.5,
 }
 
 pub fn table() -> Table {

@@ -3,10 +3,16 @@ must not panic
 
 import ./drafts { Means, Readings, Weights, are_means }
 import ./hydrostatics { Lookup, Row, Table, is_lookup }
-import ./units { Density, Length, Metres, Tonnes, TonnesPerCm, is_rounded, rounded }
+import ./units { Density, Draft, Length, Metres, Tonnes, TonnesPerCm, is_rounded, rounded }
 
 // `length` is from the bow marks to the stern marks, with the middle marks halfway along it.
-pub data Vessel { length: Length, weights: Weights, table_density: Density }
+// `max_side_difference` is how far apart a port reading and its starboard one may be.
+pub data Vessel {
+  length: Length,
+  weights: Weights,
+  table_density: Density,
+  max_side_difference: Draft,
+}
 
 // Steps 1 to 4, which give what the barge would weigh in the table's water.
 pub data Flotation {

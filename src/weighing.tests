@@ -1,5 +1,4 @@
 import ./samples { upright }
-import ./units { Draft }
 
 fn weigh_sample(readings: Readings, density: Density = 1.025) -> Weighing {
   weigh(readings, density, samples.vessel, samples.table())

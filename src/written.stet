@@ -45,6 +45,10 @@ pub spec fn has_only(file: [u8], known: [Str], width: Int) -> Bool {
   }
 }
 
+pub spec fn has_no_row(file: [u8], item: [u8]) -> Bool {
+  every given in items(file) { given != item }
+}
+
 // A form's text for `item` under `column`. There's none unless just one row is for that item.
 pub spec fn entry(file: [u8], item: [u8], column: [u8]) -> [u8]? {
   index = try only_index(items(file), item)

@@ -10,6 +10,7 @@ import random
 import subprocess
 from fractions import Fraction
 
+VESSEL_ITEMS = ["length_between_marks_m", "end_weight", "middle_weight", "table_density_t_m3"]
 PLACES = ["bow", "middle", "stern"]
 READINGS = [f"{place}_{side}_m" for place in PLACES for side in ["port", "starboard"]]
 ROW_LABELS = ["Draft (m)", "Displacement (t)", "Tonnes per cm", "LCF (m, + aft of middle)"]
@@ -38,7 +39,7 @@ def plain(number):
 def weigh(vessel, table, seen):
     """Returns a visit's displacement and its column of the report. Each line of that is a label and
     a figure, or else just words."""
-    length, ends, middle_weight, table_density = vessel.values()
+    length, ends, middle_weight, table_density = (vessel[item] for item in VESSEL_ITEMS)
     first, last = table[0], table[-1]
     column, means = [("1. Mean of each pair Before After",)], []
     for place in PLACES:
@@ -103,9 +104,9 @@ def weigh(vessel, table, seen):
     ]
 
 
-def contradiction(before, after):
+def contradiction(vessel, before, after):
     """Returns the first way in which a file contradicts itself, and the message for it, if any."""
-    limit = Fraction(1, 2)
+    limit = vessel.get("max_side_difference_m", Fraction(1, 2))
     for visit, seen in [("before", before), ("after", after)]:
         for place in PLACES:
             port, starboard = seen[f"{place}_port_m"], seen[f"{place}_starboard_m"]
@@ -113,7 +114,9 @@ def contradiction(before, after):
                 return f"{place} apart {visit}", (
                     f'survey.csv: the "{visit}" readings at the {place} are {plain(port)} m '
                     f"to port and {plain(starboard)} m to starboard, "
-                    f"but may differ by at most {plain(limit)} m. Check them both"
+                    f"but may differ by at most {plain(limit)} m. Check them both. "
+                    "If the barge really lists that much, "
+                    "max_side_difference_m in the vessel file sets the limit"
                 )
 
 
@@ -140,7 +143,7 @@ def check(vessel, table, before, after):
     command = [os.environ["PROGRAM"], "vessel.csv", "table.csv", "survey.csv"]
     run = subprocess.run(command, capture_output=True, text=True)
 
-    if found := contradiction(before, after):
+    if found := contradiction(vessel, before, after):
         ending, message = found
         assert (run.returncode, run.stdout, run.stderr) == (2, "", f"draft-survey: {message}\n"), run
         return ending
@@ -198,8 +201,7 @@ def between(low, high, places):
 
 
 def vessel_of(*values):
-    items = ["length_between_marks_m", "end_weight", "middle_weight", "table_density_t_m3"]
-    return dict(zip(items, map(Fraction, values)))
+    return dict(zip(VESSEL_ITEMS, map(Fraction, values)))
 
 
 def visit_of(*values):
@@ -233,6 +235,8 @@ for _ in range(1000):
     table = random_table(rng.randint(2, 9))
     weights = rng.choice([(1, 6), (1, 4), (3, 14), ("0.125", "0.75"), (0, 1), (2, 3)])
     vessel = vessel_of(between(20, 120, 2), *weights, rng.choice(["1", "1.025"]))
+    if rng.random() < 0.3:
+        vessel["max_side_difference_m"] = between(0.3, 0.9, 2)
     endings[check(vessel, table, random_visit(table), random_visit(table))] += 1
 
 # Each visit can pass either end of the table in two ways or have too much in its tanks, and a
@@ -248,6 +252,9 @@ assert check(vessel, extreme, empty, full) == "overfull before"
 assert check(vessel, extreme, visit_of(*[0] * 6, half, 0, 0), full) == "loaded"
 assert check(vessel, extreme, full, visit_of(*[500] * 6, 2, 10**7, 10**7)) == "discharged"
 assert check(vessel, extreme, empty, visit_of(0, 0, *[1000] * 4, 2, 0, 0)) == "too heavy after"
+listing = visit_of(*[0, 1000] * 3, 2, 0, 0)
+assert check(vessel | {"max_side_difference_m": 1000}, extreme, listing, full) == "loaded"
+assert check(vessel | {"max_side_difference_m": 0}, extreme, full, listing) == "bow apart after"
 
 # A table has no limit on its rows. This one has a row for each millimetre of 100 m.
 long = [[Fraction(mm, 1000), Fraction(mm), 10, 1] for mm in range(100_001)]
