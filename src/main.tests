@@ -144,6 +144,50 @@ test "or it may lower the limit" with scenarios {
   })
 }
 
+test "tonnes per metre aren't taken as tonnes per cm" with scenarios {
+  with_tool(() => {
+    table = """
+      draft_m,displacement_t,tonnes_per_cm,lcf_aft_m
+      0.50,415.5,842,0.69
+      1.00,842.0,864,0.48
+      1.50,1279.5,886,0.27
+      2.00,1728.0,908,0.06
+      2.50,2187.5,930,-0.15
+      3.00,2658.0,952,-0.36
+      3.50,3139.5,974,-0.57
+      """
+    write_file("table.csv", table)
+    result = run_tool()
+    expect result.exit_code == 2 and result.stdout == ""
+  })
+}
+
+test "a slip in a displacement isn't billed as cargo" with scenarios {
+  with_tool(() => {
+    write_file("table.csv", table_csv.replace("2187.5", "2587.5"))
+    result = run_tool()
+    expect result.exit_code == 2 and result.stdout == ""
+  })
+}
+
+test "a decimal comma can't shift a row that lacks an ignored cell" with scenarios {
+  with_tool(() => {
+    table = """
+      draft_m,displacement_t,tonnes_per_cm,lcf_aft_m,kb_m
+      0.50,415.5,8.42,0.69,0.25
+      1.00,842.0,8.64,0.48,0.51
+      1.50,1279.5,8.86,0.27,0.76
+      2.00,1728.0,9.08,0.06,1.02
+      2.50,2187.5,9.30,-0.15,1.27
+      3.00,2658,5,9.52,-0.36
+      3.50,3139.5,9.74,-0.57,1.79
+      """
+    write_file("table.csv", table)
+    result = run_tool()
+    expect result.exit_code == 2 and result.stdout == ""
+  })
+}
+
 test "a mistake is reported with its file and line" with scenarios {
   with_tool(() => {
     write_file("survey.csv", survey_csv.replace("1.014", "1014"))
