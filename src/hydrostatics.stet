@@ -17,8 +17,30 @@ spec fn is_table(rows: [Row]) -> Bool {
   }
 }
 
+// Says that `immersion` is from two thirds of the slope between two rows to one and a half times
+// it. The slope is the fraction tonnes / centimetres, and its scale comes from the units
+// themselves.
+spec fn is_near_slope(immersion: Immersion, shallower: Row, deeper: Row) -> Bool {
+  centimetre: Metres = 0.01
+  tonnes = (deeper.displacement.units - shallower.displacement.units) * centimetre.units
+    * TonnesPerCm(1).units
+  centimetres = (deeper.draft.units - shallower.draft.units) * Tonnes(1).units
+
+  2 * tonnes <= 3 * immersion.units * centimetres
+    and 2 * immersion.units * centimetres <= 3 * tonnes
+}
+
+// Says that each two neighboring rows both have a tonnes per cm that's near the slope between them.
+spec fn agrees_with_slopes(rows: [Row]) -> Bool {
+  every i in 1..rows.size {
+    is_near_slope(rows[i - 1].immersion, rows[i - 1], rows[i])
+      and is_near_slope(rows[i].immersion, rows[i - 1], rows[i])
+  }
+}
+
 pub type Table { pub readonly rows: List<Row> }
   claim is_table(@rows)
+  claim agrees_with_slopes(@rows)
 
 pub type TableError = too_few_rows | out_of_order(index: Size)
 
@@ -74,6 +96,11 @@ pub fn Table.look_up(self, draft: Draft) -> Lookup? {
   // The weight is never one that lies beyond the rows that it came from.
   claim if result is some(lookup) {
     lookup.shallower.displacement <= lookup.found.displacement <= lookup.deeper.displacement
+  }
+
+  // The trim correction never gets a tonnes per cm that those rows' own weights contradict.
+  claim if result is some(lookup) {
+    is_near_slope(lookup.found.immersion, lookup.shallower, lookup.deeper)
   }
 
   if draft < @first().draft { return none }
