@@ -1,9 +1,7 @@
 # Notes
 
 ## Open questions about the spec
-- **Should unlikely figures be refused, and past what limit?** The spec gives none, so these are
-  accepted: a `tonnes_per_cm` that's far from
-  the table's own slope, as when it's per metre or a decimal comma has shifted its row.
+There are none.
 
 ## Rules that must always hold
 1. I'm never given a weight from outside the table. The calculation stops, and tells me why.
@@ -14,7 +12,9 @@
 5. The trim correction goes the right way: it adds weight when the pivot is toward the deeper end.
 6. Ballast water and fuel are never billed as cargo, and the cargo never outweighs the barge.
 7. A missing, repeated or unreadable input is never guessed at.
-8. I'm never given a weight when a pair of readings is further apart than the limit.
+8. I'm never given a weight when a pair of readings is further apart than the limit, or when the
+   table's tonnes per cm and its slope disagree by more than is allowed.
+9. Those two limits only refuse. Files within both get the answer that they would with no limits.
 
 ## Other rules that a user would notice
 - Ballast and fuel that outweigh the barge are refused, and not reported with a warning.
@@ -30,6 +30,8 @@
 - The first mistake in the files stops the run. They're read in the order vessel, table, survey.
 - Port and starboard are compared once the survey file has no other mistake, and ahead of any lookup.
   The first pair at fault is named: before, then after, and within a visit bow, middle, stern.
+- A table's slopes are checked once it has no other mistake. The first pair of rows at fault is named,
+  by the line of the row whose tonnes per cm is out, or of the shallower one if both are.
 - A number with more places than are kept is refused and not rounded. Densities and weighting
   factors may have 6, and zeros at the end don't count. Numbers have no commas or units. They may be
   written as `12`, `12.`, `.5`, `+0.5` or `1.25e1`.

@@ -59,6 +59,17 @@ These are mistakes in a file, so the exit code is 2 and there's no report.
 visit. Exactly 0.5 m is accepted. If the barge really lists more, give a higher
 `max_side_difference_m` in the vessel file. A lower one catches smaller slips.
 
+**A table's `tonnes_per_cm` has to agree with its slope.** The slope between two neighboring rows is
+their rise in displacement divided by their rise in draft in centimetres, unrounded. Both rows'
+`tonnes_per_cm` have to be from two thirds of that to one and a half times it, ends included, even if
+the survey doesn't use those rows. The slip may be in either row, so check both against the original.
+
+A true table can be refused too, and this limit can't be changed. Don't alter a figure to fit:
+- Near the keel, the hull widens quickly. Leave out the row at the keel, and any others that are
+  refused and are shallower than the survey needs.
+- If the hull's shape changes a lot between two rows, add the rows between them from a fuller table.
+- If rows are so close that the rounding of their displacements upsets the slope, keep fewer of them.
+
 ## The calculation
 Steps 1 to 5 are done for each of the two visits.
 

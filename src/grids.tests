@@ -4,7 +4,7 @@
 import random { Rng }
 import ./hydrostatics { Row }
 import ./survey { Condition, Survey }
-import ./units { Immersion, Length, Metres, Position, Tonnes }
+import ./units { Immersion, Length, Metres, Position, Tonnes, TonnesPerCm }
 import ./weighing { Vessel }
 
 // A file's cells, with the header first.
@@ -52,19 +52,26 @@ pub fn of_table(rows: [Row]) -> Grid {
   grid
 }
 
-// How far a row of a table is above the one before it, and its other two columns.
-pub data Rise { millimetres: u8, tonnes: u16, immersion: Immersion, pivot: Position }
+// How far it is from a row of a table to the next one, and that row's other two columns.
+pub data Rise { decimetres: Decimetres, immersion: Immersion, pivot: Position }
+
+// With more, the heaviest table would be out of range.
+pub type Decimetres = Int where 1 <= it <= 9
 pub type Rises = List<Rise> where 2 <= it.size <= 12
 
-// The rows of a valid table, for a vessel of this length.
+// The rows of a valid table, for a vessel of this length. The slope below each row is about its own
+// tonnes per cm, and the next row's is within a quarter of that.
 pub fn rising_rows(rises: Rises, length: Length) -> List<Row> {
   var rows = List<Row>(), draft = Metres(0), displacement = Tonnes(0)
+  var immersion = TonnesPerCm(rises[0].immersion)
   reach = Metres(length).div(2, :down)
   for rise in rises {
     pivot = Metres(rise.pivot).clamp(-reach, reach)
-    rows.push(Row { draft, displacement, immersion: rise.immersion, pivot })
-    draft += Metres.units(1000 * Int(rise.millimetres) + 1)
-    displacement += Tonnes.units(1000 * Int(rise.tonnes) + 1)
+    quarter = immersion.div(4, :down)
+    immersion = TonnesPerCm(rise.immersion).clamp(immersion - quarter, immersion + quarter)
+    rows.push(Row { draft, displacement, immersion, pivot })
+    draft += Metres.units(100_000 * rise.decimetres + 1)
+    displacement += Tonnes.units(immersion.units * rise.decimetres)
   }
 
   rows

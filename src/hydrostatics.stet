@@ -42,10 +42,14 @@ pub type Table { pub readonly rows: List<Row> }
   claim is_table(@rows)
   claim agrees_with_slopes(@rows)
 
-pub type TableError = too_few_rows | out_of_order(index: Size)
+pub type TableError = too_few_rows | out_of_order(index: Size) | off_slope(OffSlope)
+
+// The row at `index` is one of these two, and its `immersion` is too far from the slope between
+// them.
+pub data OffSlope { index: Size, immersion: Immersion, shallower: Row, deeper: Row }
 
 pub fn Table.new(take rows: List<Row>) -> Table {
-  claim succeeds == is_table(old rows)
+  claim succeeds == (is_table(old rows) and agrees_with_slopes(old rows))
   claim if succeeds { result.rows == old rows }
 
   if rows.size < 2 { fail TableError.too_few_rows }
@@ -56,7 +60,23 @@ pub fn Table.new(take rows: List<Row>) -> Table {
     }
   }
 
+  // A row that's out of order is reported first, wherever it is.
+  for index in 1..rows.size {
+    (shallower, deeper) = (rows[index - 1], rows[index])
+    check_slope(index - 1, shallower.immersion, shallower, deeper)
+    check_slope(index, deeper.immersion, shallower, deeper)
+  }
+
   Table { rows }
+}
+
+fn check_slope(index: Size, immersion: Immersion, shallower: Row, deeper: Row) {
+  // Both are in hundred-millionths of a tonne, so nothing is rounded.
+  rise = (deeper.displacement - shallower.displacement).units * 100_000
+  predicted_rise = immersion.units * (deeper.draft - shallower.draft).units
+  if 3 * predicted_rise < 2 * rise or 2 * predicted_rise > 3 * rise {
+    fail TableError.off_slope(OffSlope { index, immersion, shallower, deeper })
+  }
 }
 
 pub fn Table.first(self) -> Row { @rows[0] }

@@ -35,3 +35,23 @@ test "a table needs two rows, with rising drafts and displacements" {
   expect Table.new([light, Row { ..half, draft: light.draft }]) fails :out_of_order(1)
   expect Table.new([light, Row { ..half, displacement: 400 }]) fails :out_of_order(1)
 }
+
+test "the slope isn't rounded before it's compared" {
+  // It's a third of a tonne per cm, which would round down to 0.3333.
+  shallower = Row { draft: 1, displacement: 100, immersion: 0.2223, pivot: 0 }
+  deeper = Row { draft: 1.03, displacement: 101, immersion: 0.5, pivot: 0 }
+  expect Table.new([shallower, deeper]) succeeds
+  expect Table.new([Row { ..shallower, immersion: 0.2222 }, deeper]) fails :off_slope(_)
+}
+
+test "the first pair at fault is named, and its shallower row if both are out" {
+  // 6 t per cm is near the slope of 8.9 above this row, but not the 9.5 below it.
+  low_half = Row { ..half, immersion: 6 }
+  high_full = Row { ..full, immersion: 20 }
+  expect Table.new([light, low_half, high_full]) fails :off_slope(fault)
+    and fault == OffSlope { index: 1, immersion: 6, shallower: low_half, deeper: high_full }
+
+  high_half = Row { ..half, immersion: 20 }
+  expect Table.new([light, high_half, high_full]) fails :off_slope(earlier)
+    and earlier == OffSlope { index: 1, immersion: 20, shallower: light, deeper: high_half }
+}

@@ -3,7 +3,7 @@ must not panic
 
 import ./drafts { Factor, Pair, Readings, Weights, sides_agree }
 import ./form { Form }
-import ./hydrostatics { Row, Table }
+import ./hydrostatics { OffSlope, Row, Table }
 import ./sheet { Mistake, Record }
 import ./survey { Condition, Survey, Visit }
 import ./units { Draft, Length, Metres, Tonnes, TonnesPerCm, TonnesPerCubicMetre }
@@ -199,8 +199,20 @@ pub fn read_table(text: Str, length: Length) -> Table {
         line: records[index].line,
         message: "draft_m and displacement_t both have to be greater than in the row above",
       }
+      :off_slope(fault) => Mistake {
+        line: records[fault.index].line,
+        message: explain_slope(fault),
+      }
     }
   }
+}
+
+fn explain_slope(fault: OffSlope) -> Text {
+  OffSlope { immersion, shallower, deeper, .. } = fault
+  "tonnes_per_cm is {plain(immersion)}, but has to be from two thirds to one and a half times the "
+    + "rise in displacement per cm, between {plain(shallower.displacement)} t at "
+    + "{plain(shallower.draft)} m and {plain(deeper.displacement)} t at {plain(deeper.draft)} m. "
+    + "Check both rows"
 }
 
 fn read_row(record: Record, length: Length) -> Row {

@@ -38,6 +38,15 @@ test "a row that's out of order is refused by its line" {
   }
 }
 
+test "a row that's off its slope is refused by its line, once there's no other mistake" {
+  text = "{table_header}1,100,1,0\n\n2,200,9,0\n"
+  expect read_table(text, 50) fails Mistake { line: some(4), .. }
+  expect read_table(text + each("3,200,1,0", "3,300,1,26", "3,300,x,0"), 50) fails Mistake {
+    line: some(5),
+    ..,
+  }
+}
+
 test "the pivot has to be between the bow and stern marks" {
   expect read_table("{table_header}1,100,1,-25\n2,200,1,25\n", 50).rows.size == 2
   expect read_table(

@@ -32,6 +32,13 @@ fn bad_input(message: Str) -> CommandResult {
   CommandResult { exit_code: 2, stderr: "draft-survey: {message}\n" }
 }
 
+fn off_slope(line: Int, tonnes_per_cm: Str, rows: Str) -> CommandResult {
+  bad_input(
+    "table.csv, line {line}: tonnes_per_cm is {tonnes_per_cm}, but has to be from two thirds to one "
+      + "and a half times the rise in displacement per cm, between {rows}. Check both rows"
+  )
+}
+
 test "the example gives its report" with scenarios {
   with_tool(() => { expect run_tool() == CommandResult { stdout: report_txt } })
 }
@@ -157,16 +164,14 @@ test "tonnes per metre aren't taken as tonnes per cm" with scenarios {
       3.50,3139.5,974,-0.57
       """
     write_file("table.csv", table)
-    result = run_tool()
-    expect result.exit_code == 2 and result.stdout == ""
+    expect run_tool() == off_slope(2, "842", "415.5 t at 0.5 m and 842 t at 1 m")
   })
 }
 
 test "a slip in a displacement isn't billed as cargo" with scenarios {
   with_tool(() => {
     write_file("table.csv", table_csv.replace("2187.5", "2587.5"))
-    result = run_tool()
-    expect result.exit_code == 2 and result.stdout == ""
+    expect run_tool() == off_slope(5, "9.08", "1728 t at 2 m and 2587.5 t at 2.5 m")
   })
 }
 
@@ -183,8 +188,30 @@ test "a decimal comma can't shift a row that lacks an ignored cell" with scenari
       3.50,3139.5,9.74,-0.57,1.79
       """
     write_file("table.csv", table)
+    expect run_tool() == off_slope(7, "5", "2187.5 t at 2.5 m and 2658 t at 3 m")
+  })
+}
+
+test "tonnes per cm may be just two thirds of the slope, or one and a half times it"
+    with scenarios {
+  with_tool(() => {
+    table = "draft_m,displacement_t,tonnes_per_cm,lcf_aft_m\n0.5,400,6,0.69\n3.5,3100,13.5,-0.57\n"
+    write_file("table.csv", table)
     result = run_tool()
-    expect result.exit_code == 2 and result.stdout == ""
+    expect result.exit_code == 0 and result.stdout.ends_with("\nCargo loaded: 2,031.147 t\n")
+
+    write_file("table.csv", table.replace("13.5", "13.5001"))
+    expect run_tool() == off_slope(3, "13.5001", "400 t at 0.5 m and 3100 t at 3.5 m")
+
+    write_file("table.csv", table.replace(",6,", ",5.9999,"))
+    expect run_tool() == off_slope(2, "5.9999", "400 t at 0.5 m and 3100 t at 3.5 m")
+  })
+}
+
+test "a row at the keel is checked too, though the survey doesn't use it" with scenarios {
+  with_tool(() => {
+    write_file("table.csv", table_csv.replace("lcf_aft_m\n", "lcf_aft_m\n0,0,0.5,0\n"))
+    expect run_tool() == off_slope(2, "0.5", "0 t at 0 m and 415.5 t at 0.5 m")
   })
 }
 

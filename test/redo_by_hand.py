@@ -104,8 +104,19 @@ def weigh(vessel, table, seen):
     ]
 
 
-def contradiction(vessel, before, after):
+def contradiction(vessel, table, before, after):
     """Returns the first way in which a file contradicts itself, and the message for it, if any."""
+    for line, (low, high) in enumerate(zip(table, table[1:]), start=2):
+        slope = Fraction(high[1] - low[1]) / ((high[0] - low[0]) * 100)
+        for which, row_line, row in [("shallower", line, low), ("deeper", line + 1, high)]:
+            if not slope * 2 / 3 <= row[2] <= slope * 3 / 2:
+                return f"{which} row {'under' if row[2] < slope else 'over'} its slope", (
+                    f"table.csv, line {row_line}: tonnes_per_cm is {plain(row[2])}, but has to be "
+                    "from two thirds to one and a half times the rise in displacement per cm, "
+                    f"between {plain(low[1])} t at {plain(low[0])} m "
+                    f"and {plain(high[1])} t at {plain(high[0])} m. Check both rows"
+                )
+
     limit = vessel.get("max_side_difference_m", Fraction(1, 2))
     for visit, seen in [("before", before), ("after", after)]:
         for place in PLACES:
@@ -143,7 +154,7 @@ def check(vessel, table, before, after):
     command = [os.environ["PROGRAM"], "vessel.csv", "table.csv", "survey.csv"]
     run = subprocess.run(command, capture_output=True, text=True)
 
-    if found := contradiction(vessel, before, after):
+    if found := contradiction(vessel, table, before, after):
         ending, message = found
         assert (run.returncode, run.stdout, run.stderr) == (2, "", f"draft-survey: {message}\n"), run
         return ending
@@ -211,9 +222,13 @@ def visit_of(*values):
 def random_table(size):
     table, draft, displacement = [], Fraction(1, 2), Fraction(300)
     for _ in range(size):
-        table.append([draft, displacement, between(5, 12, 2), between(-9, 9, 3)])
-        draft += between(0.1, 1, 2)
-        displacement += between(50, 900, 1)
+        # Most rows agree with their slopes, and a few have a figure that may not.
+        tonnes_per_cm = between(1, 20, 4) if rng.random() < 0.02 else between(7, 11, 2)
+        table.append([draft, displacement, tonnes_per_cm, between(-9, 9, 3)])
+        centimetres = rng.randint(10, 100)
+        draft += Fraction(centimetres, 100)
+        rise = centimetres * between(7.4, 10.5, 2)
+        displacement += between(50, 900, 1) if rng.random() < 0.02 else rise
     return table
 
 
@@ -231,7 +246,7 @@ def random_visit(table):
 
 
 endings = collections.Counter()
-for _ in range(1000):
+for _ in range(1200):
     table = random_table(rng.randint(2, 9))
     weights = rng.choice([(1, 6), (1, 4), (3, 14), ("0.125", "0.75"), (0, 1), (2, 3)])
     vessel = vessel_of(between(20, 120, 2), *weights, rng.choice(["1", "1.025"]))
@@ -240,12 +255,13 @@ for _ in range(1000):
     endings[check(vessel, table, random_visit(table), random_visit(table))] += 1
 
 # Each visit can pass either end of the table in two ways or have too much in its tanks, and a
-# cargo can go in or out. Any of the six pairs can be too far apart.
-assert len(endings) == 18 and min(endings.values()) >= 5, f"some ending was hardly tried: {endings}"
+# cargo can go in or out. Any of the six pairs can be too far apart, and either of two rows can
+# be under or over their slope.
+assert len(endings) == 22 and min(endings.values()) >= 5, f"some ending was hardly tried: {endings}"
 
 # Every number is at the end of its range.
 half = Fraction(1, 2)
-extreme = [[Fraction(0), 0, 10_000, half], [Fraction(1000), 10**7, 10_000, half]]
+extreme = [[Fraction(0), 0, 150, half], [Fraction(1000), 10**7, 150, half]]
 vessel = vessel_of(1, "999.999999", 1000, half)
 empty, full = visit_of(*[0] * 6, half, 10**7, 10**7), visit_of(*[1000] * 6, 2, 0, 0)
 assert check(vessel, extreme, empty, full) == "overfull before"
@@ -256,7 +272,18 @@ listing = visit_of(*[0, 1000] * 3, 2, 0, 0)
 assert check(vessel | {"max_side_difference_m": 1000}, extreme, listing, full) == "loaded"
 assert check(vessel | {"max_side_difference_m": 0}, extreme, full, listing) == "bow apart after"
 
+# The most tonnes per cm only agrees with a table that's shorter.
+assert check(vessel, [[*row[:2], 10_000, half] for row in extreme], empty, full) == (
+    "shallower row over its slope"
+)
+steep = [[Fraction(990), 0, 10_000, half], [Fraction(1000), 10**7, 10_000, half]]
+assert check(vessel, steep, visit_of(*[990] * 6, half, 0, 0), full) == "loaded"
+steep = [[Fraction(660), 0, 10_000, half], [Fraction(670), 10**7, 10_000, half]]
+assert check(vessel, steep, visit_of(0, 0, *[1000] * 4, 2, 0, 0), full) == "too heavy before"
+
 # A table has no limit on its rows. This one has a row for each millimetre of 100 m.
 long = [[Fraction(mm, 1000), Fraction(mm), 10, 1] for mm in range(100_001)]
 vessel = vessel_of(50, 1, 6, 1)
 assert check(vessel, long, visit_of(*[1] * 6, 1, 0, 0), visit_of(*[100] * 6, 1, 0, 0)) == "loaded"
+long[-1][2] = 16
+assert check(vessel, long, full, full) == "deeper row over its slope"
