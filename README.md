@@ -70,6 +70,9 @@ A true table can be refused too, and this limit can't be changed. Don't alter a 
 - If the hull's shape changes a lot between two rows, add the rows between them from a fuller table.
 - If rows are so close that the rounding of their displacements upsets the slope, keep fewer of them.
 
+**Smaller slips still pass,** and can still be costly. In the example, 2.68 typed for the reading
+2.86 takes 63 t off the cargo, and 2685.0 for the displacement 2658.0 adds 20 t.
+
 ## The calculation
 Steps 1 to 5 are done for each of the two visits.
 
@@ -91,9 +94,17 @@ and tonnes to 3. Later steps use the figure as it's printed, so any line can be 
 **Reading,** for any text that's accepted. src/written.stet says what a file's cells are.
 - Each number is exactly the one in its cell: under the only column with that name, in a row that's as
   wide as the header, and in the vessel and survey files, in the only row for its item. So nothing
-  that's missing, repeated or unreadable is guessed at.
+  that's missing, repeated or unreadable is guessed at. The one default is `max_side_difference_m`,
+  which is taken as 0.5 m only if the vessel file has no row for it.
 - The table is its file's rows, all of them and in order, with drafts and displacements rising and
   each LCF between the marks. The other two files have no unknown row or column.
+
+**The two limits.**
+- The calculation is never given a pair of readings that's further apart than this vessel's limit.
+- Every table's tonnes per cm agrees with its slopes, and so does the one that's interpolated for the
+  trim correction.
+- Each of the two checks accepts all that's within its limit, ends included. That the rest of the
+  reader then accepts the file is only tested.
 
 **The calculation,** for all numbers in the accepted ranges.
 - It's given the numbers that were read from the three files that the command line names.
@@ -128,14 +139,16 @@ are. No rule is left to a check at run time.
 - **What's said about a mistake.** The same tests make 14 kinds of mistake at random places, and expect
   a refusal that names the right line. The wording, the exit code 2 and the ends of each number's
   range rest on fixed examples.
+- **Which pair of readings or rows is named,** and in what words. test/redo_by_hand.py works that
+  out from the rules above. Fixed examples show that a file's other mistakes come first.
 - **The other lines of the report, and the explanations.** The function that writes a figure is proved
-  to be exact, but not which figure goes beside which label. test/redo_by_hand.py redoes 800 random
+  to be exact, but not which figure goes beside which label. test/redo_by_hand.py redoes 1,200 random
   surveys in exact fractions, and compares every word and figure that's printed. The spacing is only
   compared with fixed examples.
 - **The order of the three files on the command line.**
 
 ### Neither
-Most mistakes that leave a valid file go unnoticed. Examples are a mistyped reading, a reversed LCF,
-tonnes per metre in place of tonnes per cm, a file that's cut off inside its last number, and a
-table's row that both lacks an ignored column's cell and has a decimal comma. Check the report's
-inputs against your own records.
+Most mistakes that leave a valid file go unnoticed. Examples are a slip that stays within the two
+limits, the same slip on both sides of a pair, a reversed LCF, and a file that's cut off inside its
+last number. A decimal comma in a table's row that lacks an ignored cell is only caught if the
+shifted figures break a limit. Check the report's inputs against your own records.
