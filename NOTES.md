@@ -7,38 +7,53 @@ There are none.
 1. I'm never given a weight from outside the table. The calculation stops, and tells me why.
 2. If the files have no mistake, a survey whose mean drafts and trim-corrected weights are inside the
    table is never refused, even on its first or last row, unless its ballast and fuel outweigh the barge.
-3. The corrections run in order: pair means, weighted mean, interpolation, trim, density.
+3. The corrections run in order: pair means, marks to perpendiculars, weighted mean, interpolation,
+   the two for trim, density.
 4. Every figure is shown, and I can redo each one by hand from the figures above it.
-5. The trim correction goes the right way: it adds weight when the pivot is toward the deeper end.
+5. The first trim correction goes the right way: it adds weight when the pivot is toward the deeper end.
 6. Ballast water and fuel are never billed as cargo, and the cargo never outweighs the barge.
 7. A missing, repeated or unreadable input is never guessed at.
 8. I'm never given a weight when a pair of readings is further apart than the limit, or when the
    table's tonnes per cm and its slope disagree by more than is allowed.
 9. Those two limits only refuse. Files within both get the answer that they would with no limits.
+10. A hull that isn't bent gets the same three corrected drafts wherever its marks are painted, apart
+    from rounding.
+11. The correction to the perpendiculars and the second trim correction are each made, and shown, only
+    when their own inputs are given. Either can be used without the other.
 
 ## Other rules that a user would notice
 - Ballast and fuel that outweigh the barge are refused, and not reported with a warning.
-- A trim correction that carries the weight past either end of the table is refused, since that's an
-  extrapolated weight too. The density correction isn't held to the table, since it changes the water
-  and not how deep the hull sits.
-- The trim correction's length is the one between the bow and stern marks, with the middle marks
-  halfway. There's no correction from the marks to the perpendiculars.
-- The bow and stern share one weight, so the mean is the draft at the middle marks.
+- Trim corrections that together carry the weight past either end of the table are refused, since
+  that's an extrapolated weight too. The first may go past if the second brings it back. The density
+  correction isn't held to the table, since it changes the water and not how deep the hull sits.
+- Both trim corrections use the length between perpendiculars if the vessel file has it. Otherwise they
+  use the one between the bow and stern marks, with the middle marks halfway.
+- The bow and stern share one weight, so the mean is the draft at midships, or at the middle marks if
+  the vessel file has no perpendiculars.
+- A corrected draft below zero is shown and used, but a reading below zero is still a mistake. A mean
+  draft below zero is outside the table.
 - Only the mean draft is looked up, as rounded and printed. A single reading may be outside the table.
 - If both visits are outside the table, the explanation is about the one before loading. The same
   goes for ballast and fuel, which are only checked once both visits are inside the table.
 - The first mistake in the files stops the run. They're read in the order vessel, table, survey.
 - Port and starboard are compared once the survey file has no other mistake, and ahead of any lookup.
   The first pair at fault is named: before, then after, and within a visit bow, middle, stern.
-- A table's slopes are checked once it has no other mistake. The first pair of rows at fault is named,
-  by the line of the row whose tonnes per cm is out, or of the shallower one if both are.
+- The vessel file's four items for the perpendiculars are checked after its others: that all four are
+  there, then the length, the marks from bow to stern, and last that the two lengths agree. That
+  message has no line, since any of four rows could be the wrong one.
+- A table's slopes are checked once it has no other mistake, which includes being too short for its
+  MTC column. The first pair of rows at fault is named, by the line of the row whose tonnes per cm is
+  out, or of the shallower one if both are.
+- MTC isn't interpolated, and needn't rise from row to row.
 - A number with more places than are kept is refused and not rounded. Densities and weighting
   factors may have 6, and zeros at the end don't count. Numbers have no commas or units. They may be
   written as `12`, `12.`, `.5`, `+0.5` or `1.25e1`.
 - A density has to be from 0.5 to 2, which catches one that's in kg/m3.
-- Each row's LCF has to be between the bow and stern marks.
-- The other ranges only keep the arithmetic from overflowing: drafts 0 to 1,000 m, the length 1 to
-  1,000 m, weights 0 to 10,000,000 t, tonnes per cm above 0 and up to 10,000, and factors 0 to 1,000.
+- Each row's LCF has to be between the perpendiculars, or between the bow and stern marks if the vessel
+  file has no perpendiculars.
+- The other ranges only keep the arithmetic from overflowing: readings and the table's drafts 0 to
+  1,000 m, the length between marks 1 to 1,000 m even with perpendiculars, weights 0 to 10,000,000 t,
+  tonnes per cm above 0 and up to 10,000, and factors 0 to 1,000.
 - The vessel and survey files refuse an unknown item or column, and an empty cell.
 - Columns and items may come in any order and any case. A row with nothing but spaces and commas
   is ignored, even above the header.
