@@ -1,7 +1,8 @@
 // Steps 1 and 2: from six readings to one mean draft.
 must not panic
 
-import ./units { Draft, Metres, is_rounded, rounded }
+import ./perpendiculars { Perpendiculars, Stations, are_corrected, correct }
+import ./units { Depth, Draft, Metres, is_rounded, rounded }
 
 pub data Pair { port_side: Draft, starboard_side: Draft }
 pub data Readings { bow: Pair, middle: Pair, stern: Pair }
@@ -12,7 +13,7 @@ pub type Weight = Factor where 0 <= it <= 1000
 // How much the bow and the stern each count in the mean, and how much the middle does.
 pub data Weights { ends: Weight, middle: Weight } where ends < middle
 
-pub data Means { bow: Draft, middle: Draft, stern: Draft, weighted: Draft }
+pub data Means { stations: Stations, weighted: Depth }
 
 // Says that at no place is either side deeper than the other by more than `limit`.
 pub spec fn sides_agree(readings: Readings, limit: Draft) -> Bool {
@@ -25,15 +26,21 @@ pub spec fn is_pair_mean(mean: Draft, pair: Pair) -> Bool {
   is_rounded(mean.units, pair.port_side.units + pair.starboard_side.units, 2)
 }
 
-pub spec fn are_means(means: Means, readings: Readings, weights: Weights) -> Bool {
-  ends = weights.ends.units
-  middle = weights.middle.units
-  total = ends * means.bow.units + middle * means.middle.units + ends * means.stern.units
+pub spec fn are_means(
+  means: Means,
+  readings: Readings,
+  weights: Weights,
+  perpendiculars: Perpendiculars?,
+) -> Bool {
+  Stations { bow, middle, stern, .. } = means.stations
+  (ends, center) = (weights.ends.units, weights.middle.units)
+  total = ends * bow.draft.units + center * middle.draft.units + ends * stern.draft.units
 
-  is_pair_mean(means.bow, readings.bow)
-    and is_pair_mean(means.middle, readings.middle)
-    and is_pair_mean(means.stern, readings.stern)
-    and is_rounded(means.weighted.units, total, ends + middle + ends)
+  is_pair_mean(bow.mean, readings.bow)
+    and is_pair_mean(middle.mean, readings.middle)
+    and is_pair_mean(stern.mean, readings.stern)
+    and are_corrected(means.stations, perpendiculars)
+    and is_rounded(means.weighted.units, total, ends + center + ends)
 }
 
 fn Pair.mean(self) -> Draft {
@@ -42,17 +49,19 @@ fn Pair.mean(self) -> Draft {
   Metres.units(rounded((@port_side + @starboard_side).units, 2))
 }
 
-pub fn Readings.means(self, weights: Weights) -> Means {
-  claim are_means(result, self, weights)
+pub fn Readings.means(self, weights: Weights, perpendiculars: Perpendiculars?) -> Means {
+  claim are_means(result, self, weights, perpendiculars)
 
-  // No choice of weights puts the barge deeper or shallower than it was seen to be.
-  claim result.weighted >= min(result.middle, min(result.bow, result.stern))
-  claim result.weighted <= max(result.middle, max(result.bow, result.stern))
+  // No choice of weights puts the barge deeper or shallower than it is at all three places.
+  claim {
+    Stations { bow, middle, stern, .. } = result.stations
+    result.weighted >= min(middle.draft, min(bow.draft, stern.draft))
+      and result.weighted <= max(middle.draft, max(bow.draft, stern.draft))
+  }
 
-  bow = @bow.mean()
-  middle = @middle.mean()
-  stern = @stern.mean()
+  stations = correct(@bow.mean(), @middle.mean(), @stern.mean(), perpendiculars)
+  (bow, middle, stern) = (stations.bow.draft, stations.middle.draft, stations.stern.draft)
   total = weights.ends.units * (bow + stern).units + weights.middle.units * middle.units
   weighted = Metres.units(rounded(total, (weights.ends * 2 + weights.middle).units))
-  Means { bow, middle, stern, weighted }
+  Means { stations, weighted }
 }

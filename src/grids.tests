@@ -3,6 +3,7 @@
 // shared.
 import random { Rng }
 import ./hydrostatics { Row }
+import ./perpendiculars { Perpendiculars }
 import ./survey { Condition, Survey }
 import ./units { Immersion, Length, Metres, Position, Tonnes, TonnesPerCm }
 import ./weighing { Vessel }
@@ -11,7 +12,7 @@ import ./weighing { Vessel }
 pub type Grid = List<List<Text>>
 
 pub fn of_vessel(vessel: Vessel) -> Grid {
-  [
+  var grid: Grid = [
     ["item", "value"],
     ["length_between_marks_m", "{vessel.length}"],
     ["end_weight", "{vessel.weights.ends}"],
@@ -19,6 +20,22 @@ pub fn of_vessel(vessel: Vessel) -> Grid {
     ["table_density_t_m3", "{vessel.table_density}"],
     ["max_side_difference_m", "{vessel.max_side_difference}"],
   ]
+
+  if vessel.perpendiculars is some(hull) {
+    grid.push(["length_between_perpendiculars_m", "{hull.length}"])
+    grid.push(["bow_marks_aft_m", "{hull.bow_marks_aft}"])
+    grid.push(["middle_marks_aft_m", "{hull.middle_marks_aft}"])
+    grid.push(["stern_marks_aft_m", "{hull.stern_marks_aft}"])
+  }
+
+  grid
+}
+
+// A vessel that's drawn at random seldom has perpendiculars, since its two lengths have to agree.
+pub fn with_perpendiculars(vessel: Vessel, perpendiculars: Perpendiculars?) -> Vessel {
+  hull = perpendiculars else return vessel
+  length = Length.of(hull.length - hull.bow_marks_aft + hull.stern_marks_aft) else return vessel
+  Vessel { ..vessel, length, perpendiculars }
 }
 
 pub fn of_survey(survey: Survey) -> Grid {

@@ -2,7 +2,7 @@
 must not panic
 
 import ./units {
-  Draft, Immersion, Load, Metres, Position, Tonnes, TonnesPerCm, is_rounded, rounded,
+  Depth, Draft, Immersion, Load, Metres, Position, Tonnes, TonnesPerCm, is_rounded, rounded,
 }
 
 // `pivot` is the point that the hull trims around: the longitudinal center of flotation, or LCF.
@@ -86,7 +86,7 @@ pub fn Table.last(self) -> Row { @rows[@rows.size - 1] }
 pub data Lookup { shallower: Row, deeper: Row, found: Row }
 
 // Says that `lookup.found` is at `draft`, on the straight line between two neighboring rows.
-pub spec fn is_lookup(lookup: Lookup, table: Table, draft: Draft) -> Bool {
+pub spec fn is_lookup(lookup: Lookup, table: Table, draft: Depth) -> Bool {
   Lookup { shallower, deeper, found } = lookup
   span = deeper.draft.units - shallower.draft.units
   along = draft.units - shallower.draft.units
@@ -109,7 +109,7 @@ spec fn is_on_line(value: Int, start: Int, end: Int, along: Int, span: Int) -> B
 }
 
 // Returns none for a draft outside the table.
-pub fn Table.look_up(self, draft: Draft) -> Lookup? {
+pub fn Table.look_up(self, draft: Depth) -> Lookup? {
   claim (result is none) == (draft < @rows[0].draft or draft > @rows[@rows.size - 1].draft)
   claim if result is some(lookup) { is_lookup(lookup, self, draft) }
 

@@ -4,9 +4,10 @@ must not panic
 import ./drafts { Factor, Pair, Readings, Weights, sides_agree }
 import ./form { Form }
 import ./hydrostatics { OffSlope, Row, Table }
-import ./sheet { Mistake, Record }
+import ./perpendiculars { Perpendiculars, is_within_quarter }
+import ./sheet { Cell, Mistake, Record }
 import ./survey { Condition, Survey, Visit }
-import ./units { Draft, Length, Metres, Tonnes, TonnesPerCm, TonnesPerCubicMetre }
+import ./units { Draft, Length, Metres, Position, Tonnes, TonnesPerCm, TonnesPerCubicMetre }
 import ./weighing { Vessel }
 import ./written { entry, is_number }
 
@@ -15,10 +16,12 @@ import ./written { entry, is_number }
 pub spec fn is_vessel_in(file: [u8], vessel: Vessel) -> Bool {
   used: [Str] = [
     "length_between_marks_m", "end_weight", "middle_weight", "table_density_t_m3",
-    "max_side_difference_m",
+    "max_side_difference_m", "length_between_perpendiculars_m", "bow_marks_aft_m",
+    "middle_marks_aft_m", "stern_marks_aft_m",
   ]
 
   written.has_only(file, used, 2)
+    and are_perpendiculars_in(file, vessel.perpendiculars)
     and is_number<Metres>(entry(file, "length_between_marks_m", "value"), vessel.length)
     and is_number<Factor>(entry(file, "end_weight", "value"), vessel.weights.ends)
     and is_number<Factor>(entry(file, "middle_weight", "value"), vessel.weights.middle)
@@ -33,6 +36,20 @@ pub spec fn is_vessel_in(file: [u8], vessel: Vessel) -> Bool {
     }
 }
 
+spec fn are_perpendiculars_in(file: [u8], perpendiculars: Perpendiculars?) -> Bool {
+  if perpendiculars is some(hull) {
+    is_number<Metres>(entry(file, "length_between_perpendiculars_m", "value"), hull.length)
+      and is_number<Metres>(entry(file, "bow_marks_aft_m", "value"), hull.bow_marks_aft)
+      and is_number<Metres>(entry(file, "middle_marks_aft_m", "value"), hull.middle_marks_aft)
+      and is_number<Metres>(entry(file, "stern_marks_aft_m", "value"), hull.stern_marks_aft)
+  } else {
+    written.has_no_row(file, "length_between_perpendiculars_m")
+      and written.has_no_row(file, "bow_marks_aft_m")
+      and written.has_no_row(file, "middle_marks_aft_m")
+      and written.has_no_row(file, "stern_marks_aft_m")
+  }
+}
+
 const default_max_side_difference: Draft = 0.5
 
 pub fn read_vessel(text: Str) -> Vessel {
@@ -40,9 +57,12 @@ pub fn read_vessel(text: Str) -> Vessel {
 
   items: [Str] = [
     "length_between_marks_m", "end_weight", "middle_weight", "table_density_t_m3",
-    "max_side_difference_m",
+    "max_side_difference_m", "length_between_perpendiculars_m", "bow_marks_aft_m",
+    "middle_marks_aft_m", "stern_marks_aft_m",
   ]
-  form = Form.read(text, items, ["value"], optional: ["max_side_difference_m"])
+
+  // Only the first four have to be there.
+  form = Form.read(text, items, ["value"], optional: items[4..])
   length = form.cell("length_between_marks_m", "value").length()
   ends = form.cell("end_weight", "value").weight()
   middle_cell = form.cell("middle_weight", "value")
@@ -61,7 +81,65 @@ pub fn read_vessel(text: Str) -> Vessel {
     }
   }
 
-  Vessel { length, weights: Weights { ends, middle }, table_density, max_side_difference }
+  perpendiculars = read_perpendiculars(form)
+  if perpendiculars is some(hull) { check_lengths(length, hull) }
+
+  weights = Weights { ends, middle }
+  Vessel { length, weights, table_density, max_side_difference, perpendiculars }
+}
+
+const perpendicular_items: [Str] = [
+  "length_between_perpendiculars_m", "bow_marks_aft_m", "middle_marks_aft_m", "stern_marks_aft_m",
+]
+
+fn read_perpendiculars(form: Form) -> Perpendiculars? {
+  proved require every item in perpendicular_items {
+    if form.has_row(item) { form.has(item, "value") }
+  }
+
+  if not perpendicular_items.any(item => form.has_row(item)) { return none }
+
+  missing = perpendicular_items.filter(item => not form.has_row(item))
+  if not missing.is_empty() {
+    fail Mistake {
+      message: "there's no row for {missing.join(", ")}. The four items for the perpendiculars go "
+        + "together, so give all of them or none",
+    }
+  }
+
+  length = form.cell("length_between_perpendiculars_m", "value").length()
+  Perpendiculars {
+    length,
+    bow_marks_aft: read_marks(form.cell("bow_marks_aft_m", "value"), length),
+    middle_marks_aft: read_marks(form.cell("middle_marks_aft_m", "value"), length),
+    stern_marks_aft: read_marks(form.cell("stern_marks_aft_m", "value"), length),
+  }
+}
+
+// `length` is between the perpendiculars.
+fn read_marks(cell: Cell, length: Length) -> Position {
+  marks_aft = cell.position()
+  if not is_within_quarter(marks_aft, length) {
+    fail Mistake {
+      line: cell.line,
+      message: "{cell.name} is {plain(marks_aft)} m, but may be at most a quarter of the "
+        + "{plain(length)} m between the perpendiculars, either way",
+    }
+  }
+
+  marks_aft
+}
+
+// The mistake has no line, since any of four rows could be the wrong one.
+fn check_lengths(between_marks: Length, hull: Perpendiculars) {
+  if between_marks != hull.length_between_marks() {
+    fail Mistake {
+      message: "length_between_marks_m is {plain(between_marks)} m, but "
+        + "length_between_perpendiculars_m - bow_marks_aft_m + stern_marks_aft_m is "
+        + "{plain(hull.length_between_marks())} m. Check the signs: marks that lie aft of their "
+        + "perpendicular are positive, and those forward of it are negative",
+    }
+  }
 }
 
 const survey_items: [Str] = [

@@ -90,6 +90,61 @@ test "the mean has to favor the middle" {
   ) fails Mistake { line: some(4), .. }
 }
 
+const raked_text = """
+  item,value
+  length_between_marks_m,54
+  end_weight,1
+  middle_weight,6
+  table_density_t_m3,1.025
+  length_between_perpendiculars_m,60
+  bow_marks_aft_m,4
+  middle_marks_aft_m,1.5
+  stern_marks_aft_m,-2
+  """
+
+expect read_vessel(raked_text) == samples.raked_vessel
+
+test "if only some items for the perpendiculars are there, just the others are named" {
+  rows = raked_text.lines()
+  var kept = copy rows[..5], missing = List<Text>()
+  for row in rows[5..] {
+    if each(true, false) { kept.push(row) } else { missing.push(row.cut(',').0) }
+  }
+
+  if missing.size == 0 or missing.size == 4 { return }
+  expect read_vessel(kept.join("\n")) fails Mistake(mistake)
+    and mistake == Mistake {
+      message: "there's no row for {missing.join(", ")}. The four items for the perpendiculars go "
+        + "together, so give all of them or none",
+    }
+}
+
+test "marks may be a quarter of the length away, and no more" {
+  (line, row) =
+    each((7, "bow_marks_aft_m,4"), (8, "middle_marks_aft_m,1.5"), (9, "stern_marks_aft_m,-2"))
+  (item, sign) = (row.cut(',').0, each(1, -1))
+  between_marks = if line == 7 { 58 - 15 * sign } else if line == 8 { 54 } else { 56 + 15 * sign }
+  text = raked_text.replace(",54", ",{between_marks}")
+  expect read_vessel(text.replace(row, "{item},{15 * sign}")) succeeds
+  expect read_vessel(text.replace(row, "{item},{15 * sign}.000001")) fails Mistake(mistake)
+    and mistake == Mistake {
+      line,
+      message: "{item} (value) is {15 * sign}.000001 m, but may be at most a quarter of the 60 m "
+        + "between the perpendiculars, either way",
+    }
+}
+
+test "the length between perpendiculars is from 1 to 1,000 m" {
+  text = raked_text.replace(",60", ",{each("0.999999", "1000.000001")}")
+  expect read_vessel(text) fails Mistake { line: some(6), .. }
+}
+
+test "the two lengths have to agree exactly" {
+  text = raked_text.replace(",54", ",{each("53.999999", "54.000001", "60")}")
+  expect read_vessel(text) fails Mistake(mistake)
+    and mistake.message.starts_with("length_between_marks_m is ")
+}
+
 test "each cell of a survey goes to its own place" {
   text = """
     item,after,before
@@ -156,7 +211,12 @@ test "the first pair at fault is named, by visit and then from bow to stern" {
     and mistake.message.starts_with("the \"{visit.name}\" readings at the {place} ")
 }
 
-test "a vessel reads back, however its file is arranged" (vessel: Vessel, seed: u64) {
+test "a vessel reads back, however its file is arranged" (
+  drawn: Vessel,
+  hull: Perpendiculars?,
+  seed: u64,
+) {
+  vessel = grids.with_perpendiculars(drawn, hull)
   var rng = random.new(seed), grid = grids.of_vessel(vessel)
   grids.shuffle_rows(edit grid, edit rng)
   grids.shuffle_columns(edit grid, edit rng)
@@ -183,7 +243,12 @@ test "so does a table, among other columns" (rises: Rises, length: Length, seed:
   expect read_table(grids.export(grid, edit rng).text, length).rows == rows
 }
 
-test "a damaged vessel file is refused, at the line that's wrong" (vessel: Vessel, seed: u64) {
+test "a damaged vessel file is refused, at the line that's wrong" (
+  drawn: Vessel,
+  hull: Perpendiculars?,
+  seed: u64,
+) {
+  vessel = grids.with_perpendiculars(drawn, hull)
   var rng = random.new(seed), grid = grids.of_vessel(vessel)
   grids.shuffle_rows(edit grid, edit rng)
   for damage in Damage.all {

@@ -5,6 +5,8 @@ const vessel_csv: Str = embed "../example/vessel.csv"
 const table_csv: Str = embed "../example/table.csv"
 const survey_csv: Str = embed "../example/survey.csv"
 const report_txt: Str = embed "../example/report.txt"
+const raked_vessel_csv: Str = embed "../example/raked_vessel.csv"
+const perpendiculars_txt: Str = embed "../test/reports/perpendiculars.txt"
 
 fn with_tool(scene: fn()) {
   scenarios.run(
@@ -212,6 +214,58 @@ test "a row at the keel is checked too, though the survey doesn't use it" with s
   with_tool(() => {
     write_file("table.csv", table_csv.replace("lcf_aft_m\n", "lcf_aft_m\n0,0,0.5,0\n"))
     expect run_tool() == off_slope(2, "0.5", "0 t at 0 m and 415.5 t at 0.5 m")
+  })
+}
+
+test "perpendiculars add section 1a, and its drafts are the ones that are used" with scenarios {
+  with_tool(() => {
+    write_file("vessel.csv", raked_vessel_csv)
+    expect run_tool() == CommandResult { stdout: perpendiculars_txt }
+  })
+}
+
+test "it's the corrected drafts that have to be in the table" with scenarios {
+  with_tool(() => {
+    write_file("vessel.csv", raked_vessel_csv)
+    survey = """
+      item,before,after
+      bow_port_m,0.25,2.7
+      bow_starboard_m,0.25,2.74
+      middle_port_m,0.51,2.86
+      middle_starboard_m,0.51,2.9
+      stern_port_m,0.79,2.98
+      stern_starboard_m,0.79,2.94
+      density_t_m3,1.012,1.014
+      ballast_t,60,12.5
+      fuel_t,4.2,3.9
+      """
+    write_file("survey.csv", survey)
+    reason = """
+      The mean draft is 0.49875 m, but the table only covers 0.500 to 3.500 m.
+      It's the weighted mean of bow 0.210 m, middle 0.495 m and stern 0.810 m.
+      """
+    expect run_tool() == refusal("before", reason)
+  })
+}
+
+test "a reversed sign on the stern marks is refused" with scenarios {
+  with_tool(() => {
+    write_file("vessel.csv", raked_vessel_csv.replace("-2", "2"))
+    expect run_tool() == bad_input(
+      "vessel.csv: length_between_marks_m is 54 m, but length_between_perpendiculars_m - "
+        + "bow_marks_aft_m + stern_marks_aft_m is 58 m. Check the signs: marks that lie aft of "
+        + "their perpendicular are positive, and those forward of it are negative"
+    )
+  })
+}
+
+test "marks that are left out aren't taken to be at midships" with scenarios {
+  with_tool(() => {
+    write_file("vessel.csv", raked_vessel_csv.replace("middle_marks_aft_m,1.5\n", ""))
+    expect run_tool() == bad_input(
+      "vessel.csv: there's no row for middle_marks_aft_m. The four items for the perpendiculars "
+        + "go together, so give all of them or none"
+    )
   })
 }
 

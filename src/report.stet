@@ -3,8 +3,9 @@ must not panic
 
 import ./drafts { Means, Pair }
 import ./hydrostatics { Row, Table }
+import ./perpendiculars { Perpendiculars, Station, Stations }
 import ./survey { Cargo, Outcome, Stopped, Survey, Tanks, Visit }
-import ./units { Metres, Tonnes, TonnesPerCm, TonnesPerCubicMetre }
+import ./units { Length, Metres, Position, Tonnes, TonnesPerCm, TonnesPerCubicMetre }
 import ./weighing { Flotation, Refusal, Vessel }
 
 pub fn full(survey: Survey, vessel: Vessel, outcome: Outcome) -> Text {
@@ -18,8 +19,12 @@ pub fn full(survey: Survey, vessel: Vessel, outcome: Outcome) -> Text {
   }
 
   (before, after) = (outcome.before.flotation, outcome.after.flotation)
-  sections = [
-    pair_section(survey, before, after),
+  var sections: List<Text> = [pair_section(survey, before.means.stations, after.means.stations)]
+  if vessel.perpendiculars is some(hull) {
+    sections.push(marks_section(vessel.length, hull, before.means.stations, after.means.stations))
+  }
+
+  sections += [
     mean_section(vessel, before, after),
     lookup_section(before, after),
     trim_section(vessel, before, after),
@@ -30,20 +35,36 @@ pub fn full(survey: Survey, vessel: Vessel, outcome: Outcome) -> Text {
   "{sections.join("\n")}\n{conclusion(outcome.cargo)}\n"
 }
 
-fn pair_section(survey: Survey, before: Flotation, after: Flotation) -> Text {
+fn pair_section(survey: Survey, before: Stations, after: Stations) -> Text {
   (first, second) = (survey.before.readings, survey.after.readings)
   heading("1. Mean of each pair")
     + pair_lines("Bow", first.bow, second.bow)
-    + line("Bow mean (m)", [before.means.bow, after.means.bow])
+    + line("Bow mean (m)", [before.bow.mean, after.bow.mean])
     + pair_lines("Middle", first.middle, second.middle)
-    + line("Middle mean (m)", [before.means.middle, after.means.middle])
+    + line("Middle mean (m)", [before.middle.mean, after.middle.mean])
     + pair_lines("Stern", first.stern, second.stern)
-    + line("Stern mean (m)", [before.means.stern, after.means.stern])
+    + line("Stern mean (m)", [before.stern.mean, after.stern.mean])
 }
 
 fn pair_lines(place: Str, before: Pair, after: Pair) -> Text {
   line("{place}, port (m)", [before.port_side, after.port_side])
     + line("{place}, starboard (m)", [before.starboard_side, after.starboard_side])
+}
+
+fn marks_section(length: Length, hull: Perpendiculars, before: Stations, after: Stations) -> Text {
+  heading("1a. Marks to perpendiculars")
+    + line("Apparent trim (m)", [before.apparent_trim, after.apparent_trim])
+    + line("Length between marks (m)", [length, length])
+    + station_lines("Bow", hull.bow_marks_aft, before.bow, after.bow)
+    + station_lines("Middle", hull.middle_marks_aft, before.middle, after.middle)
+    + station_lines("Stern", hull.stern_marks_aft, before.stern, after.stern)
+    + note("correction = -apparent trim x marks aft / length between marks")
+}
+
+fn station_lines(place: Str, marks_aft: Position, before: Station, after: Station) -> Text {
+  line("{place} marks (m, + aft)", [marks_aft, marks_aft])
+    + line("{place} correction (m)", [before.correction, after.correction])
+    + line("{place} draft (m)", [before.draft, after.draft])
 }
 
 fn mean_section(vessel: Vessel, before: Flotation, after: Flotation) -> Text {
@@ -70,9 +91,15 @@ fn row_lines(title: Str, before: Row, after: Row) -> Text {
 }
 
 fn trim_section(vessel: Vessel, before: Flotation, after: Flotation) -> Text {
+  label = if vessel.perpendiculars is none {
+    "Length between marks"
+  } else {
+    "Between perpendiculars"
+  }
+
   heading("4. Trim correction")
     + line("Trim (m, + stern deeper)", [before.trim, after.trim])
-    + line("Length between marks (m)", [vessel.length, vessel.length])
+    + line("{label} (m)", [vessel.trim_length(), vessel.trim_length()])
     + line("Trim correction (t)", [before.trim_correction, after.trim_correction])
     + note("= trim x LCF / length x 100 x tonnes per cm")
     + line("Corrected for trim (t)", [before.trimmed, after.trimmed])
@@ -135,10 +162,10 @@ fn explain_outside(visit: Visit, refusal: Refusal, table: Table) -> Text {
 
 fn explain_draft(means: Means, table: Table) -> Text {
   range = "{figure(table.first().draft)} to {figure(table.last().draft)} m"
-  (bow, middle, stern) = (figure(means.bow), figure(means.middle), figure(means.stern))
+  Stations { bow, middle, stern, .. } = means.stations
   """
     The mean draft is {figure(means.weighted)} m, but the table only covers {range}.
-    It's the weighted mean of bow {bow} m, middle {middle} m and stern {stern} m.
+    It's the weighted mean of bow {figure(bow.draft)} m, middle {figure(middle.draft)} m and stern {figure(stern.draft)} m.
     """
 }
 

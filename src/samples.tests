@@ -1,6 +1,7 @@
 // A small barge that several modules' tests share.
 import ./drafts { Pair, Readings, Weights }
 import ./hydrostatics { Row, Table }
+import ./perpendiculars { Perpendiculars }
 import ./units { Draft }
 import ./weighing { Vessel }
 
@@ -10,6 +11,15 @@ pub const vessel = Vessel {
   table_density: 1.025,
   max_side_difference: 0.5,
 }
+
+pub const raked_hull = Perpendiculars {
+  length: 60,
+  bow_marks_aft: 4,
+  middle_marks_aft: 1.5,
+  stern_marks_aft: -2,
+}
+
+pub const raked_vessel = Vessel { ..vessel, length: 54, perpendiculars: raked_hull }
 
 pub fn table() -> Table {
   Table.new([

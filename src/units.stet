@@ -13,10 +13,16 @@ pub type Draft = Metres where 0 <= it <= 1000
 pub type Length = Metres where 1 <= it <= 1000
 pub type Load = Tonnes where 0 <= it <= 10_000_000
 
+// A draft that's worked out and not read. It's below zero where the hull is clear of the water.
+pub type Depth = Metres where -500 <= it <= 1500
+
+// It's positive when the stern is deeper.
+pub type Trim = Metres where -2000 <= it <= 2000
+
 // The weight that sinks the hull one more centimetre.
 pub type Immersion = TonnesPerCm where 0 < it <= 10_000
 
-// A lengthwise position, measured from the middle draft marks. Aft is positive.
+// How far one point of the hull lies aft of another. Forward is negative.
 pub type Position = Metres where -1000 <= it <= 1000
 
 // All water is in this range, and a figure in kg/m3 or lb/ft3 isn't.

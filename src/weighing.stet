@@ -3,22 +3,32 @@ must not panic
 
 import ./drafts { Means, Readings, Weights, are_means }
 import ./hydrostatics { Lookup, Row, Table, is_lookup }
-import ./units { Density, Draft, Length, Metres, Tonnes, TonnesPerCm, is_rounded, rounded }
+import ./perpendiculars { Perpendiculars }
+import ./units { Density, Draft, Length, Metres, Tonnes, TonnesPerCm, Trim, is_rounded, rounded }
 
-// `length` is from the bow marks to the stern marks, with the middle marks halfway along it.
+// `length` is from the bow marks to the stern marks. If there are no `perpendiculars`, those marks
+// stand in for them, with the middle marks halfway.
 // `max_side_difference` is how far apart a port reading and its starboard one may be.
 pub data Vessel {
   length: Length,
   weights: Weights,
   table_density: Density,
   max_side_difference: Draft,
+  perpendiculars: Perpendiculars? = none,
+} where perpendiculars is not some(hull) or hull.length_between_marks() == length
+
+// The length that the trim is measured over, and that the pivot has to be within.
+pub fn Vessel.trim_length(self) -> Length {
+  claim if @perpendiculars is some(hull) { result == hull.length } else { result == @length }
+
+  @perpendiculars?.length else @length
 }
 
 // Steps 1 to 4, which give what the barge would weigh in the table's water.
 pub data Flotation {
   means: Means,
   lookup: Lookup,
-  trim: Metres,  // It's positive when the stern is deeper.
+  trim: Trim,
   trim_correction: Tonnes,
   trimmed: Tonnes,
 }
@@ -38,8 +48,7 @@ spec fn is_trim_correction(correction: Tonnes, trim: Metres, row: Row, length: L
   )
 }
 
-fn trim_correction(trim: Metres, row: Row, length: Length) -> Tonnes {
-  require -1000 <= trim <= 1000
+fn trim_correction(trim: Trim, row: Row, length: Length) -> Tonnes {
   claim is_trim_correction(result, trim, row, length)
   claim -100_000_000_000_000 <= result <= 100_000_000_000_000
 
@@ -67,10 +76,10 @@ spec fn is_flotation(
 ) -> Bool {
   Flotation { means, lookup, trim, trim_correction: correction, trimmed } = flotation
 
-  are_means(means, readings, vessel.weights)
+  are_means(means, readings, vessel.weights, vessel.perpendiculars)
     and is_lookup(lookup, table, means.weighted)
-    and trim == means.stern - means.bow
-    and is_trim_correction(correction, trim, lookup.found, vessel.length)
+    and trim == means.stations.stern.draft - means.stations.bow.draft
+    and is_trim_correction(correction, trim, lookup.found, vessel.trim_length())
     and trimmed == lookup.found.displacement + correction
 }
 
@@ -108,8 +117,8 @@ pub spec fn is_justified(
   table: Table,
 ) -> Bool {
   match refusal {
-    :draft_outside_table(means) =>
-      are_means(means, readings, vessel.weights) and not covers_draft(table, means.weighted)
+    :draft_outside_table(means) => are_means(means, readings, vessel.weights, vessel.perpendiculars)
+      and not covers_draft(table, means.weighted)
     :trim_outside_table(flotation) => is_flotation(flotation, readings, vessel, table)
       and not covers_weight(table, flotation.trimmed)
   }
@@ -132,7 +141,8 @@ pub fn weigh(readings: Readings, density: Density, vessel: Vessel, table: Table)
   // pivot is toward the shallower one.
   claim if succeeds {
     Flotation { means, lookup, trimmed, .. } = result.flotation
-    toward_deeper_end = (means.stern - means.bow).units * lookup.found.pivot.units
+    toward_deeper_end =
+      (means.stations.stern.mean - means.stations.bow.mean).units * lookup.found.pivot.units
     (toward_deeper_end > 0 or trimmed <= lookup.found.displacement)
       and (toward_deeper_end < 0 or trimmed >= lookup.found.displacement)
   }
@@ -146,11 +156,11 @@ pub fn weigh(readings: Readings, density: Density, vessel: Vessel, table: Table)
     result.displacement >= result.flotation.trimmed
   }
 
-  means = readings.means(vessel.weights)
+  means = readings.means(vessel.weights, vessel.perpendiculars)
   lookup = table.look_up(means.weighted) else fail Refusal.draft_outside_table(means)
 
-  trim = means.stern - means.bow
-  correction = trim_correction(trim, lookup.found, vessel.length)
+  trim = means.stations.stern.draft - means.stations.bow.draft
+  correction = trim_correction(trim, lookup.found, vessel.trim_length())
   trimmed = lookup.found.displacement + correction
   flotation = Flotation { means, lookup, trim, trim_correction: correction, trimmed }
 

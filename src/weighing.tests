@@ -44,3 +44,28 @@ test "trim may not carry the weight past either end of the table" {
 test "density may carry the weight past the table, since the draft is still in it" {
   expect weigh_sample(upright(0.5, 0.5, 0.5), 1).displacement == 390.244
 }
+
+fn weigh_raked(readings: Readings) -> Weighing {
+  weigh(readings, 1.025, samples.raked_vessel, samples.table())
+}
+
+test "with perpendiculars, the trim and its length are those between them" {
+  flotation = weigh_raked(upright(1.74, 2.015, 2.28)).flotation
+  expect flotation.means.weighted == 2 and flotation.trim == 0.6
+  expect flotation.trim_correction == 2.82  // 0.6 x 0.3 / 60 x 100 x 9.4
+}
+
+test "a bow draft below zero is used, but a mean below zero is outside the table" {
+  expect weigh_raked(upright(0, 0.825, 1.62)).flotation.trim == 1.8
+  expect weigh_raked(upright(0, 0.825, 1.62)).flotation.means.weighted == 0.78
+
+  table = Table.new([
+    Row { draft: 0, displacement: 0, immersion: 8, pivot: 0 },
+    Row { draft: 1, displacement: 800, immersion: 8, pivot: 0 },
+  ])
+
+  vessel = Vessel { ..samples.raked_vessel, weights: Weights { ends: 0, middle: 1 } }
+  expect weigh(upright(0, 0.015, 0.54), 1.025, vessel, table).displacement == 0
+  expect weigh(upright(0, 0.014999, 0.54), 1.025, vessel, table) fails :draft_outside_table(means)
+    and means.weighted == -0.000001
+}

@@ -1,0 +1,92 @@
+// Step 1a: from the drafts at the marks to those at the perpendiculars and midships.
+must not panic
+
+import ./units { Depth, Draft, Length, Metres, Position, Trim, is_rounded, rounded }
+
+// The two ends that the table is measured between, which are `length` apart. The other fields say
+// how far the marks lie aft of the forward one, midships and the aft one.
+pub data Perpendiculars {
+  length: Length,
+  bow_marks_aft: Position,
+  middle_marks_aft: Position,
+  stern_marks_aft: Position,
+}
+  where is_within_quarter(bow_marks_aft, length)
+    and is_within_quarter(middle_marks_aft, length)
+    and is_within_quarter(stern_marks_aft, length)
+
+pub fn is_within_quarter(marks_aft: Position, length: Length) -> Bool {
+  -length <= marks_aft * 4 <= length
+}
+
+pub fn Perpendiculars.length_between_marks(self) -> Metres {
+  @length - @bow_marks_aft + @stern_marks_aft
+}
+
+// One place along the hull: the mean of its two readings, and the draft that's used for it.
+pub data Station { mean: Draft, correction: Metres, draft: Depth }
+
+// `apparent_trim` is the trim between the marks.
+pub data Stations { apparent_trim: Trim, bow: Station, middle: Station, stern: Station }
+
+// Says that the stations follow from their pair means. With no perpendiculars, nothing is
+// corrected.
+pub spec fn are_corrected(stations: Stations, perpendiculars: Perpendiculars?) -> Bool {
+  Stations { apparent_trim, bow, middle, stern } = stations
+
+  apparent_trim == stations.stern.mean - stations.bow.mean
+    and (every station in [bow, middle, stern] {
+      station.draft == station.mean + station.correction
+    })
+    and if perpendiculars is some(hull) {
+      between_marks = hull.length.units - hull.bow_marks_aft.units + hull.stern_marks_aft.units
+      fall = -apparent_trim.units
+      is_rounded(bow.correction.units, fall * hull.bow_marks_aft.units, between_marks)
+        and is_rounded(middle.correction.units, fall * hull.middle_marks_aft.units, between_marks)
+        and is_rounded(stern.correction.units, fall * hull.stern_marks_aft.units, between_marks)
+    } else {
+      bow.correction == 0 and middle.correction == 0 and stern.correction == 0
+    }
+}
+
+// The drafts are the three pair means.
+pub fn correct(
+  bow: Draft,
+  middle: Draft,
+  stern: Draft,
+  perpendiculars: Perpendiculars?,
+) -> Stations {
+  claim result.bow.mean == bow and result.middle.mean == middle and result.stern.mean == stern
+  claim are_corrected(result, perpendiculars)
+
+  apparent_trim = stern - bow
+  hull = perpendiculars else return Stations {
+    apparent_trim,
+    bow: uncorrected(bow),
+    middle: uncorrected(middle),
+    stern: uncorrected(stern),
+  }
+
+  between_marks = hull.length_between_marks()
+  Stations {
+    apparent_trim,
+    bow: corrected(bow, apparent_trim, hull.bow_marks_aft, between_marks),
+    middle: corrected(middle, apparent_trim, hull.middle_marks_aft, between_marks),
+    stern: corrected(stern, apparent_trim, hull.stern_marks_aft, between_marks),
+  }
+}
+
+fn uncorrected(mean: Draft) -> Station { Station { mean, correction: 0, draft: mean } }
+
+fn corrected(
+  mean: Draft,
+  apparent_trim: Trim,
+  marks_aft: Position,
+  between_marks: Metres,
+) -> Station {
+  require -1000 <= apparent_trim <= 1000
+  require 0 < between_marks <= 1500, -between_marks <= marks_aft * 2 <= between_marks
+
+  correction = Metres.units(rounded(-apparent_trim.units * marks_aft.units, between_marks.units))
+  Station { mean, correction, draft: mean + correction }
+}
