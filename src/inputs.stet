@@ -257,17 +257,18 @@ spec fn is_row_in(header: [[u8]], cells: [[u8]], row: Row) -> Bool {
     and is_number<Metres>(written.cell(header, cells, "lcf_aft_m"), row.pivot)
 }
 
-pub spec fn pivots_between_marks(table: Table, length: Length) -> Bool {
+// The ends are the perpendiculars, or the bow and stern marks of a vessel that has none.
+pub spec fn pivots_between_ends(table: Table, vessel: Vessel) -> Bool {
+  length = if vessel.perpendiculars is some(hull) { hull.length } else { vessel.length }
   every row in table.rows { -length <= row.pivot * 2 <= length }
 }
 
-// `length` is the vessel's, between its bow and stern marks.
-pub fn read_table(text: Str, length: Length) -> Table {
+pub fn read_table(text: Str, vessel: Vessel) -> Table {
   claim if succeeds { is_table_in(text, result) }
-  claim if succeeds { pivots_between_marks(result, length) }
+  claim if succeeds { pivots_between_ends(result, vessel) }
 
   records = sheet.records(text, table_columns)
-  rows = records.map(record => read_row(record, length))
+  rows = records.map(record => read_row(record, vessel))
   Table.new(rows) catch error {
     fail match error {
       :too_few_rows => Mistake {
@@ -293,7 +294,7 @@ fn explain_slope(fault: OffSlope) -> Text {
     + "Check both rows"
 }
 
-fn read_row(record: Record, length: Length) -> Row {
+fn read_row(record: Record, vessel: Vessel) -> Row {
   proved require every column in table_columns { record.has(column) }
   claim every header: List<List<u8>>, cells: List<List<u8>> {
     if succeeds and record.is_row(header, cells, table_columns) { is_row_in(header, cells, result) }
@@ -306,10 +307,15 @@ fn read_row(record: Record, length: Length) -> Row {
     pivot: record.cell("lcf_aft_m").position(),
   }
 
+  length = vessel.trim_length()
   if row.pivot * 2 > length or row.pivot * 2 < -length {
     fail Mistake {
       line: record.line,
-      message: "lcf_aft_m is beyond the bow or stern marks. Measure it from the middle marks",
+      message: if vessel.perpendiculars is none {
+        "lcf_aft_m is beyond the bow or stern marks. Measure it from the middle marks"
+      } else {
+        "lcf_aft_m is beyond the forward or aft perpendicular. Measure it from midships"
+      },
     }
   }
 

@@ -12,7 +12,7 @@ test "a table is read, and columns that aren't needed are ignored" {
     1.5,1290,35,9.2,0.1
     3,2715,,9.8,0.7
     """
-  expect read_table(text, 50).rows == samples.table().rows
+  expect read_table(text, samples.vessel).rows == samples.table().rows
 }
 
 test "two ditto marks can't turn a row into a remark" {
@@ -23,16 +23,19 @@ test "two ditto marks can't turn a row into a remark" {
     3.00,2658.0,9.52,-0.36,"
     3.50,3139.5,9.74,-0.57,
     """
-  expect read_table(text, 54) fails Mistake { line: some(3), .. }
+  expect read_table(text, samples.vessel) fails Mistake { line: some(3), .. }
 }
 
 test "a table with fewer than two rows is refused" {
-  expect read_table(table_header + each("", "1,100,1,0\n"), 50) fails Mistake { line: none, .. }
+  expect read_table(table_header + each("", "1,100,1,0\n"), samples.vessel) fails Mistake {
+    line: none,
+    ..,
+  }
 }
 
 test "a row that's out of order is refused by its line" {
   row = each("1,300,1,0", "2,300,1,0", "3,200,1,0", "3,30,1,0")
-  expect read_table("{table_header}1,100,1,0\n\n2,200,1,0\n{row}\n", 50) fails Mistake {
+  expect read_table("{table_header}1,100,1,0\n\n2,200,1,0\n{row}\n", samples.vessel) fails Mistake {
     line: some(5),
     ..,
   }
@@ -40,19 +43,32 @@ test "a row that's out of order is refused by its line" {
 
 test "a row that's off its slope is refused by its line, once there's no other mistake" {
   text = "{table_header}1,100,1,0\n\n2,200,9,0\n"
-  expect read_table(text, 50) fails Mistake { line: some(4), .. }
-  expect read_table(text + each("3,200,1,0", "3,300,1,26", "3,300,x,0"), 50) fails Mistake {
-    line: some(5),
-    ..,
-  }
+  expect read_table(text, samples.vessel) fails Mistake { line: some(4), .. }
+  expect read_table(
+    text + each("3,200,1,0", "3,300,1,26", "3,300,x,0"),
+    samples.vessel,
+  ) fails Mistake { line: some(5), .. }
 }
 
 test "the pivot has to be between the bow and stern marks" {
-  expect read_table("{table_header}1,100,1,-25\n2,200,1,25\n", 50).rows.size == 2
+  expect read_table("{table_header}1,100,1,-25\n2,200,1,25\n", samples.vessel).rows.size == 2
   expect read_table(
     "{table_header}1,100,1,0\n2,200,1,{each("25.001", "-25.001")}\n",
-    50,
+    samples.vessel,
   ) fails Mistake { line: some(3), .. }
+}
+
+test "or between the perpendiculars, whether they're outside the marks or inside" {
+  hull = Perpendiculars { length: 48, bow_marks_aft: -4, middle_marks_aft: 9, stern_marks_aft: 2 }
+  (vessel, end) =
+    each((samples.raked_vessel, 30), (Vessel { ..samples.raked_vessel, perpendiculars: hull }, 24))
+  expect read_table("{table_header}1,100,1,-{end}\n2,200,1,{end}\n", vessel).rows.size == 2
+
+  text = "{table_header}1,100,1,0\n2,200,1,{each("", "-")}{end}.000001\n"
+  expect read_table(text, vessel) fails Mistake {
+    line: some(3),
+    message: "lcf_aft_m is beyond the forward or aft perpendicular. Measure it from midships",
+  }
 }
 
 const vessel_text = """
@@ -230,8 +246,8 @@ test "so does a survey" (survey: Survey, seed: u64) {
   expect read_survey(grids.export(grid, edit rng).text, 1000) == survey
 }
 
-test "so does a table, among other columns" (rises: Rises, length: Length, seed: u64) {
-  rows = grids.rising_rows(rises, length)
+test "so does a table, among other columns" (rises: Rises, vessel: Vessel, seed: u64) {
+  rows = grids.rising_rows(rises, vessel.trim_length())
   var rng = random.new(seed), grid = grids.of_table(rows)
   for name in ["mtc", "", "draft", "", "lcf_aft_m2"] {
     if rng.chance(0.5) { continue }
@@ -240,7 +256,7 @@ test "so does a table, among other columns" (rises: Rises, length: Length, seed:
   }
 
   grids.shuffle_columns(edit grid, edit rng)
-  expect read_table(grids.export(grid, edit rng).text, length).rows == rows
+  expect read_table(grids.export(grid, edit rng).text, vessel).rows == rows
 }
 
 test "a damaged vessel file is refused, at the line that's wrong" (
@@ -267,32 +283,32 @@ test "so is a damaged survey" (survey: Survey, limit: Draft, seed: u64) {
   }
 }
 
-test "so is a damaged table" (rises: Rises, length: Length, seed: u64) {
+test "so is a damaged table" (rises: Rises, vessel: Vessel, seed: u64) {
   var rng = random.new(seed)
-  grid = grids.of_table(grids.rising_rows(rises, length))
+  grid = grids.of_table(grids.rising_rows(rises, vessel.trim_length()))
   for damage in Damage.all.filter(kind => kind.of_tables) {
     damaged = damage.apply(grid, edit rng)
-    expect read_table(damaged.text, length) fails Mistake(mistake) and mistake.line == damaged.line
+    expect read_table(damaged.text, vessel) fails Mistake(mistake) and mistake.line == damaged.line
   }
 }
 
-test "a table's rows are never put back in order" (rises: Rises, length: Length, seed: u64) {
-  var rng = random.new(seed), grid = grids.of_table(grids.rising_rows(rises, length))
+test "a table's rows are never put back in order" (rises: Rises, vessel: Vessel, seed: u64) {
+  var rng = random.new(seed), grid = grids.of_table(grids.rising_rows(rises, vessel.trim_length()))
   row = 2 + rng.below(grid.size - 2)
   grid.swap(row - 1, row)
   file = grids.export(grid, edit rng)
-  expect read_table(file.text, length) fails Mistake(mistake) and mistake.line == file.lines[row]
+  expect read_table(file.text, vessel) fails Mistake(mistake) and mistake.line == file.lines[row]
 }
 
-test "no remark can lose or change a row of the table" (rises: Rises, length: Length, seed: u64) {
-  rows = grids.rising_rows(rises, length)
+test "no remark can lose or change a row of the table" (rises: Rises, vessel: Vessel, seed: u64) {
+  rows = grids.rising_rows(rises, vessel.trim_length())
   var rng = random.new(seed), grid = grids.of_table(rows)
   for edit cells in grid { cells.push(typed_remark(edit rng)) }
   grids.shuffle_columns(edit grid, edit rng)
 
   // It's typed by hand, a row to a line, so nothing is quoted for CSV's sake.
   text = grid.map(cells => cells.join(",")).join(grids.pick(["\n", "\r\n"], edit rng))
-  table = read_table(text, length) catch _ { return }
+  table = read_table(text, vessel) catch _ { return }
   expect table.rows == rows
 }
 

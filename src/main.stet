@@ -65,10 +65,8 @@ claim before survey.calculate(observed, vessel, table) {
   }
 }
 
-// The table was checked against this vessel's own marks.
-claim before survey.calculate(_, vessel, table) {
-  inputs.pivots_between_marks(table, vessel.length)
-}
+// The table was checked against this vessel's own ends.
+claim before survey.calculate(_, vessel, table) { inputs.pivots_between_ends(table, vessel) }
 
 // No weight is worked out from readings that are further apart than this vessel's file allows.
 claim before survey.calculate(observed, vessel, _) {
@@ -90,7 +88,7 @@ claim never uses Stdout except [io.write_stdout, cli.read, cli.report]
 
 fn run(options: Options) {
   vessel = read(options.vessel, text => inputs.read_vessel(text))
-  table = read(options.table, text => inputs.read_table(text, vessel.length))
+  table = read(options.table, text => inputs.read_table(text, vessel))
   observed = read(options.survey, text => inputs.read_survey(text, vessel.max_side_difference))
   outcome = survey.calculate(observed, vessel, table) catch stopped {
     fail Failure.stopped(report.explanation(stopped, table))
