@@ -38,6 +38,13 @@ fn Damage.spoil(self, edit grid: Grid, edit rng: Rng) -> Int? {
   number_column = if column == item_column { (column + 1) % grid[0].size } else { column }
   number = copy grid[row][number_column]
 
+  // It's no mistake to be without the optional column, so its neighbor is lost instead.
+  needed_column = if grid[0][column] == "mtc_tm_per_cm" {
+    (column + 1) % grid[0].size
+  } else {
+    column
+  }
+
   match self {
     :empty_number => grid[row][number_column] = ""
     :unreadable_number => grid[row][number_column] = pick(
@@ -50,11 +57,11 @@ fn Damage.spoil(self, edit grid: Grid, edit rng: Rng) -> Int? {
     :stray_quote => grid[row][column] = "1\"5"
     :missing_cell => grid[row].remove(column)
     :missing_column => {
-      for edit cells in grid { cells.remove(column) }
+      for edit cells in grid { cells.remove(needed_column) }
       return none
     }
     :misnamed_column => {
-      grid[0][column].add("s")
+      grid[0][needed_column].add("s")
       return none
     }
     :repeated_column => {

@@ -5,7 +5,7 @@ import random { Rng }
 import ./hydrostatics { Row }
 import ./perpendiculars { Perpendiculars }
 import ./survey { Condition, Survey }
-import ./units { Immersion, Length, Metres, Position, Tonnes, TonnesPerCm }
+import ./units { Immersion, Length, Metres, Mtc, Position, Tonnes, TonnesPerCm }
 import ./weighing { Vessel }
 
 // A file's cells, with the header first.
@@ -62,31 +62,37 @@ fn items(condition: Condition) -> List<(Text, Text)> {
 
 pub fn of_table(rows: [Row]) -> Grid {
   var grid: Grid = [["draft_m", "displacement_t", "tonnes_per_cm", "lcf_aft_m"]]
+  if rows[0].mtc is not none { grid[0].push("mtc_tm_per_cm") }
   for row in rows {
     grid.push(["{row.draft}", "{row.displacement}", "{row.immersion}", "{row.pivot}"])
+    if row.mtc is some(mtc) { grid[grid.size - 1].push("{mtc}") }
   }
 
   grid
 }
 
-// How far it is from a row of a table to the next one, and that row's other two columns.
-pub data Rise { decimetres: Decimetres, immersion: Immersion, pivot: Position }
+// How far it is from a row of a table to the next one, and that row's other columns.
+pub data Rise { decimetres: Decimetres, immersion: Immersion, pivot: Position, mtc: Mtc? }
 
 // With more, the heaviest table would be out of range.
 pub type Decimetres = Int where 1 <= it <= 9
 pub type Rises = List<Rise> where 2 <= it.size <= 12
 
 // The rows of a valid table, for a vessel of this length. The slope below each row is about its own
-// tonnes per cm, and the next row's is within a quarter of that.
+// tonnes per cm, and the next row's is within a quarter of that. It has MTC if its first rise does
+// and it spans enough draft.
 pub fn rising_rows(rises: Rises, length: Length) -> List<Row> {
   var rows = List<Row>(), draft = Metres(0), displacement = Tonnes(0)
   var immersion = TonnesPerCm(rises[0].immersion)
   reach = Metres(length).div(2, :down)
+  is_long = rises[..rises.size - 1].sum(rise => rise.decimetres) >= 5
+  first_mtc = if is_long { rises[0].mtc } else { none }
   for rise in rises {
     pivot = Metres(rise.pivot).clamp(-reach, reach)
     quarter = immersion.div(4, :down)
     immersion = TonnesPerCm(rise.immersion).clamp(immersion - quarter, immersion + quarter)
-    rows.push(Row { draft, displacement, immersion, pivot })
+    mtc = first_mtc.map(first => rise.mtc else first)
+    rows.push(Row { draft, displacement, immersion, pivot, mtc })
     draft += Metres.units(100_000 * rise.decimetres + 1)
     displacement += Tonnes.units(immersion.units * rise.decimetres)
   }

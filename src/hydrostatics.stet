@@ -2,11 +2,18 @@
 must not panic
 
 import ./units {
-  Depth, Draft, Immersion, Load, Metres, Position, Tonnes, TonnesPerCm, is_rounded, rounded,
+  Depth, Draft, Immersion, Load, Metres, Mtc, Position, Tonnes, TonnesPerCm, is_rounded, rounded,
 }
 
 // `pivot` is the point that the hull trims around: the longitudinal center of flotation, or LCF.
-pub data Row { draft: Draft, displacement: Load, immersion: Immersion, pivot: Position }
+// A table may have no `mtc`, and an interpolated row never has one.
+pub data Row {
+  draft: Draft,
+  displacement: Load,
+  immersion: Immersion,
+  pivot: Position,
+  mtc: Mtc? = none,
+}
 
 // Says that there's a line to interpolate on, and that a deeper hull always displaces more.
 spec fn is_table(rows: [Row]) -> Bool {
@@ -38,18 +45,36 @@ spec fn agrees_with_slopes(rows: [Row]) -> Bool {
   }
 }
 
+spec fn has_every_mtc_or_none(rows: [Row]) -> Bool {
+  every row in rows { (row.mtc is none) == (rows[0].mtc is none) }
+}
+
+spec fn is_long_enough_for_mtc(rows: [Row]) -> Bool {
+  rows[0].mtc is none or rows[rows.size - 1].draft - rows[0].draft >= 0.5
+}
+
+// The rise in MTC is measured over this much draft on each side of the mean, if the table has it.
+const mtc_reach: Metres = 0.5
+
 pub type Table { pub readonly rows: List<Row> }
   claim is_table(@rows)
   claim agrees_with_slopes(@rows)
+  claim has_every_mtc_or_none(@rows) and is_long_enough_for_mtc(@rows)
 
-pub type TableError = too_few_rows | out_of_order(index: Size) | off_slope(OffSlope)
+pub type TableError =
+  | too_few_rows
+  | out_of_order(index: Size)
+  | too_short_for_mtc(Metres)
+  | off_slope(OffSlope)
 
 // The row at `index` is one of these two, and its `immersion` is too far from the slope between
 // them.
 pub data OffSlope { index: Size, immersion: Immersion, shallower: Row, deeper: Row }
 
 pub fn Table.new(take rows: List<Row>) -> Table {
-  claim succeeds == (is_table(old rows) and agrees_with_slopes(old rows))
+  proved require has_every_mtc_or_none(rows)
+  claim succeeds
+    == (is_table(old rows) and is_long_enough_for_mtc(old rows) and agrees_with_slopes(old rows))
   claim if succeeds { result.rows == old rows }
 
   if rows.size < 2 { fail TableError.too_few_rows }
@@ -60,7 +85,10 @@ pub fn Table.new(take rows: List<Row>) -> Table {
     }
   }
 
-  // A row that's out of order is reported first, wherever it is.
+  span = rows[rows.size - 1].draft - rows[0].draft
+  if rows[0].mtc is not none and span < mtc_reach { fail TableError.too_short_for_mtc(span) }
+
+  // Any other mistake is reported first, wherever it is.
   for index in 1..rows.size {
     (shallower, deeper) = (rows[index - 1], rows[index])
     check_slope(index - 1, shallower.immersion, shallower, deeper)

@@ -7,7 +7,9 @@ import ./hydrostatics { OffSlope, Row, Table }
 import ./perpendiculars { Perpendiculars, is_within_quarter }
 import ./sheet { Cell, Mistake, Record }
 import ./survey { Condition, Survey, Visit }
-import ./units { Draft, Length, Metres, Position, Tonnes, TonnesPerCm, TonnesPerCubicMetre }
+import ./units {
+  Draft, Length, Metres, Position, TonneMetresPerCm, Tonnes, TonnesPerCm, TonnesPerCubicMetre,
+}
 import ./weighing { Vessel }
 import ./written { entry, is_number }
 
@@ -242,6 +244,7 @@ fn check_pair(pair: Pair, place: Str, visit: Visit, limit: Draft) {
 fn plain<D: Decimal>(number: D) -> Text { number.text().without_trailing_zeros() }
 
 const table_columns: [Str] = ["draft_m", "displacement_t", "tonnes_per_cm", "lcf_aft_m"]
+const optional_table_columns: [Str] = ["mtc_tm_per_cm"]
 
 // Says that the table is the file's rows, all of them and in their order.
 pub spec fn is_table_in(file: [u8], table: Table) -> Bool {
@@ -255,6 +258,11 @@ spec fn is_row_in(header: [[u8]], cells: [[u8]], row: Row) -> Bool {
     and is_number<Tonnes>(written.cell(header, cells, "displacement_t"), row.displacement)
     and is_number<TonnesPerCm>(written.cell(header, cells, "tonnes_per_cm"), row.immersion)
     and is_number<Metres>(written.cell(header, cells, "lcf_aft_m"), row.pivot)
+    and if row.mtc is some(mtc) {
+      is_number<TonneMetresPerCm>(written.cell(header, cells, "mtc_tm_per_cm"), mtc)
+    } else {
+      not written.has_column(header, "mtc_tm_per_cm")
+    }
 }
 
 // The ends are the perpendiculars, or the bow and stern marks of a vessel that has none.
@@ -267,7 +275,7 @@ pub fn read_table(text: Str, vessel: Vessel) -> Table {
   claim if succeeds { is_table_in(text, result) }
   claim if succeeds { pivots_between_ends(result, vessel) }
 
-  records = sheet.records(text, table_columns)
+  records = sheet.records(text, table_columns, optional: optional_table_columns)
   rows = records.map(record => read_row(record, vessel))
   Table.new(rows) catch error {
     fail match error {
@@ -277,6 +285,10 @@ pub fn read_table(text: Str, vessel: Vessel) -> Table {
       :out_of_order(index) => Mistake {
         line: records[index].line,
         message: "draft_m and displacement_t both have to be greater than in the row above",
+      }
+      :too_short_for_mtc(span) => Mistake {
+        message: "the table only spans {plain(span)} m of draft, but with mtc_tm_per_cm it has to "
+          + "span at least 0.5 m. Add rows, or leave that column out",
       }
       :off_slope(fault) => Mistake {
         line: records[fault.index].line,
@@ -297,7 +309,11 @@ fn explain_slope(fault: OffSlope) -> Text {
 fn read_row(record: Record, vessel: Vessel) -> Row {
   proved require every column in table_columns { record.has(column) }
   claim every header: List<List<u8>>, cells: List<List<u8>> {
-    if succeeds and record.is_row(header, cells, table_columns) { is_row_in(header, cells, result) }
+    if succeeds
+        and record.is_row(header, cells, table_columns)
+        and record.has_optional(header, cells, optional_table_columns) {
+      is_row_in(header, cells, result)
+    }
   }
 
   row = Row {
@@ -305,6 +321,7 @@ fn read_row(record: Record, vessel: Vessel) -> Row {
     displacement: record.cell("displacement_t").load(),
     immersion: record.cell("tonnes_per_cm").immersion(),
     pivot: record.cell("lcf_aft_m").position(),
+    mtc: if record.has_column("mtc_tm_per_cm") { record.cell("mtc_tm_per_cm").mtc() } else { none },
   }
 
   length = vessel.trim_length()

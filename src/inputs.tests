@@ -71,6 +71,29 @@ test "or between the perpendiculars, whether they're outside the marks or inside
   }
 }
 
+const mtc_header = "draft_m,displacement_t,tonnes_per_cm,lcf_aft_m,mtc_tm_per_cm\n"
+
+test "a table with MTC has to span 0.5 m, which is checked ahead of its slopes" {
+  expect read_table("{mtc_header}1,100,1,0,9\n1.5,150,1,0,8\n", samples.vessel).last().mtc == 8
+  expect read_table("{table_header}1,100,1,0\n1.499999,150,1,0\n", samples.vessel) succeeds
+
+  text = "{mtc_header}1,100,1,0,9\n1.499999,150,{each(1, 9)},0,8\n"
+  expect read_table(text, samples.vessel) fails Mistake(mistake)
+    and mistake == Mistake {
+      message: "the table only spans 0.499999 m of draft, but with mtc_tm_per_cm it has to span at "
+        + "least 0.5 m. Add rows, or leave that column out",
+    }
+}
+
+test "an MTC column that's empty isn't taken as left out" {
+  expect read_table("{mtc_header}1,100,1,0,\n2,200,1,0,\n", samples.vessel) fails Mistake(mistake)
+    and mistake == Mistake {
+      line: 2,
+      message: "mtc_tm_per_cm is empty, but has to be tonne-metres per centimetre, above 0 and up "
+        + "to 1000000, with at most 3 decimal places",
+    }
+}
+
 const vessel_text = """
   item,value
   length_between_marks_m,50

@@ -5,8 +5,8 @@ import csv
 import ./drafts { Factor, Weight }
 import ./written
 import ./units {
-  Density, Draft, Immersion, Length, Load, Metres, Position, Tonnes, TonnesPerCm,
-  TonnesPerCubicMetre,
+  Density, Draft, Immersion, Length, Load, Metres, Mtc, Position, TonneMetresPerCm, Tonnes,
+  TonnesPerCm, TonnesPerCubicMetre,
 }
 
 // Something that's wrong in a file, in words for the person who wrote it.
@@ -27,18 +27,40 @@ pub spec fn Record.is_row(self, header: [[u8]], row: [[u8]], columns: [Str]) -> 
   }
 }
 
+// Says the same of each column that's in the header, and that the record has none of the others.
+pub spec fn Record.has_optional(self, header: [[u8]], row: [[u8]], columns: [Str]) -> Bool {
+  every column in columns {
+    if written.has_column(header, column) {
+      @text(column) is some(text)
+        and written.cell(header, row, column) is some(cell)
+        and cell == text
+    } else {
+      not @has(column)
+    }
+  }
+}
+
 // Says that there's a record for each row below the header, in the same order.
-pub spec fn are_rows(found: [Record], rows: [[[u8]]], columns: [Str]) -> Bool {
-  rows.size == found.size + 1
-    and every index, record in found { record.is_row(rows[0], rows[index + 1], columns) }
+pub spec fn are_rows(found: [Record], rows: [[[u8]]], columns: [Str], optional: [Str]) -> Bool {
+  rows.size == found.size + 1 and every index, record in found {
+    record.is_row(rows[0], rows[index + 1], columns)
+      and record.has_optional(rows[0], rows[index + 1], optional)
+  }
 }
 
 pub type OtherColumns = ignored | refused
 
 // Names are matched in any case, spaces around a cell are dropped, and blank rows are skipped.
-pub fn records(text: Str, columns: [Str], others: OtherColumns = :ignored) -> List<Record> {
+// The `optional` columns are read too, if the header has them.
+pub fn records(
+  text: Str,
+  columns: [Str],
+  others: OtherColumns = :ignored,
+  optional: [Str] = [],
+) -> List<Record> {
   proved require columns.size > 0, every column in columns { column != "" }
-  claim if succeeds { are_rows(result, written.rows(text), columns) }
+  proved require every column in optional { column != "" }
+  claim if succeeds { are_rows(result, written.rows(text), columns, optional) }
   claim if succeeds and others is :refused { written.rows(text)[0].size <= columns.size }
 
   // csv.named_reader would refuse a blank row that doesn't have a comma for each column.
@@ -46,6 +68,8 @@ pub fn records(text: Str, columns: [Str], others: OtherColumns = :ignored) -> Li
   if next_row(edit reader) { names = reader.row.map(name => name.trim().lower_ascii()) }
   check_distinct(names, reader.line)
   check_columns(names, columns, others)
+  var present = copy columns
+  present.extend(optional.filter(column => names.has(column)))
 
   spec rows = written.rows(text)
   prove names == rows[0].map(each => written.name(each))
@@ -53,8 +77,11 @@ pub fn records(text: Str, columns: [Str], others: OtherColumns = :ignored) -> Li
   while next_row(edit reader) {
     invariant written.filled_rows(reader.remaining()) == rows[found.size + 1..]
     invariant every index, record in found { record.is_row(rows[0], rows[index + 1], columns) }
+    invariant every index, record in found {
+      record.has_optional(rows[0], rows[index + 1], optional)
+    }
 
-    found.push(Record.new(reader.line, reader.row, names, columns))
+    found.push(Record.new(reader.line, reader.row, names, present))
   }
 
   found
@@ -161,6 +188,8 @@ fn check_columns(names: [Text], columns: [Str], others: OtherColumns) {
   }
 }
 
+pub fn Record.has_column(self, column: Str) -> Bool { @texts.has(column) }
+
 pub fn Record.cell(self, column: Str) -> Cell {
   proved require @has(column)
 
@@ -197,6 +226,11 @@ pub fn Cell.immersion(self) -> Immersion {
   }
 
   fail @expected("tonnes per centimetre, above 0 and up to 10000", TonnesPerCm.places)
+}
+
+pub fn Cell.mtc(self) -> Mtc {
+  if TonneMetresPerCm.read(@text) is some(number) and Mtc.of(number) is some(mtc) { return mtc }
+  fail @expected("tonne-metres per centimetre, above 0 and up to 1000000", TonneMetresPerCm.places)
 }
 
 pub fn Cell.density(self) -> Density {

@@ -72,3 +72,17 @@ test "a length, a density and a weighting factor have their own ranges" {
   expect cell(each("0", "0.499", "62.4", "1025")).density() fails Mistake { .. }
   expect cell(each("-1", "1001", "1/8")).weight() fails Mistake { .. }
 }
+
+test "an MTC is above 0 and up to 1,000,000, with at most 3 places" {
+  expect cell("0.001").mtc() == 0.001 and cell("1000000").mtc() == 1_000_000
+  expect cell(each("", "0", "-38.2", "1000000.001", "38.2001")).mtc() fails Mistake { .. }
+}
+
+test "an optional column is read if it's there, and isn't asked for if it's not" {
+  expect records("B ,a\n2,1\n", ["a"], optional: ["b"])[0].cell("b").text == "2"
+  expect not records("c,a\n2,1\n", ["a"], optional: ["b"])[0].has_column("b")
+  expect records("b\n2\n", ["a"], optional: ["b"]) fails Mistake {
+    line: none,
+    message: "there's no column a. The first row has to name a",
+  }
+}

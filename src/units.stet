@@ -7,6 +7,7 @@
 pub type Metres = Decimal(6)
 pub type Tonnes = Decimal(3)
 pub type TonnesPerCm = Decimal(4)
+pub type TonneMetresPerCm = Decimal(3)
 pub type TonnesPerCubicMetre = Decimal(6)
 
 pub type Draft = Metres where 0 <= it <= 1000
@@ -21,6 +22,9 @@ pub type Trim = Metres where -2000 <= it <= 2000
 
 // The weight that sinks the hull one more centimetre.
 pub type Immersion = TonnesPerCm where 0 < it <= 10_000
+
+// The moment that changes the trim by one centimetre, or MTC.
+pub type Mtc = TonneMetresPerCm where 0 < it <= 1_000_000
 
 // How far one point of the hull lies aft of another. Forward is negative.
 pub type Position = Metres where -1000 <= it <= 1000

@@ -31,6 +31,10 @@ pub spec fn cell(header: [[u8]], row: [[u8]], column: [u8]) -> [u8]? {
   if row.size == header.size { row[index].trim() } else { none }
 }
 
+pub spec fn has_column(header: [[u8]], column: [u8]) -> Bool {
+  header.map(text => name(text)).has(column)
+}
+
 // The item that each row of a form is for.
 pub spec fn items(file: [u8]) -> [[u8]] {
   all = rows(file)
