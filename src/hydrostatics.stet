@@ -187,3 +187,39 @@ fn interpolate(start: Int, end: Int, along: Int, span: Int) -> Int {
 
   rounded(i128(start) * (span - along) + i128(end) * along, span)
 }
+
+// The two rows that the rise in MTC is measured between.
+pub data MtcRows { shallower: MtcRow, deeper: MtcRow } where deeper.draft - shallower.draft >= 0.5
+pub data MtcRow { draft: Draft, mtc: Mtc }
+
+// Says that the rows are the nearest that are at least 0.5 m from `draft` on each side, or else the
+// table's ends.
+pub spec fn are_mtc_rows(found: MtcRows, table: Table, draft: Depth) -> Bool {
+  MtcRows { shallower, deeper } = found
+  rows = table.rows
+
+  (any row in rows { row.draft == shallower.draft and row.mtc == shallower.mtc })
+    and (shallower.draft <= draft - 0.5 or shallower.draft == rows[0].draft)
+    and (every row in rows { row.draft > draft - 0.5 or row.draft <= shallower.draft })
+    and (any row in rows { row.draft == deeper.draft and row.mtc == deeper.mtc })
+    and (deeper.draft >= draft + 0.5 or deeper.draft == rows[rows.size - 1].draft)
+    and (every row in rows { row.draft < draft + 0.5 or row.draft >= deeper.draft })
+}
+
+// Returns none if the table has no MTC.
+pub fn Table.mtc_rows(self, draft: Depth) -> MtcRows? {
+  proved require @rows[0].draft <= draft <= @rows[@rows.size - 1].draft
+  claim (result is none) == (@rows[0].mtc is none)
+  claim if result is some(found) { are_mtc_rows(found, self, draft) }
+
+  if @first().mtc is none { return none }
+  shallower = @rows.find_last_where(row => row.draft <= draft - mtc_reach) else 0
+  deeper = @rows.find_where(row => row.draft >= draft + mtc_reach) else (@rows.size - 1)
+  MtcRows { shallower: mtc_row(@rows[shallower]), deeper: mtc_row(@rows[deeper]) }
+}
+
+fn mtc_row(row: Row) -> MtcRow {
+  proved require row.mtc is not none
+
+  MtcRow { draft: row.draft, mtc: row.mtc else never }
+}

@@ -55,3 +55,34 @@ test "the first pair at fault is named, and its shallower row if both are out" {
   expect Table.new([light, high_half, high_full]) fails :off_slope(earlier)
     and earlier == OffSlope { index: 1, immersion: 20, shallower: light, deeper: high_half }
 }
+
+// A box with a row at each of these drafts, whose MTC is ten more than the row's position.
+fn mtc_table(drafts: [Draft]) -> Table {
+  Table.new(List.filled_by(drafts.size, index => Row {
+    draft: drafts[index],
+    displacement: Tonnes.units(drafts[index].units),
+    immersion: 10,
+    pivot: 0,
+    mtc: Mtc(10 + index),
+  }))
+}
+
+fn mtc_drafts(table: Table, draft: Draft) -> (Metres, Metres)? {
+  table.mtc_rows(draft).map(rows => (rows.shallower.draft, rows.deeper.draft))
+}
+
+test "MTC comes from the nearest rows that are at least 0.5 m away" {
+  table = mtc_table([1, 1.25, 1.5, 2, 2.5, 2.75, 3])
+  expect table.mtc_rows(2)
+    == MtcRows { shallower: MtcRow { draft: 1.5, mtc: 12 }, deeper: MtcRow { draft: 2.5, mtc: 14 } }
+  expect mtc_drafts(table, 1.999999) == (1.25, 2.5)
+  expect mtc_drafts(table, 2.000001) == (1.5, 2.75)
+}
+
+test "or from the table's ends, if no row is that far away" {
+  expect mtc_drafts(mtc_table([1, 1.25, 1.5, 2]), 1) == (1, 1.5)
+  expect mtc_drafts(mtc_table([1, 1.25, 1.5, 2]), 2) == (1.5, 2)
+  expect mtc_drafts(mtc_table([1, 1.25, 1.5]), each(1, 1.25, 1.5)) == (1, 1.5)
+}
+
+expect Table.new([light, half, full]).mtc_rows(2) is none

@@ -7,6 +7,10 @@ const survey_csv: Str = embed "../example/survey.csv"
 const report_txt: Str = embed "../example/report.txt"
 const raked_vessel_csv: Str = embed "../example/raked_vessel.csv"
 const perpendiculars_txt: Str = embed "../test/reports/perpendiculars.txt"
+const mtc_table_csv: Str = embed "../example/mtc_table.csv"
+const mtc_txt: Str = embed "../test/reports/mtc.txt"
+const light_bow_txt: Str = embed "../test/reports/light_bow.txt"
+const falling_mtc_txt: Str = embed "../test/reports/falling_mtc.txt"
 
 fn with_tool(scene: fn()) {
   scenarios.run(
@@ -266,6 +270,81 @@ test "marks that are left out aren't taken to be at midships" with scenarios {
       "vessel.csv: there's no row for middle_marks_aft_m. The four items for the perpendiculars "
         + "go together, so give all of them or none"
     )
+  })
+}
+
+test "an MTC column adds the second trim correction" with scenarios {
+  with_tool(() => {
+    write_file("table.csv", mtc_table_csv)
+    expect run_tool() == CommandResult { stdout: mtc_txt }
+  })
+}
+
+test "both work together, even with the bow clear of the water" with scenarios {
+  with_tool(() => {
+    write_file("vessel.csv", raked_vessel_csv)
+    write_file("table.csv", mtc_table_csv)
+    survey = """
+      item,before,after
+      bow_port_m,2.75,0.04
+      bow_starboard_m,2.77,0.06
+      middle_port_m,2.48,0.66
+      middle_starboard_m,2.49,0.68
+      stern_port_m,2.21,1.21
+      stern_starboard_m,2.23,1.23
+      density_t_m3,1.012,1.014
+      ballast_t,0,12.5
+      fuel_t,4.2,3.9
+      """
+    write_file("survey.csv", survey)
+    expect run_tool() == CommandResult { stdout: light_bow_txt }
+  })
+}
+
+test "an MTC that falls takes weight away" with scenarios {
+  with_tool(() => {
+    write_file("vessel.csv", raked_vessel_csv)
+    write_file("table.csv", mtc_table_csv.replace("-0.57,57", "-0.57,48.9"))
+    survey = """
+      item,before,after
+      bow_port_m,0.54,3.02
+      bow_starboard_m,0.56,3.02
+      middle_port_m,0.62,3.51
+      middle_starboard_m,0.65,3.51
+      stern_port_m,0.75,3.96
+      stern_starboard_m,0.77,3.96
+      density_t_m3,1.012,1.014
+      ballast_t,60,12.5
+      fuel_t,4.2,3.9
+      """
+    write_file("survey.csv", survey)
+    expect run_tool() == CommandResult { stdout: falling_mtc_txt }
+  })
+}
+
+test "a second correction that leaves the table is explained beside the first" with scenarios {
+  with_tool(() => {
+    write_file("table.csv", mtc_table_csv)
+    survey = """
+      item,before,after
+      bow_port_m,0.54,3.986
+      bow_starboard_m,0.56,3.986
+      middle_port_m,0.62,3.486
+      middle_starboard_m,0.65,3.486
+      stern_port_m,0.75,2.986
+      stern_starboard_m,0.77,2.986
+      density_t_m3,1.012,1.014
+      ballast_t,60,12.5
+      fuel_t,4.2,3.9
+      """
+    write_file("survey.csv", survey)
+    reason = """
+      The mean draft of 3.486 m gives 3,126.018 t.
+      The correction for a trim of -1.000 m is 10.169 t.
+      The second trim correction is 6.296 t.
+      That makes 3,142.483 t, but the table only covers 415.500 to 3,139.500 t.
+      """
+    expect run_tool() == refusal("after", reason)
   })
 }
 

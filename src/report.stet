@@ -2,11 +2,11 @@
 must not panic
 
 import ./drafts { Means, Pair }
-import ./hydrostatics { Row, Table }
+import ./hydrostatics { MtcRow, Row, Table }
 import ./perpendiculars { Perpendiculars, Station, Stations }
 import ./survey { Cargo, Outcome, Stopped, Survey, Tanks, Visit }
 import ./units { Length, Metres, Position, Tonnes, TonnesPerCm, TonnesPerCubicMetre }
-import ./weighing { Flotation, Refusal, Vessel }
+import ./weighing { Flotation, Refusal, SecondCorrection, Vessel }
 
 pub fn full(survey: Survey, vessel: Vessel, outcome: Outcome) -> Text {
   // The last line is the one that goes on a bill.
@@ -102,7 +102,23 @@ fn trim_section(vessel: Vessel, before: Flotation, after: Flotation) -> Text {
     + line("{label} (m)", [vessel.trim_length(), vessel.trim_length()])
     + line("Trim correction (t)", [before.trim_correction, after.trim_correction])
     + note("= trim x LCF / length x 100 x tonnes per cm")
+    + second_correction_lines(before.second, after.second)
     + line("Corrected for trim (t)", [before.trimmed, after.trimmed])
+}
+
+// The visits share a table, so either both have the correction or neither does.
+fn second_correction_lines(first_visit: SecondCorrection?, last_visit: SecondCorrection?) -> Text {
+  (some(before), some(after)) = (first_visit, last_visit) else return ""
+  mtc_lines("Shallower MTC row", before.rows.shallower, after.rows.shallower)
+    + mtc_lines("Deeper MTC row", before.rows.deeper, after.rows.deeper)
+    + line("Second trim correction (t)", [before.correction, after.correction])
+    + note("= 50 x trim x trim / length x rise in MTC / rise in draft")
+}
+
+fn mtc_lines(title: Str, before: MtcRow, after: MtcRow) -> Text {
+  "  {title}\n"
+    + line("  Draft (m)", [before.draft, after.draft])
+    + line("  MTC (t m per cm)", [before.mtc, after.mtc])
 }
 
 fn density_section(survey: Survey, vessel: Vessel, outcome: Outcome) -> Text {
@@ -170,11 +186,17 @@ fn explain_draft(means: Means, table: Table) -> Text {
 }
 
 fn explain_trim(flotation: Flotation, table: Table) -> Text {
-  Flotation { lookup, trim, trim_correction, trimmed, .. } = flotation
+  Flotation { lookup, trim, trim_correction, second, trimmed, .. } = flotation
+  second_line = if second is some(extra) {
+    "\nThe second trim correction is {figure(extra.correction)} t."
+  } else {
+    ""
+  }
+
   range = "{figure(table.first().displacement)} to {figure(table.last().displacement)} t"
   """
     The mean draft of {figure(lookup.found.draft)} m gives {figure(lookup.found.displacement)} t.
-    The correction for a trim of {figure(trim)} m is {figure(trim_correction)} t.
+    The correction for a trim of {figure(trim)} m is {figure(trim_correction)} t.{second_line}
     That makes {figure(trimmed)} t, but the table only covers {range}.
     """
 }

@@ -2,9 +2,11 @@
 must not panic
 
 import ./drafts { Means, Readings, Weights, are_means }
-import ./hydrostatics { Lookup, Row, Table, is_lookup }
+import ./hydrostatics { Lookup, MtcRows, Row, Table, are_mtc_rows, is_lookup }
 import ./perpendiculars { Perpendiculars }
-import ./units { Density, Draft, Length, Metres, Tonnes, TonnesPerCm, Trim, is_rounded, rounded }
+import ./units {
+  Density, Draft, Length, Metres, TonneMetresPerCm, Tonnes, TonnesPerCm, Trim, is_rounded, rounded,
+}
 
 // `length` is from the bow marks to the stern marks. If there are no `perpendiculars`, those marks
 // stand in for them, with the middle marks halfway.
@@ -30,8 +32,11 @@ pub data Flotation {
   lookup: Lookup,
   trim: Trim,
   trim_correction: Tonnes,
+  second: SecondCorrection?,  // There's one if the table has MTC.
   trimmed: Tonnes,
 }
+
+pub data SecondCorrection { rows: MtcRows, correction: Tonnes }
 
 pub data Weighing { flotation: Flotation, displacement: Tonnes }
 
@@ -68,19 +73,46 @@ fn trim_correction(trim: Trim, row: Row, length: Length) -> Tonnes {
   Tonnes.units(rounded(product, length.units * 100_000))
 }
 
+// 50 x trim x trim / length x rise in MTC / rise in draft, with the scale taken from the units.
+spec fn is_second_correction(second: SecondCorrection, trim: Metres, length: Length) -> Bool {
+  MtcRows { shallower, deeper } = second.rows
+  is_rounded(
+    second.correction.units,
+    50 * trim.units * trim.units * (deeper.mtc.units - shallower.mtc.units) * Tonnes(1).units,
+    length.units * (deeper.draft.units - shallower.draft.units) * TonneMetresPerCm(1).units,
+  )
+}
+
+fn second_correction(trim: Trim, rows: MtcRows, length: Length) -> SecondCorrection {
+  claim result.rows == rows and is_second_correction(result, trim, length)
+  claim -400_000_000_000_000 <= result.correction <= 400_000_000_000_000
+
+  // Counted in units, the types' decimal places cancel.
+  mtc_rise = (rows.deeper.mtc - rows.shallower.mtc).units
+  draft_rise = (rows.deeper.draft - rows.shallower.draft).units
+  product = i128(trim.units) * trim.units * mtc_rise * 50
+  SecondCorrection { rows, correction: Tonnes.units(rounded(product, length.units * draft_rise)) }
+}
+
 spec fn is_flotation(
   flotation: Flotation,
   readings: Readings,
   vessel: Vessel,
   table: Table,
 ) -> Bool {
-  Flotation { means, lookup, trim, trim_correction: correction, trimmed } = flotation
+  Flotation { means, lookup, trim, trim_correction: correction, second, trimmed } = flotation
 
   are_means(means, readings, vessel.weights, vessel.perpendiculars)
     and is_lookup(lookup, table, means.weighted)
     and trim == means.stations.stern.draft - means.stations.bow.draft
     and is_trim_correction(correction, trim, lookup.found, vessel.trim_length())
-    and trimmed == lookup.found.displacement + correction
+    and if second is some(extra) {
+      are_mtc_rows(extra.rows, table, means.weighted)
+        and is_second_correction(extra, trim, vessel.trim_length())
+        and trimmed == lookup.found.displacement + correction + extra.correction
+    } else {
+      table.rows[0].mtc is none and trimmed == lookup.found.displacement + correction
+    }
 }
 
 // Says that each figure follows from the ones before it, in the order that the spec gives.
@@ -137,14 +169,20 @@ pub fn weigh(readings: Readings, density: Density, vessel: Vessel, table: Table)
     0 <= result.displacement <= table.rows[table.rows.size - 1].displacement * 4
   }
 
-  // Trim can only add weight if the pivot is toward the deeper end, and only take it away if the
-  // pivot is toward the shallower one.
+  // The first correction can only add weight if the pivot is toward the deeper end, and only take
+  // it away if the pivot is toward the shallower one.
   claim if succeeds {
-    Flotation { means, lookup, trimmed, .. } = result.flotation
+    Flotation { means, lookup, trim_correction: first, .. } = result.flotation
     toward_deeper_end =
       (means.stations.stern.mean - means.stations.bow.mean).units * lookup.found.pivot.units
-    (toward_deeper_end > 0 or trimmed <= lookup.found.displacement)
-      and (toward_deeper_end < 0 or trimmed >= lookup.found.displacement)
+    (toward_deeper_end > 0 or first <= 0) and (toward_deeper_end < 0 or first >= 0)
+  }
+
+  // The second can only add weight if MTC rises, and only take it away if MTC falls.
+  claim if succeeds and result.flotation.second is some(extra) {
+    MtcRows { shallower, deeper } = extra.rows
+    (deeper.mtc > shallower.mtc or extra.correction <= 0)
+      and (deeper.mtc < shallower.mtc or extra.correction >= 0)
   }
 
   // The same drafts never weigh more in lighter water, or less in heavier water.
@@ -160,11 +198,13 @@ pub fn weigh(readings: Readings, density: Density, vessel: Vessel, table: Table)
   lookup = table.look_up(means.weighted) else fail Refusal.draft_outside_table(means)
 
   trim = means.stations.stern.draft - means.stations.bow.draft
-  correction = trim_correction(trim, lookup.found, vessel.trim_length())
-  trimmed = lookup.found.displacement + correction
-  flotation = Flotation { means, lookup, trim, trim_correction: correction, trimmed }
+  length = vessel.trim_length()
+  correction = trim_correction(trim, lookup.found, length)
+  second = table.mtc_rows(means.weighted).map(rows => second_correction(trim, rows, length))
+  trimmed = lookup.found.displacement + correction + (second?.correction else 0)
+  flotation = Flotation { means, lookup, trim, trim_correction: correction, second, trimmed }
 
-  // The correction follows the table's slope, so beyond the last row it's an extrapolation too.
+  // The corrections follow the table's slopes, so beyond the last row they're extrapolations too.
   if trimmed < table.first().displacement or trimmed > table.last().displacement {
     fail Refusal.trim_outside_table(flotation)
   }

@@ -1,4 +1,5 @@
 import ./samples { upright }
+import ./units { Mtc }
 
 fn weigh_sample(readings: Readings, density: Density = 1.025) -> Weighing {
   weigh(readings, density, samples.vessel, samples.table())
@@ -68,4 +69,38 @@ test "a bow draft below zero is used, but a mean below zero is outside the table
   expect weigh(upright(0, 0.015, 0.54), 1.025, vessel, table).displacement == 0
   expect weigh(upright(0, 0.014999, 0.54), 1.025, vessel, table) fails :draft_outside_table(means)
     and means.weighted == -0.000001
+}
+
+// The sample table, whose MTC goes from 30 at 1.5 m to this at 3 m.
+fn weigh_with_mtc(readings: Readings, last_mtc: Mtc, vessel: Vessel = samples.vessel) -> Weighing {
+  var rows = samples.table().rows.map(row => Row { ..row, mtc: 30 })
+  rows[2].mtc = last_mtc
+  weigh(readings, 1, vessel, Table.new(rows))
+}
+
+test "both trim corrections are added, ahead of density" {
+  Weighing { flotation, displacement } = weigh_with_mtc(upright(1.75, 2, 2.25), 42)
+  expect flotation.second?.correction == 2  // 50 x 0.5 x 0.5 / 50 x 12 / 1.5
+  expect flotation.trimmed == 1769.82       // 1765 + 2.82 + 2
+  expect displacement == 1726.654
+}
+
+test "the second correction's sign is that of the rise in MTC, whichever end is deeper" {
+  readings = each(upright(1.75, 2, 2.25), upright(2.25, 2, 1.75))
+  expect weigh_with_mtc(readings, 42).flotation.second?.correction == 2
+  expect weigh_with_mtc(readings, 30).flotation.second?.correction == 0
+  expect weigh_with_mtc(readings, 18).flotation.second?.correction == -2
+}
+
+test "it uses the trim and the length between perpendiculars, if there are any" {
+  flotation = weigh_with_mtc(upright(1.74, 2.015, 2.28), 42, samples.raked_vessel).flotation
+  expect flotation.second?.correction == 2.4  // 50 x 0.6 x 0.6 / 60 x 12 / 1.5
+}
+
+test "only the total is held to the table" {
+  // On the last row, the first correction adds 2.744 t and the second takes only 0.8 t away.
+  expect weigh_with_mtc(upright(2.9, 3, 3.1), 0.001) fails :trim_outside_table(_)
+
+  // Here they're 20.58 t and 30 t.
+  expect weigh_with_mtc(upright(2.25, 3, 3.75), 10).flotation.trimmed == 2705.58
 }
