@@ -12,6 +12,8 @@ from fractions import Fraction
 
 VESSEL_ITEMS = ["length_between_marks_m", "end_weight", "middle_weight", "table_density_t_m3"]
 PLACES = ["bow", "middle", "stern"]
+MARKS = [f"{place}_marks_aft_m" for place in PLACES]
+PERPENDICULARS = "length_between_perpendiculars_m"
 READINGS = [f"{place}_{side}_m" for place in PLACES for side in ["port", "starboard"]]
 ROW_LABELS = ["Draft (m)", "Displacement (t)", "Tonnes per cm", "LCF (m, + aft of middle)"]
 rng = random.Random(1)
@@ -36,6 +38,43 @@ def plain(number):
     return f"{float(number):.6f}".rstrip("0").rstrip(".")
 
 
+def to_perpendiculars(vessel, means):
+    """Returns the three corrected drafts, and section 1a."""
+    between_marks, apparent_trim = vessel["length_between_marks_m"], means[2] - means[0]
+    drafts, lines = [], [
+        ("1a. Marks to perpendiculars Before After",),
+        ("Apparent trim (m)", apparent_trim),
+        ("Length between marks (m)", between_marks),
+    ]
+    for place, item, mean in zip(PLACES, MARKS, means):
+        correction = rounded(-apparent_trim * vessel[item] / between_marks, 6)
+        drafts.append(mean + correction)
+        lines += [
+            (f"{place.title()} marks (m, + aft)", vessel[item]),
+            (f"{place.title()} correction (m)", correction),
+            (f"{place.title()} draft (m)", drafts[-1]),
+        ]
+
+    return drafts, lines + [("correction = -apparent trim x marks aft / length between marks",)]
+
+
+def second_correction(table, mean, trim, length):
+    """Returns the second trim correction, and its lines in section 4."""
+    low = max((row for row in table if mean - row[0] >= Fraction(1, 2)), default=table[0])
+    high = min((row for row in table if row[0] - mean >= Fraction(1, 2)), default=table[-1])
+    second = rounded(50 * trim * trim / length * (high[4] - low[4]) / (high[0] - low[0]), 3)
+    return second, [
+        ("Shallower MTC row",), ("Draft (m)", low[0]), ("MTC (t m per cm)", low[4]),
+        ("Deeper MTC row",), ("Draft (m)", high[0]), ("MTC (t m per cm)", high[4]),
+        ("Second trim correction (t)", second),
+        ("= 50 x trim x trim / length x rise in MTC / rise in draft",),
+    ]
+
+
+def has_mtc(table):
+    return len(table[0]) == 5
+
+
 def weigh(vessel, table, seen):
     """Returns a visit's displacement and its column of the report. Each line of that is a label and
     a figure, or else just words."""
@@ -52,6 +91,12 @@ def weigh(vessel, table, seen):
         ]
 
     bow, middle, stern = means
+    length_label = "Length between marks (m)"
+    if PERPENDICULARS in vessel:
+        (bow, middle, stern), lines = to_perpendiculars(vessel, means)
+        column += lines
+        length, length_label = vessel[PERPENDICULARS], "Between perpendiculars (m)"
+
     mean = rounded((ends * (bow + stern) + middle_weight * middle) / (2 * ends + middle_weight), 6)
     if not first[0] <= mean <= last[0]:
         raise Outside("shallow" if mean < first[0] else "deep", [
@@ -68,11 +113,13 @@ def weigh(vessel, table, seen):
 
     trim = stern - bow
     correction = rounded(trim * lcf / length * 100 * tonnes_per_cm, 3)
-    trimmed = displacement + correction
+    second, second_lines = second_correction(table, mean, trim, length) if has_mtc(table) else (0, [])
+    trimmed = displacement + correction + second
     if not first[1] <= trimmed <= last[1]:
         raise Outside("light" if trimmed < first[1] else "heavy", [
             f"The mean draft of {figure(mean)} m gives {figure(displacement)} t.",
             f"The correction for a trim of {figure(trim)} m is {figure(correction)} t.",
+            *([f"The second trim correction is {figure(second)} t."] if has_mtc(table) else []),
             f"That makes {figure(trimmed)} t, "
             f"but the table only covers {figure(first[1])} to {figure(last[1])} t.",
         ])
@@ -89,9 +136,10 @@ def weigh(vessel, table, seen):
         ("Interpolated at the mean draft",), *zip(ROW_LABELS, found),
         ("4. Trim correction Before After",),
         ("Trim (m, + stern deeper)", trim),
-        ("Length between marks (m)", length),
+        (length_label, length),
         ("Trim correction (t)", correction),
         ("= trim x LCF / length x 100 x tonnes per cm",),
+        *second_lines,
         ("Corrected for trim (t)", trimmed),
         ("5. Density correction Before After",),
         ("Measured density (t/m3)", seen["density_t_m3"]),
@@ -106,6 +154,23 @@ def weigh(vessel, table, seen):
 
 def contradiction(vessel, table, before, after):
     """Returns the first way in which a file contradicts itself, and the message for it, if any."""
+    if PERPENDICULARS in vessel:
+        given = vessel["length_between_marks_m"]
+        implied = vessel[PERPENDICULARS] - vessel["bow_marks_aft_m"] + vessel["stern_marks_aft_m"]
+        if given != implied:
+            return "lengths disagree", (
+                f"vessel.csv: length_between_marks_m is {plain(given)} m, but {PERPENDICULARS} - "
+                f"bow_marks_aft_m + stern_marks_aft_m is {plain(implied)} m. Check the signs: marks "
+                "that lie aft of their perpendicular are positive, and those forward of it are negative"
+            )
+
+    span = table[-1][0] - table[0][0]
+    if has_mtc(table) and span < Fraction(1, 2):
+        return "too short for MTC", (
+            f"table.csv: the table only spans {plain(span)} m of draft, but with mtc_tm_per_cm it "
+            "has to span at least 0.5 m. Add rows, or leave that column out"
+        )
+
     for line, (low, high) in enumerate(zip(table, table[1:]), start=2):
         slope = Fraction(high[1] - low[1]) / ((high[0] - low[0]) * 100)
         for which, row_line, row in [("shallower", line, low), ("deeper", line + 1, high)]:
@@ -149,7 +214,8 @@ def expect_lines(printed, expected):
 def check(vessel, table, before, after):
     """Runs one survey, and returns how it ended."""
     write_csv("vessel.csv", "item,value", vessel.items())
-    write_csv("table.csv", "draft_m,displacement_t,tonnes_per_cm,lcf_aft_m", table)
+    header = "draft_m,displacement_t,tonnes_per_cm,lcf_aft_m"
+    write_csv("table.csv", f"{header},mtc_tm_per_cm" if has_mtc(table) else header, table)
     write_csv("survey.csv", "item,before,after", [(i, before[i], after[i]) for i in before])
     command = [os.environ["PROGRAM"], "vessel.csv", "table.csv", "survey.csv"]
     run = subprocess.run(command, capture_output=True, text=True)
@@ -215,6 +281,12 @@ def vessel_of(*values):
     return dict(zip(VESSEL_ITEMS, map(Fraction, values)))
 
 
+def with_perpendiculars(vessel, length, bow, middle, stern):
+    added = dict(zip([PERPENDICULARS, *MARKS], map(Fraction, [length, bow, middle, stern])))
+    between_marks = added[PERPENDICULARS] - added[MARKS[0]] + added[MARKS[2]]
+    return vessel | added | {"length_between_marks_m": between_marks}
+
+
 def visit_of(*values):
     return dict(zip(READINGS + ["density_t_m3", "ballast_t", "fuel_t"], map(Fraction, values)))
 
@@ -232,7 +304,7 @@ def random_table(size):
     return table
 
 
-def random_visit(table):
+def random_visit(vessel, table):
     # Some are near the table's ends, where the refusals are.
     draft = rng.choice([table[0][0], table[-1][0]] + [between(table[0][0], table[-1][0], 2)] * 4)
     places = rng.choice([2, 3, 6])
@@ -241,23 +313,42 @@ def random_visit(table):
         # An evenly trimmed hull's mean is its middle draft. On an end row, only trim can refuse it.
         half_trim = between(-0.3, 0.3, places)
         readings = [draft - half_trim] * 2 + [draft] * 2 + [draft + half_trim] * 2
+        if PERPENDICULARS in vessel:
+            slope = 2 * half_trim / vessel[PERPENDICULARS]
+            offsets = [slope * vessel[item] for item in MARKS for _ in range(2)]
+            readings = [rounded(reading + offset, 6) for reading, offset in zip(readings, offsets)]
     ballast = between(0, 3000 if rng.random() < 0.1 else 90, 3)
     return visit_of(*readings, between(0.99, 1.03, 4), ballast, between(0, 9, 1))
 
 
-endings = collections.Counter()
-for _ in range(1200):
+def random_survey(raked, mtc):
     table = random_table(rng.randint(2, 9))
+    if mtc:
+        table = [[*row, between(30, 90, 3)] for row in table]
     weights = rng.choice([(1, 6), (1, 4), (3, 14), ("0.125", "0.75"), (0, 1), (2, 3)])
     vessel = vessel_of(between(20, 120, 2), *weights, rng.choice(["1", "1.025"]))
     if rng.random() < 0.3:
         vessel["max_side_difference_m"] = between(0.3, 0.9, 2)
-    endings[check(vessel, table, random_visit(table), random_visit(table))] += 1
+    if raked:
+        length = between(20, 120, 2)
+        marks = [between(-length / 4, length / 4, rng.choice([1, 6])) for _ in MARKS]
+        vessel = with_perpendiculars(vessel, length, *marks)
+        if rng.random() < 0.05:
+            vessel[rng.choice(MARKS)] *= -1
+    return vessel, table, random_visit(vessel, table), random_visit(vessel, table)
+
+
+endings = collections.Counter(check(*random_survey(False, False)) for _ in range(1200))
 
 # Each visit can pass either end of the table in two ways or have too much in its tanks, and a
 # cargo can go in or out. Any of the six pairs can be too far apart, and either of two rows can
 # be under or over their slope.
 assert len(endings) == 22 and min(endings.values()) >= 5, f"some ending was hardly tried: {endings}"
+
+# The two further corrections are tried alone and together. Each brings one more mistake.
+for raked, mtc in [(True, False), (False, True), (True, True)]:
+    endings = collections.Counter(check(*random_survey(raked, mtc)) for _ in range(600))
+    assert len(endings) == 22 + raked + mtc, f"some ending wasn't tried: {endings}"
 
 # Every number is at the end of its range.
 half = Fraction(1, 2)
@@ -281,9 +372,24 @@ assert check(vessel, steep, visit_of(*[990] * 6, half, 0, 0), full) == "loaded"
 steep = [[Fraction(660), 0, 10_000, half], [Fraction(670), 10**7, 10_000, half]]
 assert check(vessel, steep, visit_of(0, 0, *[1000] * 4, 2, 0, 0), full) == "too heavy before"
 
+# The marks are as close as they can be, so the drafts reach -500 and 1,500 m. MTC rises or falls by
+# its whole range in the shortest table.
+close = with_perpendiculars(vessel, 2, half, 0, -half)
+on_end, level = visit_of(0, 0, 500, 500, 1000, 1000, 2, 0, 0), visit_of(*[500] * 6, 2, 0, 0)
+short = [[Fraction(500), 0, 10_000, 1], [500 + half, 500_000, 10_000, 1]]
+least, most = Fraction(1, 1000), 10**6
+assert check(close, [short[0] + [least], short[1] + [most]], level, on_end) == "too heavy after"
+assert check(close, [short[0] + [most], short[1] + [least]], level, on_end) == "too light after"
+close = with_perpendiculars(vessel_of(1, 0, 1, 1), 2, half, half, -half)
+assert check(close, extreme, visit_of(*[0] * 4, 1000, 1000, 1, 0, 0), full) == "too shallow before"
+assert check(close, extreme, visit_of(*[1000] * 4, 0, 0, 1, 0, 0), full) == "too deep before"
+
 # A table has no limit on its rows. This one has a row for each millimetre of 100 m.
 long = [[Fraction(mm, 1000), Fraction(mm), 10, 1] for mm in range(100_001)]
 vessel = vessel_of(50, 1, 6, 1)
 assert check(vessel, long, visit_of(*[1] * 6, 1, 0, 0), visit_of(*[100] * 6, 1, 0, 0)) == "loaded"
+raked, long_mtc = with_perpendiculars(vessel, 60, 4, 1, -2), [[*row, 40 + row[0]] for row in long]
+trimmed = visit_of(49, 49, 50, 50, 51, 51, 1, 0, 0)
+assert check(raked, long_mtc, visit_of(*[1] * 6, 1, 0, 0), trimmed) == "loaded"
 long[-1][2] = 16
 assert check(vessel, long, full, full) == "deeper row over its slope"
