@@ -59,6 +59,10 @@ pub fn correct(
   claim result.bow.mean == bow and result.middle.mean == middle and result.stern.mean == stern
   claim are_corrected(result, perpendiculars)
 
+  // The end that was read deeper is still the deeper one, and a level barge stays level.
+  claim (result.stern.draft > result.bow.draft) == (stern > bow)
+  claim (result.stern.draft < result.bow.draft) == (stern < bow)
+
   apparent_trim = stern - bow
   hull = perpendiculars else return Stations {
     apparent_trim,
@@ -89,4 +93,89 @@ fn corrected(
 
   correction = Metres.units(rounded(-apparent_trim.units * marks_aft.units, between_marks.units))
   Station { mean, correction, draft: mean + correction }
+}
+
+// Says that `mean` is what's read on a straight hull that draws `forward` and `aft` at its
+// perpendiculars, at marks that are `along` / `length` of the way between them.
+spec fn is_on_straight_hull(
+  mean: Draft,
+  forward: Depth,
+  aft: Depth,
+  along: Int,
+  length: Int,
+) -> Bool {
+  is_rounded(mean.units, forward.units * (length - along) + aft.units * along, length)
+}
+
+// Wherever its marks are painted, a hull that isn't bent gets its true drafts, to within one and a
+// half millionths of a metre. That's the rounding of the readings and of the corrections.
+pub proof fn marks_make_no_difference(
+  forward: Depth,
+  aft: Depth,
+  hull: Perpendiculars,
+  bow: Draft,
+  middle: Draft,
+  stern: Draft,
+) {
+  require is_on_straight_hull(bow, forward, aft, hull.bow_marks_aft.units, hull.length.units)
+  require is_on_straight_hull(
+    middle,
+    forward,
+    aft,
+    hull.length.units + 2 * hull.middle_marks_aft.units,
+    2 * hull.length.units,
+  )
+  require is_on_straight_hull(
+    stern,
+    forward,
+    aft,
+    hull.length.units + hull.stern_marks_aft.units,
+    hull.length.units,
+  )
+  claim {
+    found = correct(bow, middle, stern, hull)
+    -1 <= found.bow.draft.units - forward.units <= 1
+      and -3 <= 2 * found.middle.draft.units - forward.units - aft.units <= 3
+      and -1 <= found.stern.draft.units - aft.units <= 1
+  }
+
+  stations = correct(bow, middle, stern, hull)
+  (trim, length) = (aft.units - forward.units, hull.length.units)
+  (apparent_trim, between_marks) = (stations.apparent_trim.units, hull.length_between_marks().units)
+  prove -length <= length * apparent_trim - trim * between_marks <= length
+  undoes_slope(
+    stations.bow.correction.units, hull.bow_marks_aft.units, apparent_trim, between_marks, trim,
+    length,
+  )
+  undoes_slope(
+    stations.middle.correction.units, hull.middle_marks_aft.units, apparent_trim, between_marks,
+    trim, length,
+  )
+  undoes_slope(
+    stations.stern.correction.units, hull.stern_marks_aft.units, apparent_trim, between_marks, trim,
+    length,
+  )
+}
+
+// The marks see nearly the hull's true slope, trim / length, so a correction is within one unit of
+// what that slope adds at its marks.
+proof fn undoes_slope(
+  correction: Int,
+  marks_aft: Int,
+  apparent_trim: Int,
+  between_marks: Int,
+  trim: Int,
+  length: Int,
+) {
+  require length > 0, between_marks > 0, -between_marks <= 2 * marks_aft <= between_marks
+  require -length <= length * apparent_trim - trim * between_marks <= length
+  require is_rounded(correction, -apparent_trim * marks_aft, between_marks)
+  claim -length <= length * correction + trim * marks_aft <= length
+
+  misread = length * apparent_trim - trim * between_marks
+  rounding = correction * between_marks + apparent_trim * marks_aft
+  error = length * correction + trim * marks_aft
+  prove between_marks * error == length * rounding - misread * marks_aft
+  prove -length * between_marks <= 2 * length * rounding <= length * between_marks
+  prove -length * between_marks <= 2 * misread * marks_aft <= length * between_marks
 }

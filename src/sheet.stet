@@ -96,6 +96,10 @@ fn Record.new(line: Size, row: [Text], names: [Text], columns: [Str]) -> Record 
     }
   }
 
+  claim every other: Text {
+    if succeeds and result.has(other) { columns.has(other) }
+  }
+
   if row.size != names.size {
     fail Mistake {
       line,
@@ -108,6 +112,8 @@ fn Record.new(line: Size, row: [Text], names: [Text], columns: [Str]) -> Record 
     invariant every earlier in columns[..done] {
       written.only_index(names, earlier) is some(index) and texts.get(earlier) == row[index].trim()
     }
+
+    invariant every other, _ in texts { columns.has(other) }
 
     index = names.find(column) else never
     texts[column] = row[index].trim()

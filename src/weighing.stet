@@ -56,6 +56,13 @@ spec fn is_trim_correction(correction: Tonnes, trim: Metres, row: Row, length: L
 fn trim_correction(trim: Trim, row: Row, length: Length) -> Tonnes {
   claim is_trim_correction(result, trim, row, length)
   claim -100_000_000_000_000 <= result <= 100_000_000_000_000
+  claim if trim == 0 or row.pivot == 0 {
+    result == 0
+  } else if (trim > 0) == (row.pivot > 0) {
+    result >= 0
+  } else {
+    result <= 0
+  }
 
   // This says what "tonnes per cm" means, with no formula. A trim of 1 m over 100 m is a slope of
   // 1 cm in each metre, so a pivot that's 3 m aft is 3 cm deeper than the middle.
@@ -86,6 +93,8 @@ spec fn is_second_correction(second: SecondCorrection, trim: Metres, length: Len
 fn second_correction(trim: Trim, rows: MtcRows, length: Length) -> SecondCorrection {
   claim result.rows == rows and is_second_correction(result, trim, length)
   claim -400_000_000_000_000 <= result.correction <= 400_000_000_000_000
+  claim if trim == 0 or rows.deeper.mtc <= rows.shallower.mtc { result.correction <= 0 }
+  claim if trim == 0 or rows.deeper.mtc >= rows.shallower.mtc { result.correction >= 0 }
 
   // Counted in units, the types' decimal places cancel.
   mtc_rise = (rows.deeper.mtc - rows.shallower.mtc).units
@@ -198,6 +207,8 @@ pub fn weigh(readings: Readings, density: Density, vessel: Vessel, table: Table)
   lookup = table.look_up(means.weighted) else fail Refusal.draft_outside_table(means)
 
   trim = means.stations.stern.draft - means.stations.bow.draft
+  prove (trim > 0) == (means.stations.apparent_trim > 0)
+    and (trim < 0) == (means.stations.apparent_trim < 0)
   length = vessel.trim_length()
   correction = trim_correction(trim, lookup.found, length)
   second = table.mtc_rows(means.weighted).map(rows => second_correction(trim, rows, length))
