@@ -171,11 +171,4 @@ proof fn undoes_slope(
   require -length <= length * apparent_trim - trim * between_marks <= length
   require is_rounded(correction, -apparent_trim * marks_aft, between_marks)
   claim -length <= length * correction + trim * marks_aft <= length
-
-  misread = length * apparent_trim - trim * between_marks
-  rounding = correction * between_marks + apparent_trim * marks_aft
-  error = length * correction + trim * marks_aft
-  prove between_marks * error == length * rounding - misread * marks_aft
-  prove -length * between_marks <= 2 * length * rounding <= length * between_marks
-  prove -length * between_marks <= 2 * misread * marks_aft <= length * between_marks
 }

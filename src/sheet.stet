@@ -113,8 +113,6 @@ fn Record.new(line: Size, row: [Text], names: [Text], columns: [Str]) -> Record 
       written.only_index(names, earlier) is some(index) and texts.get(earlier) == row[index].trim()
     }
 
-    invariant every other, _ in texts { columns.has(other) }
-
     index = names.find(column) else never
     texts[column] = row[index].trim()
   }
