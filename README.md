@@ -20,19 +20,22 @@ That prints [example/report.txt](example/report.txt), which ends with `Cargo loa
 Lengths are in metres, weights in tonnes, and densities in tonnes per cubic metre.
 
 - **Trim** is stern minus bow, so it's positive when the stern is deeper.
-- **LCF**, the point that the hull pivots around, is measured from the middle draft marks, and is
-  **positive aft**. If your table counts forward as positive, or measures from the stern, convert it
-  first. The program can't tell a reversed sign.
+- **LCF**, the point that the hull pivots around, is measured from the middle draft marks, or from
+  midships if the vessel file has perpendiculars, and is **positive aft**. If your table counts forward
+  as positive, or measures from the stern, convert it first. The program can't tell a reversed sign.
+- **The marks' positions** are **positive aft** too, at the stern as well as the bow. So marks that are
+  between the perpendiculars are positive at the bow and negative at the stern.
 - **A change** is after minus before, so cargo is positive when loaded and negative when discharged.
 
 ## The files
 All three are CSV with a header row. To start, copy those in [example/](example).
 
-**VESSEL** has the columns `item,value`, and these rows, of which only the last may be left out:
+**VESSEL** has the columns `item,value`, and these rows, of which only the last may be left out.
+Four more can be added for [the perpendiculars](#from-the-marks-to-the-perpendiculars).
 
 | Item | Meaning |
 |-|-|
-| `length_between_marks_m` | From the bow marks to the stern marks. The middle marks are taken to be halfway. |
+| `length_between_marks_m` | From the bow marks to the stern marks. Without perpendiculars, the middle marks are taken to be halfway. |
 | `end_weight` | How much the bow and the stern each count in the mean draft. |
 | `middle_weight` | How much the middle counts, which has to be more. 1 and 6 give the usual quarter mean. |
 | `table_density_t_m3` | The density of the water that the table was made for. |
@@ -40,7 +43,8 @@ All three are CSV with a header row. To start, copy those in [example/](example)
 
 **TABLE** has the columns `draft_m,displacement_t,tonnes_per_cm,lcf_aft_m`. It needs two rows or
 more, with both draft and displacement rising. `tonnes_per_cm` is the weight that sinks the hull one
-more centimetre (TPC). Other columns are ignored.
+more centimetre (TPC). It may also have `mtc_tm_per_cm`, for
+[the second trim correction](#the-second-trim-correction). Other columns are ignored.
 
 **SURVEY** has the columns `item,before,after`, and these nine rows:
 
@@ -51,6 +55,34 @@ more centimetre (TPC). Other columns are ignored.
 | `stern_port_m`, `stern_starboard_m` | The drafts at the stern. |
 | `density_t_m3` | The measured density of the water. |
 | `ballast_t`, `fuel_t` | What's on board. Write 0 if there's none. |
+
+## Two further corrections for trim
+Each is made only if its inputs are given, and either can be used alone. This example has both:
+
+    ../tmp/draft-survey raked_vessel.csv mtc_table.csv survey.csv
+
+It prints [example/raked_report.txt](example/raked_report.txt), which ends with `Cargo loaded: 2,023.750 t`.
+
+### From the marks to the perpendiculars
+A raked barge's marks aren't at its perpendiculars, the two ends that its table is measured between.
+Add all four of these rows to the vessel file, and the report gains section 1a.
+
+| Item | Meaning | Example |
+|-|-|-|
+| `length_between_perpendiculars_m` | From 1 to 1,000 m. Midships is halfway. | 60 |
+| `bow_marks_aft_m` | How far the bow marks lie aft of the forward perpendicular. | 4 |
+| `middle_marks_aft_m` | How far the middle marks lie aft of midships. | 1.5 |
+| `stern_marks_aft_m` | How far the stern marks lie aft of the aft perpendicular. | -2 |
+
+**Forward is negative,** so the example's stern marks are 2 m forward of the aft perpendicular. Each
+of the three may be at most a quarter of the length, either way. `length_between_marks_m` has to be
+exactly that length − `bow_marks_aft_m` + `stern_marks_aft_m`, which here is 60 − 4 − 2 = 54. The
+table's LCF is then measured from midships, and has to be between the perpendiculars.
+
+### The second trim correction
+Add the column `mtc_tm_per_cm` to the table, and section 4 of the report gains this correction. It's
+the moment that changes trim by one centimetre (MTC), in tonne-metres. Every row needs a value above 0
+and up to 1,000,000, with at most 3 decimal places, and the table has to span at least 0.5 m of draft.
 
 ## Files that contradict themselves
 These are mistakes in a file, so the exit code is 2 and there's no report.
@@ -77,11 +109,17 @@ A true table can be refused too, and this limit can't be changed. Don't alter a 
 Steps 1 to 5 are done for each of the two visits.
 
 1. The port and starboard readings are averaged, at the bow, the middle and the stern.
+   - With perpendiculars, each mean is corrected by −apparent trim × marks aft / length between marks,
+     where apparent trim = stern mean − bow mean. Later steps use these three drafts, even one that's
+     below zero, and their length is the one between perpendiculars.
 2. Mean draft = (end_weight × (bow + stern) + middle_weight × middle) / (2 × end_weight + middle_weight).
 3. Displacement, tonnes per cm and LCF are interpolated at the mean draft, on a straight line between
    the rows on either side. **It stops if the mean draft is outside the table.**
-4. The trim correction, trim × LCF / length × 100 × tonnes per cm, is added. **It stops if that takes
-   the displacement outside the table.**
+4. The trim correction, trim × LCF / length × 100 × tonnes per cm, is added. **It stops if this step's
+   total is outside the table.**
+   - With MTC, so is the second: 50 × trim × trim / length × rise in MTC / rise in draft. The rises are
+     from the deepest row that's at least 0.5 m shallower than the mean draft, or else the first row, to
+     the shallowest that's at least 0.5 m deeper, or else the last. It's negative if MTC falls.
 5. The result is multiplied by measured density / table density.
 6. Cargo = change in displacement − change in ballast − change in fuel. **It stops if a visit's
    ballast and fuel weigh more than its displacement,** which catches most that are in kilograms.
@@ -96,8 +134,12 @@ and tonnes to 3. Later steps use the figure as it's printed, so any line can be 
   wide as the header, and in the vessel and survey files, in the only row for its item. So nothing
   that's missing, repeated or unreadable is guessed at. The one default is `max_side_difference_m`,
   which is taken as 0.5 m only if the vessel file has no row for it.
+- The vessel goes without perpendiculars only if its file has none of their four rows, and the table
+  without MTC only if it has no such column. The marks are within a quarter of the length, the two
+  lengths agree, and a table with MTC spans at least 0.5 m.
 - The table is its file's rows, all of them and in order, with drafts and displacements rising and
-  each LCF between the marks. The other two files have no unknown row or column.
+  each LCF between the perpendiculars, or the marks if there are none. The other two files have no
+  unknown row or column.
 
 **The two limits.**
 - The calculation is never given a pair of readings that's further apart than this vessel's limit.
@@ -109,15 +151,21 @@ and tonnes to 3. Later steps use the figure as it's printed, so any line can be 
 **The calculation,** for all numbers in the accepted ranges.
 - It's given the numbers that were read from the three files that the command line names.
 - Each figure is the correctly rounded result of its formula, applied to the figures before it.
-- The trim correction is in tonnes: the tonnes per cm, once for each centimetre that the hull is
-  deeper at its pivot than at its middle.
+- A hull that isn't bent gets its true drafts at the perpendiculars and midships, to within 0.0000015 m,
+  wherever its marks are. That's if the pair means are right to 6 places.
+- Correcting to the perpendiculars never changes which end is deeper. Without them, the drafts are
+  the pair means.
+- There's a second trim correction just when the table has MTC, and it uses the two rows that step 4
+  names. It can only add weight if MTC rises between them, and only take it away if MTC falls.
+- The first trim correction is in tonnes: the tonnes per cm, once for each centimetre that the hull
+  is deeper at its pivot than at its middle.
 - There's no cargo figure unless, at both visits, the mean draft and the trim-corrected displacement
   are inside the table, and ballast and fuel weigh no more than the barge. Nothing else stops the
   calculation.
 - The cargo is never more than the whole barge weighed with it on board.
-- The mean draft lies among the three pair means, and an interpolated displacement between its rows.
-- Trim can only add weight if the pivot is toward the deeper end, and only take it away if the pivot
-  is toward the shallower end. Water that's lighter than the table's never adds weight.
+- The mean draft lies among the three drafts, and an interpolated displacement between its rows.
+- The first trim correction can only add weight if the pivot is toward the deeper end, and only take it
+  away if the pivot is toward the shallower end. Water that's lighter than the table's never adds weight.
 - The cargo is zero exactly when ballast and fuel account for the whole change in displacement.
 
 **Printing and exiting.**
@@ -142,13 +190,15 @@ are. No rule is left to a check at run time.
 - **Which pair of readings or rows is named,** and in what words. test/redo_by_hand.py works that
   out from the rules above. Fixed examples show that a file's other mistakes come first.
 - **The other lines of the report, and the explanations.** The function that writes a figure is proved
-  to be exact, but not which figure goes beside which label. test/redo_by_hand.py redoes 1,200 random
-  surveys in exact fractions, and compares every word and figure that's printed. The spacing is only
-  compared with fixed examples.
+  to be exact, but not which figure goes beside which label. test/redo_by_hand.py redoes 3,000 random
+  surveys in exact fractions, with neither, either and both of the further corrections, and compares
+  every word and figure that's printed. The spacing is only compared with fixed examples.
 - **The order of the three files on the command line.**
 
 ### Neither
 Most mistakes that leave a valid file go unnoticed. Examples are a slip that stays within the two
 limits, the same slip on both sides of a pair, a reversed LCF, and a file that's cut off inside its
 last number. A decimal comma in a table's row that lacks an ignored cell is only caught if the
-shifted figures break a limit. Check the report's inputs against your own records.
+shifted figures break a limit. Nothing checks an MTC against the rest of the table, and an MTC column
+whose name is misspelled is ignored, so look for its lines in section 4. The check on the two lengths
+can't see a reversed `middle_marks_aft_m`. Check the report's inputs against your own records.

@@ -16,12 +16,18 @@ import ./survey
 
 // Calculates a barge's cargo weight from its drafts before and after loading.
 // The files are CSV, in metres and tonnes. Trim is positive when the stern is deeper,
-// LCF is positive aft of the middle marks, and cargo is positive when it's loaded.
+// LCF is positive aft of the middle marks, or of midships if VESSEL has perpendiculars,
+// and cargo is positive when it's loaded.
 data Options {
   // item,value rows: length_between_marks_m, end_weight, middle_weight, table_density_t_m3,
-  // and optionally max_side_difference_m, which is 0.5 if it's left out
+  // and optionally max_side_difference_m, which is 0.5 if it's left out.
+  // To correct to the perpendiculars, add all of length_between_perpendiculars_m,
+  // bow_marks_aft_m, middle_marks_aft_m and stern_marks_aft_m. Those say how far the marks
+  // lie aft of the forward perpendicular, midships and the aft one. Forward is negative
   vessel: cli.File,
-  table: cli.File,  // the hydrostatic table: draft_m,displacement_t,tonnes_per_cm,lcf_aft_m
+  // the hydrostatic table: draft_m,displacement_t,tonnes_per_cm,lcf_aft_m,
+  // and for the second trim correction mtc_tm_per_cm, which is above 0
+  table: cli.File,
   // item,before,after rows: bow_port_m, bow_starboard_m, the same for middle and stern,
   // density_t_m3, ballast_t, fuel_t
   survey: cli.File,

@@ -410,3 +410,19 @@ test "a wrong command line is explained" with scenarios {
     expect run_command("--help").stdout.contains("Trim is positive when the stern is deeper")
   })
 }
+
+test "the help gives the inputs for the two further corrections, and their signs" with scenarios {
+  with_tool(() => {
+    help = run_command("--help").stdout
+    expect help.contains(
+      each(
+        "length_between_perpendiculars_m",
+        "bow_marks_aft_m",
+        "middle_marks_aft_m",
+        "stern_marks_aft_m",
+        "Forward is negative",
+        "mtc_tm_per_cm",
+      )
+    )
+  })
+}

@@ -22,6 +22,9 @@ cp "$(dirname "$0")"/../example/* .
 expect_exit 0 "$PROGRAM" vessel.csv table.csv survey.csv
 diff report.txt out
 
+expect_exit 0 "$PROGRAM" raked_vessel.csv mtc_table.csv survey.csv
+diff raked_report.txt out
+
 head -n 5 table.csv > short.csv
 expect_exit 1 "$PROGRAM" vessel.csv short.csv survey.csv
 expect_text err 'The mean draft is 2.870 m, but the table only covers 0.500 to 2.000 m.'
