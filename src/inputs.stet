@@ -4,7 +4,7 @@ must not panic
 import ./drafts { Factor, Pair, Readings, Weights, sides_agree }
 import ./form { Form }
 import ./hydrostatics { OffSlope, Row, Table }
-import ./perpendiculars { Perpendiculars, is_within_quarter }
+import ./perpendiculars { Perpendiculars }
 import ./sheet { Cell, Mistake, Record }
 import ./survey { Condition, Survey, Visit }
 import ./units {
@@ -121,7 +121,7 @@ fn read_perpendiculars(form: Form) -> Perpendiculars? {
 // `length` is between the perpendiculars.
 fn read_marks(cell: Cell, length: Length) -> Position {
   marks_aft = cell.position()
-  if not is_within_quarter(marks_aft, length) {
+  if marks_aft.abs() * 4 > length {
     fail Mistake {
       line: cell.line,
       message: "{cell.name} is {plain(marks_aft)} m, but may be at most a quarter of the "

@@ -11,13 +11,9 @@ pub data Perpendiculars {
   middle_marks_aft: Position,
   stern_marks_aft: Position,
 }
-  where is_within_quarter(bow_marks_aft, length)
-    and is_within_quarter(middle_marks_aft, length)
-    and is_within_quarter(stern_marks_aft, length)
-
-pub fn is_within_quarter(marks_aft: Position, length: Length) -> Bool {
-  -length <= marks_aft * 4 <= length
-}
+  where -length <= bow_marks_aft * 4 <= length
+    and -length <= middle_marks_aft * 4 <= length
+    and -length <= stern_marks_aft * 4 <= length
 
 pub fn Perpendiculars.length_between_marks(self) -> Metres {
   @length - @bow_marks_aft + @stern_marks_aft

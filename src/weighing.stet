@@ -17,7 +17,9 @@ pub data Vessel {
   table_density: Density,
   max_side_difference: Draft,
   perpendiculars: Perpendiculars? = none,
-} where perpendiculars is not some(hull) or hull.length_between_marks() == length
+}
+  where perpendiculars is not some(hull)
+    or hull.length - hull.bow_marks_aft + hull.stern_marks_aft == length
 
 // The length that the trim is measured over, and that the pivot has to be within.
 pub fn Vessel.trim_length(self) -> Length {
