@@ -1,12 +1,17 @@
 # Notes
 
 ## Open questions about the spec
-There are none.
+- **Should a load draft that's outside the table hold back the cargo figure too?** Today it does: the
+  calculation stops with an explanation, exit code 1 and no report. The request for `load_draft_m`
+  wants section 7 for any value from 0 to 1,000 m, but SPEC.md says that any lookup outside the table
+  stops the calculation, and so does rule 1. So rule 2 now counts the load draft among the lookups.
+  The other choice is to print the cargo, with the explanation in place of section 7's weights.
 
 ## Rules that must always hold
 1. I'm never given a weight from outside the table. The calculation stops, and tells me why.
-2. If the files have no mistake, a survey whose mean drafts and trim-corrected weights are inside the
-   table is never refused, even on its first or last row, unless its ballast and fuel outweigh the barge.
+2. If the files have no mistake, a survey whose mean drafts, trim-corrected weights and load draft, if
+   there is one, are inside the table is never refused, even on its first or last row, unless its
+   ballast and fuel outweigh the barge. Being overloaded is no reason to stop.
 3. The corrections run in order: pair means, marks to perpendiculars, weighted mean, interpolation,
    the two for trim, density.
 4. Every figure is shown, and I can redo each one by hand from the figures above it.
@@ -20,6 +25,9 @@ There are none.
     from rounding.
 11. The correction to the perpendiculars and the second trim correction are each made, and shown, only
     when their own inputs are given. Either can be used without the other.
+12. A barge that floats level and unbent at exactly its load draft has no room left and isn't
+    overloaded, whatever the water.
+13. The load draft never changes the cargo figure, and the room left is shown only when it's given.
 
 ## Other rules that a user would notice
 - Ballast and fuel that outweigh the barge are refused, and not reported with a warning.
@@ -35,6 +43,10 @@ There are none.
 - Only the mean draft is looked up, as rounded and printed. A single reading may be outside the table.
 - If both visits are outside the table, the explanation is about the one before loading. The same
   goes for ballast and fuel, which are only checked once both visits are inside the table.
+- The load draft is looked up last, so any other reason to stop is the one that's explained.
+- The room left takes the barge to be level at its load draft, with its ballast and fuel as they are.
+- A draft that's exactly on a row is looked up between that row and the next shallower one, or between
+  the first two rows. That goes for the load draft as for a mean draft.
 - The first mistake in the files stops the run. They're read in the order vessel, table, survey.
 - Port and starboard are compared once the survey file has no other mistake, and ahead of any lookup.
   The first pair at fault is named: before, then after, and within a visit bow, middle, stern.
