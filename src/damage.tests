@@ -78,9 +78,13 @@ fn Damage.spoil(self, edit grid: Grid, edit rng: Rng) -> Int? {
       return none
     }
     :missing_row => {
-      // It's no mistake to leave out the optional item, so its neighbor goes instead.
-      is_optional = grid[row].has("max_side_difference_m")
-      grid.remove(if is_optional { 1 + row % (grid.size - 1) } else { row })
+      // It's no mistake to leave out an optional item, so the next needed one goes instead.
+      var needed_row = row
+      while grid[needed_row].has("max_side_difference_m") or grid[needed_row].has("load_draft_m") {
+        needed_row = 1 + needed_row % (grid.size - 1)
+      }
+
+      grid.remove(needed_row)
       return none
     }
     :misnamed_row => grid[row][item_column else panic("only a form has items")].add("s")

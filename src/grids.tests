@@ -28,6 +28,7 @@ pub fn of_vessel(vessel: Vessel) -> Grid {
     grid.push(["stern_marks_aft_m", "{hull.stern_marks_aft}"])
   }
 
+  if vessel.load_draft is some(draft) { grid.push(["load_draft_m", "{draft}"]) }
   grid
 }
 

@@ -19,11 +19,12 @@ pub spec fn is_vessel_in(file: [u8], vessel: Vessel) -> Bool {
   used: [Str] = [
     "length_between_marks_m", "end_weight", "middle_weight", "table_density_t_m3",
     "max_side_difference_m", "length_between_perpendiculars_m", "bow_marks_aft_m",
-    "middle_marks_aft_m", "stern_marks_aft_m",
+    "middle_marks_aft_m", "stern_marks_aft_m", "load_draft_m",
   ]
 
   written.has_only(file, used, 2)
     and are_perpendiculars_in(file, vessel.perpendiculars)
+    and is_load_draft_in(file, vessel.load_draft)
     and is_number<Metres>(entry(file, "length_between_marks_m", "value"), vessel.length)
     and is_number<Factor>(entry(file, "end_weight", "value"), vessel.weights.ends)
     and is_number<Factor>(entry(file, "middle_weight", "value"), vessel.weights.middle)
@@ -52,6 +53,14 @@ spec fn are_perpendiculars_in(file: [u8], perpendiculars: Perpendiculars?) -> Bo
   }
 }
 
+spec fn is_load_draft_in(file: [u8], load_draft: Draft?) -> Bool {
+  if load_draft is some(draft) {
+    is_number<Metres>(entry(file, "load_draft_m", "value"), draft)
+  } else {
+    written.has_no_row(file, "load_draft_m")
+  }
+}
+
 const default_max_side_difference: Draft = 0.5
 
 pub fn read_vessel(text: Str) -> Vessel {
@@ -60,7 +69,7 @@ pub fn read_vessel(text: Str) -> Vessel {
   items: [Str] = [
     "length_between_marks_m", "end_weight", "middle_weight", "table_density_t_m3",
     "max_side_difference_m", "length_between_perpendiculars_m", "bow_marks_aft_m",
-    "middle_marks_aft_m", "stern_marks_aft_m",
+    "middle_marks_aft_m", "stern_marks_aft_m", "load_draft_m",
   ]
 
   // Only the first four have to be there.
@@ -76,6 +85,12 @@ pub fn read_vessel(text: Str) -> Vessel {
     default_max_side_difference
   }
 
+  load_draft: Draft? = if form.has_row("load_draft_m") {
+    form.cell("load_draft_m", "value").draft()
+  } else {
+    none
+  }
+
   if middle <= ends {
     fail Mistake {
       line: middle_cell.line,
@@ -87,7 +102,7 @@ pub fn read_vessel(text: Str) -> Vessel {
   if perpendiculars is some(hull) { check_lengths(length, hull) }
 
   weights = Weights { ends, middle }
-  Vessel { length, weights, table_density, max_side_difference, perpendiculars }
+  Vessel { length, weights, table_density, max_side_difference, perpendiculars, load_draft }
 }
 
 const perpendicular_items: [Str] = [

@@ -123,6 +123,17 @@ test "a limit that's there but wrong isn't taken as the default" {
   }
 }
 
+test "the load draft may be from 0 to 1,000 m" {
+  load_draft: Draft = each(0, 0.000001, 3.2, 1000)
+  expect read_vessel("{vessel_text}\nload_draft_m,{load_draft}")
+    == Vessel { ..samples.vessel, load_draft }
+}
+
+test "a load draft that's there but wrong isn't taken as left out" {
+  value = each("", "-0.000001", "1000.000001", "3.2000001", "3.2 m", "3,2")
+  expect read_vessel("{vessel_text}\nload_draft_m,{value}") fails Mistake { line: some(6), .. }
+}
+
 test "the mean has to favor the middle" {
   expect read_vessel(
     vessel_text.replace("middle_weight,6", "middle_weight,{each(0, 1)}")

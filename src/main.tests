@@ -348,6 +348,21 @@ test "a second correction that leaves the table is explained beside the first" w
   })
 }
 
+test "a load draft that's negative, empty or repeated is a mistake in the vessel file"
+    with scenarios {
+  with_tool(() => {
+    wanted = "but has to be metres from 0 to 1000, with at most 6 decimal places"
+    write_file("vessel.csv", "{vessel_csv}load_draft_m,-0.1\n")
+    expect run_tool() == bad_input("vessel.csv, line 6: load_draft_m (value) is \"-0.1\", {wanted}")
+
+    write_file("vessel.csv", "{vessel_csv}load_draft_m,\n")
+    expect run_tool() == bad_input("vessel.csv, line 6: load_draft_m (value) is empty, {wanted}")
+
+    write_file("vessel.csv", "{vessel_csv}load_draft_m,3.2\nload_draft_m,3.1\n")
+    expect run_tool() == bad_input("vessel.csv, line 7: load_draft_m was already given on line 6")
+  })
+}
+
 test "a mistake is reported with its file and line" with scenarios {
   with_tool(() => {
     write_file("survey.csv", survey_csv.replace("1.014", "1014"))

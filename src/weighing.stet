@@ -11,12 +11,14 @@ import ./units {
 // `length` is from the bow marks to the stern marks. If there are no `perpendiculars`, those marks
 // stand in for them, with the middle marks halfway.
 // `max_side_difference` is how far apart a port reading and its starboard one may be.
+// `load_draft` is the deepest that the barge is allowed to sit.
 pub data Vessel {
   length: Length,
   weights: Weights,
   table_density: Density,
   max_side_difference: Draft,
   perpendiculars: Perpendiculars? = none,
+  load_draft: Draft? = none,
 }
   where perpendiculars is not some(hull)
     or hull.length - hull.bow_marks_aft + hull.stern_marks_aft == length
