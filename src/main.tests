@@ -348,6 +348,21 @@ test "a second correction that leaves the table is explained beside the first" w
   })
 }
 
+test "a load draft outside the table stops with an explanation, and no report" with scenarios {
+  with_tool(() => {
+    draft = each("0.000", "0.499999", "3.500001")
+    write_file("vessel.csv", "{vessel_csv}load_draft_m,{draft}\n")
+    stderr = """
+      draft-survey: stopped, because the load draft is outside the hydrostatic table.
+      It's {draft} m, but the table only covers 0.500 to 3.500 m.
+      No weight is given, since the room left would be extrapolated.
+      Check load_draft_m, or use a table that covers it. For the cargo alone, leave that item out.
+
+      """
+    expect run_tool() == CommandResult { exit_code: 1, stderr }
+  })
+}
+
 test "a load draft that's negative, empty or repeated is a mistake in the vessel file"
     with scenarios {
   with_tool(() => {

@@ -5,7 +5,7 @@ import ./drafts { Means, Pair }
 import ./hydrostatics { MtcRow, Row, Table }
 import ./perpendiculars { Perpendiculars, Station, Stations }
 import ./survey { Cargo, Outcome, Stopped, Survey, Tanks, Visit }
-import ./units { Length, Metres, Position, Tonnes, TonnesPerCm, TonnesPerCubicMetre }
+import ./units { Draft, Length, Metres, Position, Tonnes, TonnesPerCm, TonnesPerCubicMetre }
 import ./weighing { Flotation, Refusal, SecondCorrection, Vessel }
 
 pub fn full(survey: Survey, vessel: Vessel, outcome: Outcome) -> Text {
@@ -146,10 +146,24 @@ fn conclusion(cargo: Cargo) -> Text {
 }
 
 pub fn explanation(stopped: Stopped, table: Table) -> Text {
-  match stopped.reason {
-    :outside_table(refusal) => explain_outside(stopped.visit, refusal, table)
-    :tanks_too_heavy(tanks) => explain_tanks(stopped.visit, tanks)
+  match stopped {
+    :at_visit(visit, :outside_table(refusal)) => explain_outside(visit, refusal, table)
+    :at_visit(visit, :tanks_too_heavy(tanks)) => explain_tanks(visit, tanks)
+    :load_draft_outside_table(draft) => explain_load_draft(draft, table)
   }
+}
+
+fn explain_load_draft(draft: Draft, table: Table) -> Text {
+  """
+    stopped, because the load draft is outside the hydrostatic table.
+    It's {figure(draft)} m, but the table only covers {draft_range(table)}.
+    No weight is given, since the room left would be extrapolated.
+    Check load_draft_m, or use a table that covers it. For the cargo alone, leave that item out.
+    """
+}
+
+fn draft_range(table: Table) -> Text {
+  "{figure(table.first().draft)} to {figure(table.last().draft)} m"
 }
 
 fn explain_tanks(visit: Visit, tanks: Tanks) -> Text {
@@ -177,10 +191,9 @@ fn explain_outside(visit: Visit, refusal: Refusal, table: Table) -> Text {
 }
 
 fn explain_draft(means: Means, table: Table) -> Text {
-  range = "{figure(table.first().draft)} to {figure(table.last().draft)} m"
   Stations { bow, middle, stern, .. } = means.stations
   """
-    The mean draft is {figure(means.weighted)} m, but the table only covers {range}.
+    The mean draft is {figure(means.weighted)} m, but the table only covers {draft_range(table)}.
     It's the weighted mean of bow {figure(bow.draft)} m, middle {figure(middle.draft)} m and stern {figure(stern.draft)} m.
     """
 }

@@ -1,17 +1,20 @@
-// Works out the cargo from two weighings.
+// Works out the cargo from two weighings, and the room that each leaves.
 must not panic
 
 import ./drafts { Readings }
-import ./hydrostatics { Table }
-import ./units { Density, Load, Tonnes }
-import ./weighing { Refusal, Vessel, Weighing, is_inside, is_justified, is_weighing, weigh }
+import ./hydrostatics { Table, is_lookup }
+import ./room { Room, Rooms, is_room }
+import ./units { Density, Draft, Load, Tonnes }
+import ./weighing {
+  Refusal, Vessel, Weighing, covers_draft, is_inside, is_justified, is_weighing, weigh,
+}
 
 // What the surveyor records at one visit.
 pub data Condition { readings: Readings, density: Density, ballast: Load, fuel: Load }
 pub data Survey { before: Condition, after: Condition }
 
 pub type Visit = before | after
-pub data Stopped { visit: Visit, reason: Reason }
+pub type Stopped = at_visit(Visit, Reason) | load_draft_outside_table(Draft)
 pub type Reason = outside_table(Refusal) | tanks_too_heavy(Tanks)
 
 // What's said to be in the tanks, and the weighing of the whole barge that they're part of.
@@ -28,6 +31,7 @@ pub data Outcome {
   ballast_change: Tonnes,
   fuel_change: Tonnes,
   cargo: Cargo,
+  rooms: Rooms?,  // They're there if the vessel has a load draft.
 }
 
 spec fn Survey.at(self, visit: Visit) -> Condition {
@@ -72,8 +76,21 @@ pub fn calculate(survey: Survey, vessel: Vessel, table: Table) -> Outcome {
       and survey.after.ballast + survey.after.fuel <= result.after.displacement
   }
 
+  // The room is given just when there's a load draft, and never from outside the table.
+  claim if succeeds { (result.rooms is none) == (vessel.load_draft is none) }
+  claim if succeeds and result.rooms is some(rooms) and vessel.load_draft is some(draft) {
+    covers_draft(table, draft)
+      and is_lookup(rooms.lookup, table, draft)
+      and is_room(rooms.before, rooms.lookup, result.before, survey.before.density, vessel)
+      and is_room(rooms.after, rooms.lookup, result.after, survey.after.density, vessel)
+  }
+
   claim if fails Stopped(stopped) {
-    is_reason(stopped.reason, survey.at(stopped.visit), vessel, table)
+    match stopped {
+      :at_visit(visit, reason) => is_reason(reason, survey.at(visit), vessel, table)
+      :load_draft_outside_table(draft) =>
+        vessel.load_draft == draft and not covers_draft(table, draft)
+    }
   }
 
   // If the tanks account for all of the change in weight, nothing is billed.
@@ -89,11 +106,11 @@ pub fn calculate(survey: Survey, vessel: Vessel, table: Table) -> Outcome {
   }
 
   before = weigh(survey.before.readings, survey.before.density, vessel, table) catch refusal {
-    fail Stopped { visit: :before, reason: :outside_table(refusal) }
+    fail Stopped.at_visit(:before, :outside_table(refusal))
   }
 
   after = weigh(survey.after.readings, survey.after.density, vessel, table) catch refusal {
-    fail Stopped { visit: :after, reason: :outside_table(refusal) }
+    fail Stopped.at_visit(:after, :outside_table(refusal))
   }
 
   check_tanks(:before, survey.before, before)
@@ -103,12 +120,22 @@ pub fn calculate(survey: Survey, vessel: Vessel, table: Table) -> Outcome {
   ballast_change = survey.after.ballast - survey.before.ballast
   fuel_change = survey.after.fuel - survey.before.fuel
   cargo = displacement_change - ballast_change - fuel_change
-  Outcome { before, after, displacement_change, ballast_change, fuel_change, cargo }
+
+  rooms = vessel.load_draft.map(draft => {
+    lookup = table.look_up(draft) else fail Stopped.load_draft_outside_table(draft)
+    Rooms {
+      lookup,
+      before: Room.new(lookup, before, survey.before.density, vessel),
+      after: Room.new(lookup, after, survey.after.density, vessel),
+    }
+  })
+
+  Outcome { before, after, displacement_change, ballast_change, fuel_change, cargo, rooms }
 }
 
 fn check_tanks(visit: Visit, seen: Condition, weighing: Weighing) {
   Condition { ballast, fuel, .. } = seen
   if ballast + fuel > weighing.displacement {
-    fail Stopped { visit, reason: :tanks_too_heavy(Tanks { ballast, fuel, weighing }) }
+    fail Stopped.at_visit(visit, :tanks_too_heavy(Tanks { ballast, fuel, weighing }))
   }
 }

@@ -5,7 +5,8 @@ import ./drafts { Means, Readings, Weights, are_means }
 import ./hydrostatics { Lookup, MtcRows, Row, Table, are_mtc_rows, is_lookup }
 import ./perpendiculars { Perpendiculars }
 import ./units {
-  Density, Draft, Length, Metres, TonneMetresPerCm, Tonnes, TonnesPerCm, Trim, is_rounded, rounded,
+  Density, Draft, Length, Load, Metres, TonneMetresPerCm, Tonnes, TonnesPerCm, Trim, is_rounded,
+  rounded,
 }
 
 // `length` is from the bow marks to the stern marks. If there are no `perpendiculars`, those marks
@@ -142,7 +143,7 @@ pub spec fn is_weighing(
     and is_rounded(weighing.displacement.units, scaled, vessel.table_density.units)
 }
 
-spec fn covers_draft(table: Table, draft: Metres) -> Bool {
+pub spec fn covers_draft(table: Table, draft: Metres) -> Bool {
   table.rows[0].draft <= draft <= table.rows[table.rows.size - 1].draft
 }
 
@@ -224,6 +225,11 @@ pub fn weigh(readings: Readings, density: Density, vessel: Vessel, table: Table)
     fail Refusal.trim_outside_table(flotation)
   }
 
-  scaled = rounded(i128(trimmed.units) * density.units, vessel.table_density.units)
-  Weighing { flotation, displacement: Tonnes.units(scaled) }
+  displacement = corrected_for_density(trimmed, density, vessel.table_density)
+  Weighing { flotation, displacement }
+}
+
+// `weight` is what the barge would weigh at the same draft in the table's water.
+pub fn corrected_for_density(weight: Load, density: Density, table_density: Density) -> Tonnes {
+  Tonnes.units(rounded(i128(weight.units) * density.units, table_density.units))
 }
