@@ -11,6 +11,10 @@ const mtc_table_csv: Str = embed "../example/mtc_table.csv"
 const mtc_txt: Str = embed "../test/reports/mtc.txt"
 const light_bow_txt: Str = embed "../test/reports/light_bow.txt"
 const falling_mtc_txt: Str = embed "../test/reports/falling_mtc.txt"
+const room_txt: Str = embed "../test/reports/room.txt"
+const overloaded_txt: Str = embed "../test/reports/overloaded.txt"
+const at_load_draft_txt: Str = embed "../test/reports/at_load_draft.txt"
+const room_on_a_row_txt: Str = embed "../test/reports/room_on_a_row.txt"
 
 fn with_tool(scene: fn()) {
   scenarios.run(
@@ -345,6 +349,49 @@ test "a second correction that leaves the table is explained beside the first" w
       That makes 3,142.483 t, but the table only covers 415.500 to 3,139.500 t.
       """
     expect run_tool() == refusal("after", reason)
+  })
+}
+
+test "a load draft adds section 7, and the cargo is still the last line" with scenarios {
+  with_tool(() => {
+    write_file("vessel.csv", "{vessel_csv}load_draft_m,3.2\n")
+    expect run_tool() == CommandResult { stdout: room_txt }
+  })
+}
+
+test "an overloaded barge gets its report, and its load draft isn't corrected" with scenarios {
+  with_tool(() => {
+    write_file("vessel.csv", raked_vessel_csv.replace("1.025\n", "1.025\nload_draft_m,2.75\n"))
+    write_file("table.csv", mtc_table_csv)
+    expect run_tool() == CommandResult { stdout: overloaded_txt }
+  })
+}
+
+test "a barge that's level at its load draft has no room left" with scenarios {
+  with_tool(() => {
+    write_file("vessel.csv", "{vessel_csv}load_draft_m,2.937\n")
+    survey = """
+      item,before,after
+      bow_port_m,0.54,2.937
+      bow_starboard_m,0.56,2.937
+      middle_port_m,0.62,2.937
+      middle_starboard_m,0.65,2.937
+      stern_port_m,0.75,2.937
+      stern_starboard_m,0.77,2.937
+      density_t_m3,1.012,0.9985
+      ballast_t,60,12.5
+      fuel_t,4.2,3.9
+      """
+    write_file("survey.csv", survey)
+    expect run_tool() == CommandResult { stdout: at_load_draft_txt }
+  })
+}
+
+test "a load draft that's on a row uses that row and the shallower one" with scenarios {
+  with_tool(() => {
+    write_file("vessel.csv", "{vessel_csv}load_draft_m,3\n")
+    write_file("survey.csv", survey_csv.replace("before,after", "after,before"))
+    expect run_tool() == CommandResult { stdout: room_on_a_row_txt }
   })
 }
 

@@ -4,6 +4,7 @@ must not panic
 import ./drafts { Means, Pair }
 import ./hydrostatics { MtcRow, Row, Table }
 import ./perpendiculars { Perpendiculars, Station, Stations }
+import ./room { Rooms }
 import ./survey { Cargo, Outcome, Stopped, Survey, Tanks, Visit }
 import ./units { Draft, Length, Metres, Position, Tonnes, TonnesPerCm, TonnesPerCubicMetre }
 import ./weighing { Flotation, Refusal, SecondCorrection, Vessel }
@@ -31,6 +32,8 @@ pub fn full(survey: Survey, vessel: Vessel, outcome: Outcome) -> Text {
     density_section(survey, vessel, outcome),
     cargo_section(survey, outcome),
   ]
+
+  if outcome.rooms is some(rooms) { sections.push(room_section(rooms)) }
 
   "{sections.join("\n")}\n{conclusion(outcome.cargo)}\n"
 }
@@ -139,6 +142,25 @@ fn cargo_section(survey: Survey, outcome: Outcome) -> Text {
     + line("Less ballast change (t)", [outcome.ballast_change])
     + line("Less fuel change (t)", [outcome.fuel_change])
     + line("Cargo (t, + loaded)", [outcome.cargo])
+}
+
+fn room_section(rooms: Rooms) -> Text {
+  Rooms { lookup, before, after } = rooms
+  heading("7. Room to the load draft")
+    + line("Load draft (m)", [lookup.found.draft, lookup.found.draft])
+    + load_row_lines("Shallower row", lookup.shallower)
+    + load_row_lines("Deeper row", lookup.deeper)
+    + line("At the load draft (t)", [lookup.found.displacement, lookup.found.displacement])
+    + line("In this water (t)", [before.in_this_water, after.in_this_water])
+    + note("= at the load draft x measured density / table density")
+    + line("Room left (t, - overloaded)", [before.left, after.left])
+    + note("= in this water - corrected for density")
+}
+
+fn load_row_lines(title: Str, row: Row) -> Text {
+  "  {title}\n"
+    + line("  Draft (m)", [row.draft, row.draft])
+    + line("  Displacement (t)", [row.displacement, row.displacement])
 }
 
 fn conclusion(cargo: Cargo) -> Text {
