@@ -152,6 +152,25 @@ def weigh(vessel, table, seen):
     ]
 
 
+def room_column(vessel, table, seen, weight):
+    """Returns a visit's column of section 7."""
+    draft = vessel["load_draft_m"]
+    low, high = next(rows for rows in zip(table, table[1:]) if rows[0][0] <= draft <= rows[1][0])
+    laden = rounded(low[1] + (high[1] - low[1]) * (draft - low[0]) / (high[0] - low[0]), 3)
+    in_this_water = rounded(laden * seen["density_t_m3"] / vessel["table_density_t_m3"], 3)
+    return [
+        ("7. Room to the load draft Before After",),
+        ("Load draft (m)", draft),
+        ("Shallower row",), *zip(ROW_LABELS[:2], low),
+        ("Deeper row",), *zip(ROW_LABELS[:2], high),
+        ("At the load draft (t)", laden),
+        ("In this water (t)", in_this_water),
+        ("= at the load draft x measured density / table density",),
+        ("Room left (t, - overloaded)", in_this_water - weight),
+        ("= in this water - corrected for density",),
+    ]
+
+
 def contradiction(vessel, table, before, after):
     """Returns the first way in which a file contradicts itself, and the message for it, if any."""
     if PERPENDICULARS in vessel:
@@ -211,6 +230,10 @@ def expect_lines(printed, expected):
     assert lines == expected, "\n".join(difflib.unified_diff(expected, lines, lineterm=""))
 
 
+def side_by_side(columns):
+    return [" ".join([left[0], *map(figure, left[1:] + right[1:])]) for left, right in zip(*columns)]
+
+
 def check(vessel, table, before, after):
     """Runs one survey, and returns how it ended."""
     write_csv("vessel.csv", "item,value", vessel.items())
@@ -255,6 +278,22 @@ def check(vessel, table, before, after):
             ])
             return f"overfull {visit}"
 
+    rooms = []
+    if "load_draft_m" in vessel:
+        draft, first, last = vessel["load_draft_m"], table[0][0], table[-1][0]
+        if not first <= draft <= last:
+            assert (run.returncode, run.stdout) == (1, ""), run
+            expect_lines(run.stderr, [
+                "draft-survey: stopped, because the load draft is outside the hydrostatic table.",
+                f"It's {figure(draft)} m, "
+                f"but the table only covers {figure(first)} to {figure(last)} m.",
+                "No weight is given, since the room left would be extrapolated.",
+                "Check load_draft_m, or use a table that covers it. "
+                "For the cargo alone, leave that item out.",
+            ])
+            return f"load draft too {'shallow' if draft < first else 'deep'}"
+        rooms = [room_column(vessel, table, *visit) for visit in zip([before, after], weights)]
+
     displacement = weights[1] - weights[0]
     ballast, fuel = (after[item] - before[item] for item in ["ballast_t", "fuel_t"])
     cargo = displacement - ballast - fuel
@@ -262,12 +301,13 @@ def check(vessel, table, before, after):
     assert (run.returncode, run.stderr) == (0, ""), run
     expect_lines(run.stdout, [
         "Barge draft survey", "Vessel vessel.csv", "Table table.csv", "Survey survey.csv",
-        *(" ".join([left[0], *map(figure, left[1:] + right[1:])]) for left, right in zip(*columns)),
+        *side_by_side(columns),
         "Change",
         f"Displacement change (t) {figure(displacement)}",
         f"Less ballast change (t) {figure(ballast)}",
         f"Less fuel change (t) {figure(fuel)}",
         f"Cargo (t, + loaded) {figure(cargo)}",
+        *side_by_side(rooms),
         f"Cargo {direction}: {figure(abs(cargo))} t",
     ])
     return direction
@@ -338,6 +378,14 @@ def random_survey(raked, mtc):
     return vessel, table, random_visit(vessel, table), random_visit(vessel, table)
 
 
+def random_survey_with_load_draft():
+    vessel, table, before, after = random_survey(rng.random() < 0.5, rng.random() < 0.5)
+    first, last, hair = table[0][0], table[-1][0], Fraction(1, 10**6)
+    outside = [first - hair, last + hair, between(0, 1000, 6)]
+    inside = [first, last, rng.choice(table)[0]] + [between(first, last, 6)] * 4
+    return vessel | {"load_draft_m": rng.choice(outside + inside)}, table, before, after
+
+
 endings = collections.Counter(check(*random_survey(False, False)) for _ in range(1200))
 
 # Each visit can pass either end of the table in two ways or have too much in its tanks, and a
@@ -349,6 +397,11 @@ assert len(endings) == 22 and min(endings.values()) >= 5, f"some ending was hard
 for raked, mtc in [(True, False), (False, True), (True, True)]:
     endings = collections.Counter(check(*random_survey(raked, mtc)) for _ in range(600))
     assert len(endings) == 22 + raked + mtc, f"some ending wasn't tried: {endings}"
+
+# A load draft may be on any row, between two, or past either end of the table.
+endings = collections.Counter(check(*random_survey_with_load_draft()) for _ in range(1000))
+for ending in ["loaded", "discharged", "load draft too shallow", "load draft too deep"]:
+    assert endings[ending] >= 20, f"{ending} was hardly tried: {endings}"
 
 # Every number is at the end of its range.
 half = Fraction(1, 2)
@@ -362,6 +415,9 @@ assert check(vessel, extreme, empty, visit_of(0, 0, *[1000] * 4, 2, 0, 0)) == "t
 listing = visit_of(*[0, 1000] * 3, 2, 0, 0)
 assert check(vessel | {"max_side_difference_m": 1000}, extreme, listing, full) == "loaded"
 assert check(vessel | {"max_side_difference_m": 0}, extreme, full, listing) == "bow apart after"
+for load_draft in [Fraction(0), Fraction(1000)]:
+    marked = vessel | {"load_draft_m": load_draft}
+    assert check(marked, extreme, visit_of(*[0] * 6, 2, 0, 0), full) == "loaded"
 
 # The most tonnes per cm only agrees with a table that's shorter.
 assert check(vessel, [[*row[:2], 10_000, half] for row in extreme], empty, full) == (
@@ -391,5 +447,7 @@ assert check(vessel, long, visit_of(*[1] * 6, 1, 0, 0), visit_of(*[100] * 6, 1, 
 raked, long_mtc = with_perpendiculars(vessel, 60, 4, 1, -2), [[*row, 40 + row[0]] for row in long]
 trimmed = visit_of(49, 49, 50, 50, 51, 51, 1, 0, 0)
 assert check(raked, long_mtc, visit_of(*[1] * 6, 1, 0, 0), trimmed) == "loaded"
+marked = raked | {"load_draft_m": Fraction(100)}
+assert check(marked, long_mtc, visit_of(*[1] * 6, 1, 0, 0), trimmed) == "loaded"
 long[-1][2] = 16
 assert check(vessel, long, full, full) == "deeper row over its slope"
