@@ -26,6 +26,13 @@ pub spec fn is_pair_mean(mean: Draft, pair: Pair) -> Bool {
   is_rounded(mean.units, pair.port_side.units + pair.starboard_side.units, 2)
 }
 
+// Says that the barge is level and unbent, at this draft.
+pub spec fn floats_level_at(readings: Readings, draft: Draft) -> Bool {
+  is_pair_mean(draft, readings.bow)
+    and is_pair_mean(draft, readings.middle)
+    and is_pair_mean(draft, readings.stern)
+}
+
 pub spec fn are_means(
   means: Means,
   readings: Readings,

@@ -3,6 +3,7 @@ must not panic
 
 import ./units {
   Depth, Draft, Immersion, Load, Metres, Mtc, Position, Tonnes, TonnesPerCm, is_rounded, rounded,
+  rounding_keeps_order,
 }
 
 // `pivot` is the point that the hull trims around: the longitudinal center of flotation, or LCF.
@@ -134,6 +135,56 @@ pub spec fn is_lookup(lookup: Lookup, table: Table, draft: Depth) -> Bool {
 
 spec fn is_on_line(value: Int, start: Int, end: Int, along: Int, span: Int) -> Bool {
   is_rounded(value, start * span + (end - start) * along, span)
+}
+
+// A deeper draft never displaces less, whichever rows each was looked up between.
+pub proof fn deeper_is_heavier(table: Table, light: Lookup, deep: Lookup) {
+  require is_lookup(light, table, light.found.draft), is_lookup(deep, table, deep.found.draft)
+  claim if light.found.draft <= deep.found.draft {
+    light.found.displacement <= deep.found.displacement
+  }
+
+  prove light.shallower.draft < light.deeper.draft
+    and light.shallower.displacement < light.deeper.displacement
+  prove deep.shallower.draft < deep.deeper.draft
+    and deep.shallower.displacement < deep.deeper.displacement
+  prove light.shallower.displacement <= light.found.displacement <= light.deeper.displacement
+  prove deep.shallower.displacement <= deep.found.displacement <= deep.deeper.displacement
+
+  if light.shallower.draft == deep.shallower.draft {
+    prove light.shallower == deep.shallower and light.deeper == deep.deeper
+    rising_line(
+      light.found.displacement.units,
+      deep.found.displacement.units,
+      light.shallower.displacement.units,
+      light.deeper.displacement.units,
+      light.found.draft.units - light.shallower.draft.units,
+      deep.found.draft.units - light.shallower.draft.units,
+      light.deeper.draft.units - light.shallower.draft.units,
+    )
+  } else if light.shallower.draft < deep.shallower.draft {
+    prove light.deeper.displacement <= deep.shallower.displacement
+  } else if light.found.draft <= deep.found.draft {
+    // Both are on the one row that their pairs share.
+    prove deep.deeper.draft <= light.shallower.draft
+    prove deep.deeper == light.shallower
+    prove light.found.displacement == light.shallower.displacement
+    prove deep.found.displacement == deep.deeper.displacement
+  }
+}
+
+proof fn rising_line(low: Int, high: Int, start: Int, end: Int, near: Int, far: Int, span: Int) {
+  require span >= 1, start <= end
+  require is_on_line(low, start, end, near, span), is_on_line(high, start, end, far, span)
+  claim if near <= far { low <= high }
+
+  rounding_keeps_order(
+    low,
+    start * span + (end - start) * near,
+    high,
+    start * span + (end - start) * far,
+    span,
+  )
 }
 
 // Returns none for a draft outside the table.

@@ -1,7 +1,7 @@
 // Works out the cargo from two weighings, and the room that each leaves.
 must not panic
 
-import ./drafts { Readings }
+import ./drafts { Readings, floats_level_at }
 import ./hydrostatics { Table, is_lookup }
 import ./room { Room, Rooms, is_room }
 import ./units { Density, Draft, Load, Tonnes }
@@ -131,6 +131,56 @@ pub fn calculate(survey: Survey, vessel: Vessel, table: Table) -> Outcome {
   })
 
   Outcome { before, after, displacement_change, ballast_change, fuel_change, cargo, rooms }
+}
+
+// Whatever the water, a level barge has no room left at exactly its load draft. Any deeper, it's
+// never told to take more, and any shallower, it's never called overloaded.
+pub proof fn room_runs_out_at_the_load_draft(
+  survey: Survey,
+  vessel: Vessel,
+  table: Table,
+  visit: Visit,
+  draft: Draft,
+) {
+  require floats_level_at(survey.at(visit).readings, draft)
+  claim if calculate(survey, vessel, table) succeeds
+      and calculate(survey, vessel, table).rooms is some(rooms)
+      and vessel.load_draft is some(limit) {
+    left = if visit is :before { rooms.before.left } else { rooms.after.left }
+    (draft < limit or left <= 0) and (draft > limit or left >= 0)
+  }
+
+  if calculate(survey, vessel, table) succeeds
+      and calculate(survey, vessel, table).rooms is some(rooms) {
+    outcome = calculate(survey, vessel, table)
+    (weighing, found) = if visit is :before {
+      (outcome.before, rooms.before)
+    } else {
+      (outcome.after, rooms.after)
+    }
+
+    Condition { readings, density, .. } = survey.at(visit)
+    room.follows_the_draft(found, rooms.lookup, weighing, readings, density, vessel, table, draft)
+  }
+}
+
+// A load draft that's inside the table never changes the cargo, or whether there is one.
+pub proof fn load_draft_never_changes_the_cargo(
+  survey: Survey,
+  vessel: Vessel,
+  table: Table,
+  load_draft: Draft,
+) {
+  require vessel.load_draft is none, covers_draft(table, load_draft)
+  claim {
+    marked = Vessel { ..vessel, load_draft }
+    if calculate(survey, vessel, table) succeeds {
+      calculate(survey, marked, table) succeeds
+        and calculate(survey, marked, table).cargo == calculate(survey, vessel, table).cargo
+    } else {
+      calculate(survey, marked, table) fails
+    }
+  }
 }
 
 fn check_tanks(visit: Visit, seen: Condition, weighing: Weighing) {

@@ -42,6 +42,19 @@ pub spec fn is_rounded(figure: Int, numerator: Int, denominator: Int) -> Bool {
   }
 }
 
+pub proof fn rounding_keeps_order(
+  a: Int,
+  a_numerator: Int,
+  b: Int,
+  b_numerator: Int,
+  denominator: Int,
+) {
+  require denominator >= 1
+  require is_rounded(a, a_numerator, denominator), is_rounded(b, b_numerator, denominator)
+  claim if a_numerator <= b_numerator { a <= b }
+  claim if a_numerator >= b_numerator { a >= b }
+}
+
 pub fn rounded(numerator: i128, denominator: Int) -> Int {
   require denominator >= 1
   proved require -denominator * (1 << 60) <= numerator <= denominator * (1 << 60)

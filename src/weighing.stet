@@ -1,9 +1,9 @@
 // Weighs the barge at one moment, by running the five steps in order.
 must not panic
 
-import ./drafts { Means, Readings, Weights, are_means }
+import ./drafts { Means, Readings, Weights, are_means, floats_level_at }
 import ./hydrostatics { Lookup, MtcRows, Row, Table, are_mtc_rows, is_lookup }
-import ./perpendiculars { Perpendiculars }
+import ./perpendiculars { Perpendiculars, Stations }
 import ./units {
   Density, Draft, Length, Load, Metres, TonneMetresPerCm, Tonnes, TonnesPerCm, Trim, is_rounded,
   rounded,
@@ -141,6 +141,33 @@ pub spec fn is_weighing(
 
   is_flotation(weighing.flotation, readings, vessel, table)
     and is_rounded(weighing.displacement.units, scaled, vessel.table_density.units)
+}
+
+// A level barge is looked up at the draft that was read, and gets no correction for trim.
+pub proof fn level_needs_no_correction(
+  flotation: Flotation,
+  readings: Readings,
+  vessel: Vessel,
+  table: Table,
+  draft: Draft,
+) {
+  require is_flotation(flotation, readings, vessel, table), floats_level_at(readings, draft)
+  claim is_lookup(flotation.lookup, table, draft)
+  claim flotation.trimmed == flotation.lookup.found.displacement
+
+  Stations { bow, middle, stern, .. } = flotation.means.stations
+  prove bow.mean == draft and middle.mean == draft and stern.mean == draft
+  prove bow.draft == draft and middle.draft == draft and stern.draft == draft
+  prove flotation.means.weighted == draft
+  prove flotation.trim == 0
+  prove flotation.trim_correction == 0
+  if flotation.second is some(extra) {
+    divisor = vessel.trim_length().units
+      * (extra.rows.deeper.draft.units - extra.rows.shallower.draft.units)
+    prove divisor > 0
+    prove is_rounded(extra.correction.units, 0, divisor * 1000)
+    prove extra.correction == 0
+  }
 }
 
 pub spec fn covers_draft(table: Table, draft: Metres) -> Bool {
