@@ -3,7 +3,6 @@ must not panic
 
 import ./units {
   Depth, Draft, Immersion, Load, Metres, Mtc, Position, Tonnes, TonnesPerCm, is_rounded, rounded,
-  rounding_keeps_order,
 }
 
 // `pivot` is the point that the hull trims around: the longitudinal center of flotation, or LCF.
@@ -152,7 +151,6 @@ pub proof fn deeper_is_heavier(table: Table, light: Lookup, deep: Lookup) {
   prove deep.shallower.displacement <= deep.found.displacement <= deep.deeper.displacement
 
   if light.shallower.draft == deep.shallower.draft {
-    prove light.shallower == deep.shallower and light.deeper == deep.deeper
     rising_line(
       light.found.displacement.units,
       deep.found.displacement.units,
@@ -162,14 +160,11 @@ pub proof fn deeper_is_heavier(table: Table, light: Lookup, deep: Lookup) {
       deep.found.draft.units - light.shallower.draft.units,
       light.deeper.draft.units - light.shallower.draft.units,
     )
-  } else if light.shallower.draft < deep.shallower.draft {
-    prove light.deeper.displacement <= deep.shallower.displacement
-  } else if light.found.draft <= deep.found.draft {
+  } else if deep.shallower.draft < light.shallower.draft and light.found.draft <= deep.found.draft {
     // Both are on the one row that their pairs share.
     prove deep.deeper.draft <= light.shallower.draft
     prove deep.deeper == light.shallower
     prove light.found.displacement == light.shallower.displacement
-    prove deep.found.displacement == deep.deeper.displacement
   }
 }
 
@@ -177,14 +172,6 @@ proof fn rising_line(low: Int, high: Int, start: Int, end: Int, near: Int, far: 
   require span >= 1, start <= end
   require is_on_line(low, start, end, near, span), is_on_line(high, start, end, far, span)
   claim if near <= far { low <= high }
-
-  rounding_keeps_order(
-    low,
-    start * span + (end - start) * near,
-    high,
-    start * span + (end - start) * far,
-    span,
-  )
 }
 
 // Returns none for a draft outside the table.
