@@ -1,7 +1,8 @@
 # Barge draft survey
 
 Calculates a barge's cargo weight from six draft readings, taken before and after loading, and the
-vessel's hydrostatic table. It shows every intermediate figure, and it won't extrapolate.
+vessel's hydrostatic table. It shows every intermediate figure, and it won't extrapolate. It can also
+say [how much more the barge can take](#room-to-the-load-draft).
 
     stet build -o tmp/draft-survey
     cd example
@@ -12,7 +13,7 @@ That prints [example/report.txt](example/report.txt), which ends with `Cargo loa
 | Exit code | Meaning |
 |-|-|
 | 0 | The report was printed. |
-| 1 | The readings are outside the table, or ballast and fuel outweigh the barge. Standard error says why, and there's no report. |
+| 1 | The readings or the load draft are outside the table, or ballast and fuel outweigh the barge. Standard error says why, and there's no report. |
 | 2 | The command line or a file is wrong. The message names the file, and the line if it has one. |
 | 3 | The report couldn't be written in full. |
 
@@ -30,7 +31,7 @@ Lengths are in metres, weights in tonnes, and densities in tonnes per cubic metr
 ## The files
 All three are CSV with a header row. To start, copy those in [example/](example).
 
-**VESSEL** has the columns `item,value`, and these rows, of which only the last may be left out.
+**VESSEL** has the columns `item,value`, and these rows, of which only the last two may be left out.
 Four more can be added for [the perpendiculars](#from-the-marks-to-the-perpendiculars).
 
 | Item | Meaning |
@@ -40,6 +41,7 @@ Four more can be added for [the perpendiculars](#from-the-marks-to-the-perpendic
 | `middle_weight` | How much the middle counts, which has to be more. 1 and 6 give the usual quarter mean. |
 | `table_density_t_m3` | The density of the water that the table was made for. |
 | `max_side_difference_m` | How far apart port and starboard may be, from 0 to 1,000 m. Without this row, it's 0.5 m. |
+| `load_draft_m` | The deepest that the barge is allowed to sit, from 0 to 1,000 m. With this row, the report gives [the room left](#room-to-the-load-draft). |
 
 **TABLE** has the columns `draft_m,displacement_t,tonnes_per_cm,lcf_aft_m`. It needs two rows or
 more, with both draft and displacement rising. `tonnes_per_cm` is the weight that sinks the hull one
@@ -84,6 +86,32 @@ Add the column `mtc_tm_per_cm` to the table, and section 4 of the report gains t
 the moment that changes trim by one centimetre (MTC), in tonne-metres. Every row needs a value above 0
 and up to 1,000,000, with at most 3 decimal places, and the table has to span at least 0.5 m of draft.
 
+## Room to the load draft
+Add `load_draft_m` to the vessel file, and the report gains section 7, which says how many more tonnes
+could go on at each visit. The cargo is the same, and is still the last line. With the row
+`load_draft_m,3.2` added to the example's vessel.csv, it's:
+
+    7. Room to the load draft               Before              After
+      Load draft (m)                         3.200              3.200
+      Shallower row
+        Draft (m)                            3.000              3.000
+        Displacement (t)                 2,658.000          2,658.000
+      Deeper row
+        Draft (m)                            3.500              3.500
+        Displacement (t)                 3,139.500          3,139.500
+      At the load draft (t)              2,850.600          2,850.600
+      In this water (t)                  2,814.446          2,820.008
+        = at the load draft x measured density / table density
+      Room left (t, - overloaded)        2,284.255            312.820
+        = in this water - corrected for density
+
+So 312.820 t more can go on. **A negative figure is what has to come off,** and the report is still
+printed. The barge is taken to be level at its load draft, with its ballast and fuel as they are. So a
+trimmed or bent barge may have one end deeper than the load draft, and still be shown room.
+
+**The table has to cover the load draft.** If it doesn't, the room would be extrapolated, so the
+calculation stops with exit code 1 and there's no report. Leave the row out to get the cargo alone.
+
 ## Files that contradict themselves
 These are mistakes in a file, so the exit code is 2 and there's no report.
 
@@ -123,6 +151,9 @@ Steps 1 to 5 are done for each of the two visits.
 5. The result is multiplied by measured density / table density.
 6. Cargo = change in displacement − change in ballast − change in fuel. **It stops if a visit's
    ballast and fuel weigh more than its displacement,** which catches most that are in kilograms.
+7. With a load draft, the displacement there is interpolated as in step 3, with no correction for trim
+   or for the marks. **It stops if the load draft is outside the table.** For each visit, room left =
+   that × measured density / table density − the result of step 5.
 
 Each figure is rounded once, with ties going away from zero: metres to 6 places, tonnes per cm to 4
 and tonnes to 3. Later steps use the figure as it's printed, so any line can be redone by hand.
@@ -137,6 +168,7 @@ and tonnes to 3. Later steps use the figure as it's printed, so any line can be 
 - The vessel goes without perpendiculars only if its file has none of their four rows, and the table
   without MTC only if it has no such column. The marks are within a quarter of the length, the two
   lengths agree, and a table with MTC spans at least 0.5 m.
+- The vessel goes without a load draft only if its file has no row for one.
 - The table is its file's rows, all of them and in order, with drafts and displacements rising and
   each LCF between the perpendiculars, or the marks if there are none. The other two files have no
   unknown row or column.
@@ -160,13 +192,18 @@ and tonnes to 3. Later steps use the figure as it's printed, so any line can be 
 - The first trim correction is in tonnes: the tonnes per cm, once for each centimetre that the hull
   is deeper at its pivot than at its middle.
 - There's no cargo figure unless, at both visits, the mean draft and the trim-corrected displacement
-  are inside the table, and ballast and fuel weigh no more than the barge. Nothing else stops the
-  calculation.
+  are inside the table, and ballast and fuel weigh no more than the barge. Any load draft has to be
+  inside the table too. Nothing else stops the calculation.
 - The cargo is never more than the whole barge weighed with it on board.
 - The mean draft lies among the three drafts, and an interpolated displacement between its rows.
 - The first trim correction can only add weight if the pivot is toward the deeper end, and only take it
   away if the pivot is toward the shallower end. Water that's lighter than the table's never adds weight.
 - The cargo is zero exactly when ballast and fuel account for the whole change in displacement.
+- The room is worked out just when there's a load draft. One that's inside the table never changes the
+  cargo, or whether there is one.
+- A barge whose three pair means are exactly its load draft has no room left and isn't overloaded, in
+  any water. If they're equal and deeper, its room is never above zero, and if they're equal and
+  shallower, it's never below zero.
 
 **Printing and exiting.**
 - Apart from help, standard output gets at most a title and one report, which is made from that
@@ -190,9 +227,11 @@ are. No rule is left to a check at run time.
 - **Which pair of readings or rows is named,** and in what words. test/redo_by_hand.py works that
   out from the rules above. Fixed examples show that a file's other mistakes come first.
 - **The other lines of the report, and the explanations.** The function that writes a figure is proved
-  to be exact, but not which figure goes beside which label. test/redo_by_hand.py redoes 3,000 random
-  surveys in exact fractions, with neither, either and both of the further corrections, and compares
-  every word and figure that's printed. The spacing is only compared with fixed examples.
+  to be exact, but not which figure goes beside which label. test/redo_by_hand.py redoes 4,000 random
+  surveys in exact fractions, with neither, either and both of the further corrections, and with and
+  without a load draft. It compares every word and figure that's printed, and so which sections there
+  are. The spacing is only compared with fixed examples.
+- **Which two rows are shown** for a draft that's exactly on a row. Either pair gives the same weight.
 - **The order of the three files on the command line.**
 
 ### Neither
@@ -201,4 +240,5 @@ limits, the same slip on both sides of a pair, a reversed LCF, and a file that's
 last number. A decimal comma in a table's row that lacks an ignored cell is only caught if the
 shifted figures break a limit. Nothing checks an MTC against the rest of the table, and an MTC column
 whose name is misspelled is ignored, so look for its lines in section 4. The check on the two lengths
-can't see a reversed `middle_marks_aft_m`. Check the report's inputs against your own records.
+can't see a reversed `middle_marks_aft_m`. A wrong load draft is only caught if it's outside the table.
+Check the report's inputs against your own records.

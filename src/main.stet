@@ -21,6 +21,8 @@ import ./survey
 data Options {
   // item,value rows: length_between_marks_m, end_weight, middle_weight, table_density_t_m3,
   // and optionally max_side_difference_m, which is 0.5 if it's left out.
+  // To see the room left, add load_draft_m, the deepest that the barge may sit. The table
+  // has to cover it, and the room is negative if the barge is overloaded.
   // To correct to the perpendiculars, add all of length_between_perpendiculars_m,
   // bow_marks_aft_m, middle_marks_aft_m and stern_marks_aft_m. Those say how far the marks
   // lie aft of the forward perpendicular, midships and the aft one. Forward is negative

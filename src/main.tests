@@ -503,3 +503,7 @@ test "the help gives the inputs for the two further corrections, and their signs
     )
   })
 }
+
+test "the help gives the load draft" with scenarios {
+  with_tool(() => { expect run_command("--help").stdout.contains("load_draft_m") })
+}
