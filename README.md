@@ -160,25 +160,27 @@ and tonnes to 3. Later steps use the figure as it's printed, so any line can be 
 
 ## What's proved, and what's tested
 ### Proved
-**Reading,** for any text that's accepted. src/written.stet says what a file's cells are.
-- Each number is exactly the one in its cell: under the only column with that name, in a row that's as
-  wide as the header, and in the vessel and survey files, in the only row for its item. So nothing
-  that's missing, repeated or unreadable is guessed at. The one default is `max_side_difference_m`,
-  which is taken as 0.5 m only if the vessel file has no row for it.
-- The vessel goes without perpendiculars only if its file has none of their four rows, and the table
-  without MTC only if it has no such column. The marks are within a quarter of the length, the two
-  lengths agree, and a table with MTC spans at least 0.5 m.
-- The vessel goes without a load draft only if its file has no row for one.
-- The table is its file's rows, all of them and in order, with drafts and displacements rising and
-  each LCF between the perpendiculars, or the marks if there are none. The other two files have no
-  unknown row or column.
+The proofs cover reading the files, working out every figure, and the cargo on the report's last line.
+That the report's other lines show the right figures, including the room left, is only tested.
+
+**Reading,** for any file that's accepted.
+- Each number is exactly the one that's written for it. A number that's missing, repeated or unreadable
+  is never guessed at. The one default is 0.5 m, when there's no row for `max_side_difference_m`.
+- The perpendiculars and the load draft are used whenever the vessel file has them. The vessel and
+  survey files have no unknown row or column.
+- MTC is used whenever the table has a column named `mtc_tm_per_cm`, in upper or lower case. Under any
+  other name, even that one with a no-break space beside it, the column is ignored with no warning.
+- Every row of the table is read, in order, with drafts and displacements rising. Text between two
+  quotes counts as one cell, so the proof doesn't cover a row that stray quotes hide.
+- Each set of marks is within a quarter of the length from its perpendicular or midships, and the two
+  lengths agree. Each LCF is between the perpendiculars, or the marks if there are none. A table with
+  MTC spans at least 0.5 m.
 
 **The two limits.**
 - The calculation is never given a pair of readings that's further apart than this vessel's limit.
 - Every table's tonnes per cm agrees with its slopes, and so does the one that's interpolated for the
   trim correction.
-- Each of the two checks accepts all that's within its limit, ends included. That the rest of the
-  reader then accepts the file is only tested.
+- Neither check refuses a figure that's within its limit, or exactly on it.
 
 **The calculation,** for all numbers in the accepted ranges.
 - It's given the numbers that were read from the three files that the command line names.
@@ -199,16 +201,15 @@ and tonnes to 3. Later steps use the figure as it's printed, so any line can be 
 - The first trim correction can only add weight if the pivot is toward the deeper end, and only take it
   away if the pivot is toward the shallower end. Water that's lighter than the table's never adds weight.
 - The cargo is zero exactly when ballast and fuel account for the whole change in displacement.
-- The room is worked out just when there's a load draft. One that's inside the table never changes the
-  cargo, or whether there is one.
-- A barge whose three pair means are exactly its load draft has no room left and isn't overloaded, in
-  any water. If they're equal and deeper, its room is never above zero, and if they're equal and
-  shallower, it's never below zero.
+- The room is worked out just when there's a load draft. A load draft that's inside the table never
+  changes the cargo, and never stops the calculation.
+- A level, unbent barge at exactly its load draft has no room left and isn't overloaded, in any water.
+  Level and unbent at a deeper draft, it never has room, and at a shallower one it's never overloaded.
 
 **Printing and exiting.**
 - Apart from help, standard output gets at most a title and one report, which is made from that
   calculation and its inputs. Its last line gives the cargo exactly, as loaded or discharged by its sign.
-- If the calculation stops, an explanation is made from that refusal and that table, and is printed.
+- If the calculation stops, an explanation is printed.
 - Once the command line is accepted, the exit code is 0 just when the whole report was written, 1
   just when the calculation stopped, and 3 just when the write failed.
 - The program can't overflow or crash, whatever is in the files, unless it runs out of memory.
@@ -219,8 +220,9 @@ are. No rule is left to a check at run time.
 ### Only tested
 - **That valid files are accepted.** src/inputs.tests writes random vessels, tables and surveys, with
   their rows, columns, case, spaces, quotes and blank rows varied, and reads them back.
-- **That a stray quote can't hide a row.** The proofs take CSV's word for where a row ends. A test
-  types remarks with quotes into random tables, and expects a refusal or else every row unchanged.
+- **That a stray quote can't hide a row,** if lines end in LF or CR LF. A test types remarks with quotes
+  into random tables, and expects a refusal or else every row unchanged. Two stray quotes can still
+  hide a row if the line between them ends in a lone CR: see [REVIEWS.md](REVIEWS.md).
 - **What's said about a mistake.** The same tests make 14 kinds of mistake at random places, and expect
   a refusal that names the right line. The wording, the exit code 2 and the ends of each number's
   range rest on fixed examples.
@@ -235,10 +237,12 @@ are. No rule is left to a check at run time.
 - **The order of the three files on the command line.**
 
 ### Neither
-Most mistakes that leave a valid file go unnoticed. Examples are a slip that stays within the two
-limits, the same slip on both sides of a pair, a reversed LCF, and a file that's cut off inside its
-last number. A decimal comma in a table's row that lacks an ignored cell is only caught if the
-shifted figures break a limit. Nothing checks an MTC against the rest of the table, and an MTC column
-whose name is misspelled is ignored, so look for its lines in section 4. The check on the two lengths
-can't see a reversed `middle_marks_aft_m`. A wrong load draft is only caught if it's outside the table.
-Check the report's inputs against your own records.
+Most mistakes that leave a valid file go unnoticed, so check the report's inputs against your own
+records. These can all give a wrong weight with no warning:
+- A slip that stays within the two limits, or the same slip on both sides of a pair.
+- A wrong density, ballast, fuel or MTC, or a wrong load draft that's inside the table.
+- A reversed sign on the LCF or on `middle_marks_aft_m`.
+- A misspelled name for the MTC column. Look for the second trim correction in section 4.
+- A file that's cut off inside its last number, or a vessel file that has lost its optional rows.
+- A decimal comma in a table's row that also lacks its cell for an ignored column, since the figures
+  then shift by a column. It's only caught if they break a limit.
