@@ -70,3 +70,56 @@ has its stern at 3.56 m, and is shown 319.174 t of room.
 | The LCF `-0,36` for -0.36, in a row that lacks its cell for an ignored column | 2,025.905 | 2,024.797 |
 
 A wrong load draft inside the table passes too: 3.4 for 3.2 shows 503.353 t of room, and not 312.820 t.
+
+## 2027-01-06, second review, at 52d8a46
+No new bug. The code is the same as at the review above, and both of its bugs are still there.
+
+### What was tried
+- 300 modelled raked barges, trimmed by up to 1.5 m, with the true weight found from the hull's shape
+  and not from the program's formulas. Every cargo and room was right to within 0.1% of the cargo.
+  Swapping the visits only reversed the cargo's sign, and turning the barge end for end changed nothing.
+- 40,000 files with one to three characters added or removed, against a separate reader written from
+  the rules. 15 that it refused were accepted because of bugs 1 and 2. The only other difference was
+  harmless: a line of nothing but U+2028 counts as blank.
+- Tables as spreadsheets and yards give them: semicolons, tabs, a title or units row, deepest row first,
+  `"2,658.0"`, `0.36F` and Windows-1252 were all refused. Empty columns and rows were passed over.
+- The 23 given cases, odd command lines and file names, `..` after a link, signals in the middle of a
+  read, a slow reader of the output, and a limit on the output's size.
+- Up to 49 MB of blank cells, doubled quotes or quoted line breaks. Each took under half a second.
+
+### More on bug 1
+A no-break space isn't the only invisible character that drops the second trim correction. So does a
+zero-width space (U+200B) or a vertical tab after `mtc_tm_per_cm`, or a second byte-order mark when
+that's the first column. With this table, the trimmed survey again gives 1,989.203 t for 2,003.016 t.
+
+    sed 's/mtc_tm_per_cm/&\xe2\x80\x8b/' mtc_table.csv > t.csv
+
+### For the owner to decide
+README.md or NOTES.md allows for each of these, but they give exit code 0 and no warning.
+
+**An LCF that's measured from the stern passes, if the barge pivots aft of its middle at every draft.**
+README.md says to convert such a table. The example's is refused if it isn't converted, but only
+because some of its rows pivot forward. Here the pivot is 1 m further aft, and the trim is 0.84 m:
+
+    awk -F, -v OFS=, 'NR>1{$4=27-($4+1)}1' table.csv > t.csv
+    sed 's/2.70/2.40/;s/2.74/2.44/;s/2.98/3.28/;s/2.94/3.24/' survey.csv > s.csv
+    draft-survey vessel.csv t.csv s.csv
+
+That gives 2,328.565 t, with an LCF of 26 m on a barge that's 54 m between its marks. Measured from the
+middle, as `$4+1`, it's 2,032.925 t, so 296 t too much would be billed.
+
+**A barge that sags or lists past its load draft is shown room.** README.md only warns of a deep end.
+With `load_draft_m,3.2` and after readings of 3.05 at both ends and 3.23 at the middle, it's shown
+14.290 t of room. With 3.3 all along the port side and 2.9 to starboard, it's shown 95.266 t.
+
+**More slips that pass.** The true cargo is 2,024.797 t, except in the last row.
+
+| Slip | Cargo (t) |
+|-|-|
+| The after ballast 1250 for 12.50 | 787.297 |
+| The after stern readings 5.98 and 5.94 for 2.98 and 2.94, though the table ends at 3.5 m | 2,354.034 |
+| 0 for both after bow readings, as when they couldn't be taken | 1,701.349 |
+| The table's displacements and tonnes per cm in short tons | 2,227.053 |
+| The table's displacements in cubic metres | 1,976.471 |
+| The table with only its first and last rows | 2,048.643 |
+| raked_vessel.csv with its end marks exchanged, as 2 and -4 for 4 and -2, so the lengths still agree (mtc_table.csv and the trimmed survey, truly 2,003.016 t) | 2,013.650 |
