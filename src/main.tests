@@ -27,6 +27,20 @@ fn with_tool(scene: fn()) {
 
 fn run_tool() -> CommandResult { run_command("vessel.csv table.csv survey.csv") }
 
+// The example's survey, with other readings at the bow and the stern after loading.
+fn survey_with_ends(
+  bow_port: Str,
+  bow_starboard: Str,
+  stern_port: Str,
+  stern_starboard: Str,
+) -> Text {
+  survey_csv
+    .replace("2.70", bow_port)
+    .replace("2.74", bow_starboard)
+    .replace("2.98", stern_port)
+    .replace("2.94", stern_starboard)
+}
+
 fn refusal(visit: Str, reason: Str) -> CommandResult {
   stderr = """
     draft-survey: stopped, because the "{visit}" readings are outside the hydrostatic table.
@@ -448,6 +462,28 @@ test "an LCF that's measured from the stern is refused, by this vessel's length"
     write_file("table.csv", table_csv.replace("-0.15", "27.15"))
     expect run_tool() == bad_input(
       "table.csv, line 6: lcf_aft_m is beyond the bow or stern marks. Measure it from the middle marks"
+    )
+  })
+}
+
+test "so is a whole table that's measured from the stern, of a barge that pivots aft"
+    with scenarios {
+  with_tool(() => {
+    table = """
+      draft_m,displacement_t,tonnes_per_cm,lcf_aft_m
+      0.5,415.5,8.42,25.31
+      1,842,8.64,25.52
+      1.5,1279.5,8.86,25.73
+      2,1728,9.08,25.94
+      2.5,2187.5,9.3,26.15
+      3,2658,9.52,26.36
+      3.5,3139.5,9.74,26.57
+      """
+    write_file("table.csv", table)
+    write_file("survey.csv", survey_with_ends("2.40", "2.44", "3.28", "3.24"))
+    expect run_tool() == bad_input(
+      "table.csv, line 2: lcf_aft_m is 25.31 m, but may be at most 13.5 m either way, which is a "
+        + "quarter of the 54 m between the marks. Measure it from the middle marks"
     )
   })
 }
