@@ -280,15 +280,16 @@ spec fn is_row_in(header: [[u8]], cells: [[u8]], row: Row) -> Bool {
     }
 }
 
-// The ends are the perpendiculars, or the bow and stern marks of a vessel that has none.
-pub spec fn pivots_between_ends(table: Table, vessel: Vessel) -> Bool {
+// Says that each row's pivot is at least as near to the middle as to either end. The ends are the
+// perpendiculars, or the bow and stern marks of a vessel that has none.
+pub spec fn pivots_near_middle(table: Table, vessel: Vessel) -> Bool {
   length = if vessel.perpendiculars is some(hull) { hull.length } else { vessel.length }
-  every row in table.rows { -length <= row.pivot * 2 <= length }
+  every row in table.rows { -length <= row.pivot * 4 <= length }
 }
 
 pub fn read_table(text: Str, vessel: Vessel) -> Table {
   claim if succeeds { is_table_in(text, result) }
-  claim if succeeds { pivots_between_ends(result, vessel) }
+  claim if succeeds { pivots_near_middle(result, vessel) }
 
   records = sheet.records(text, table_columns, optional: optional_table_columns)
   rows = records.map(record => read_row(record, vessel))

@@ -326,6 +326,23 @@ test "so is a damaged table" (rises: Rises, vessel: Vessel, seed: u64) {
   }
 }
 
+test "a table that's measured from either end is refused, whichever way it counts" (
+  rises: Rises,
+  drawn: Vessel,
+  hull: Perpendiculars?,
+) {
+  vessel = grids.with_perpendiculars(drawn, hull)
+  length = Metres(vessel.trim_length())
+  (end, direction, reach) = (length.div(2, :down) * each(1, -1), each(1, -1), length.div(5, :down))
+  var rows = grids.rising_rows(rises, vessel.trim_length())
+  for edit row in rows {
+    row.pivot = (Metres(row.pivot).clamp(-reach, reach) - end) * direction
+  }
+
+  text = grids.of_table(rows).map(cells => cells.join(",")).join("\n")
+  expect read_table(text, vessel) fails Mistake { line: some(2), .. }
+}
+
 test "a table's rows are never put back in order" (rises: Rises, vessel: Vessel, seed: u64) {
   var rng = random.new(seed), grid = grids.of_table(grids.rising_rows(rises, vessel.trim_length()))
   row = 2 + rng.below(grid.size - 2)

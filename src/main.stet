@@ -74,7 +74,7 @@ claim before survey.calculate(observed, vessel, table) {
 }
 
 // The table was checked against this vessel's own ends.
-claim before survey.calculate(_, vessel, table) { inputs.pivots_between_ends(table, vessel) }
+claim before survey.calculate(_, vessel, table) { inputs.pivots_near_middle(table, vessel) }
 
 // No weight is worked out from readings that are further apart than this vessel's file allows.
 claim before survey.calculate(observed, vessel, _) {
