@@ -28,6 +28,8 @@
 12. A barge that floats level and unbent at exactly its load draft has no room left and isn't
     overloaded, whatever the water.
 13. The load draft never changes the cargo figure, and the room left is shown only when it's given.
+14. I'm never given a weight from a table with an LCF that's more than a quarter of the length, either
+    way. That's the length between perpendiculars if it's given, or else between the marks.
 
 ## Other rules that a user would notice
 - Ballast and fuel that outweigh the barge are refused, and not reported with a warning.
@@ -61,8 +63,8 @@
   factors may have 6, and zeros at the end don't count. Numbers have no commas or units. They may be
   written as `12`, `12.`, `.5`, `+0.5` or `1.25e1`.
 - A density has to be from 0.5 to 2, which catches one that's in kg/m3.
-- Each row's LCF has to be between the perpendiculars, or between the bow and stern marks if the vessel
-  file has no perpendiculars.
+- The first LCF that's over its limit is named, ahead of rows that are out of order. The message gives
+  the limit rounded down to 6 places, which is the largest LCF that's accepted.
 - The other ranges only keep the arithmetic from overflowing: readings and the table's drafts 0 to
   1,000 m, the length between marks 1 to 1,000 m even with perpendiculars, weights 0 to 10,000,000 t,
   tonnes per cm above 0 and up to 10,000, and factors 0 to 1,000.

@@ -24,6 +24,7 @@ Lengths are in metres, weights in tonnes, and densities in tonnes per cubic metr
 - **LCF**, the point that the hull pivots around, is measured from the middle draft marks, or from
   midships if the vessel file has perpendiculars, and is **positive aft**. If your table counts forward
   as positive, or measures from the stern, convert it first. The program can't tell a reversed sign.
+  It may be at most [a quarter of the length](#figures-that-are-out-of-range), either way.
 - **The marks' positions** are **positive aft** too, at the stern as well as the bow. So marks that are
   between the perpendiculars are positive at the bow and negative at the stern.
 - **A change** is after minus before, so cargo is positive when loaded and negative when discharged.
@@ -79,7 +80,7 @@ Add all four of these rows to the vessel file, and the report gains section 1a.
 **Forward is negative,** so the example's stern marks are 2 m forward of the aft perpendicular. Each
 of the three may be at most a quarter of the length, either way. `length_between_marks_m` has to be
 exactly that length − `bow_marks_aft_m` + `stern_marks_aft_m`, which here is 60 − 4 − 2 = 54. The
-table's LCF is then measured from midships, and has to be between the perpendiculars.
+table's LCF is then measured from midships, and is limited by the length between perpendiculars.
 
 ### The second trim correction
 Add the column `mtc_tm_per_cm` to the table, and section 4 of the report gains this correction. It's
@@ -111,6 +112,15 @@ trimmed or bent barge may have one end deeper than the load draft, and still be 
 
 **The table has to cover the load draft.** If it doesn't, the room would be extrapolated, so the
 calculation stops with exit code 1 and there's no report. Leave the row out to get the cargo alone.
+
+## Figures that are out of range
+These are mistakes in a file, so the exit code is 2 and there's no report. The limits can't be changed.
+
+**Every row's LCF may be at most a quarter of the length, either way,** ends included, even if the
+survey doesn't use that row. That's the length between perpendiculars if it's given, or else between
+the marks, so in the example the limit is 13.5 m. It catches a table that's measured from the stern or
+the bow. A reversed sign still passes, and so can an LCF in feet. A true row is refused if the hull
+really pivots that far out, as it may near the keel. Leave that row out if the survey doesn't need it.
 
 ## Files that contradict themselves
 These are mistakes in a file, so the exit code is 2 and there's no report.
@@ -173,8 +183,8 @@ That the report's other lines show the right figures, including the room left, i
 - Every row of the table is read, in order, with drafts and displacements rising. Text between two
   quotes counts as one cell, so the proof doesn't cover a row that stray quotes hide.
 - Each set of marks is within a quarter of the length from its perpendicular or midships, and the two
-  lengths agree. Each LCF is between the perpendiculars, or the marks if there are none. A table with
-  MTC spans at least 0.5 m.
+  lengths agree. A table with MTC spans at least 0.5 m.
+- Each LCF is at most a quarter of the length between the perpendiculars, or the marks if there are none.
 
 **The two limits.**
 - The calculation is never given a pair of readings that's further apart than this vessel's limit.

@@ -85,7 +85,7 @@ pub type Rises = List<Rise> where 2 <= it.size <= 12
 pub fn rising_rows(rises: Rises, length: Length) -> List<Row> {
   var rows = List<Row>(), draft = Metres(0), displacement = Tonnes(0)
   var immersion = TonnesPerCm(rises[0].immersion)
-  reach = Metres(length).div(2, :down)
+  reach = Metres(length).div(4, :down)
   is_long = rises[..rises.size - 1].sum(rise => rise.decimetres) >= 5
   first_mtc = if is_long { rises[0].mtc } else { none }
   for rise in rises {

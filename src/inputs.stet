@@ -332,25 +332,34 @@ fn read_row(record: Record, vessel: Vessel) -> Row {
     }
   }
 
-  row = Row {
+  Row {
     draft: record.cell("draft_m").draft(),
     displacement: record.cell("displacement_t").load(),
     immersion: record.cell("tonnes_per_cm").immersion(),
-    pivot: record.cell("lcf_aft_m").position(),
+    pivot: read_pivot(record.cell("lcf_aft_m"), vessel),
     mtc: if record.has_column("mtc_tm_per_cm") { record.cell("mtc_tm_per_cm").mtc() } else { none },
   }
+}
 
+// An LCF that's measured from an end is about half the length.
+fn read_pivot(cell: Cell, vessel: Vessel) -> Position {
   length = vessel.trim_length()
-  if row.pivot * 2 > length or row.pivot * 2 < -length {
+  limit = Metres.units(length.units / 4)  // What's dropped is finer than an LCF can be written.
+
+  // This comes ahead of a position's wider range, so that an LCF in millimetres is told its limit.
+  if Metres.read(cell.text) is some(pivot) and (pivot > limit or pivot < -limit) {
+    (ends, origin) = if vessel.perpendiculars is none {
+      ("marks", "the middle marks")
+    } else {
+      ("perpendiculars", "midships")
+    }
+
     fail Mistake {
-      line: record.line,
-      message: if vessel.perpendiculars is none {
-        "lcf_aft_m is beyond the bow or stern marks. Measure it from the middle marks"
-      } else {
-        "lcf_aft_m is beyond the forward or aft perpendicular. Measure it from midships"
-      },
+      line: cell.line,
+      message: "{cell.name} is {plain(pivot)} m, but may be at most {plain(limit)} m either way, "
+        + "which is a quarter of the {plain(length)} m between the {ends}. Measure it from {origin}",
     }
   }
 
-  row
+  cell.position()
 }

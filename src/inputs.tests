@@ -50,25 +50,41 @@ test "a row that's off its slope is refused by its line, once there's no other m
   ) fails Mistake { line: some(5), .. }
 }
 
-test "the pivot has to be between the bow and stern marks" {
-  expect read_table("{table_header}1,100,1,-25\n2,200,1,25\n", samples.vessel).rows.size == 2
-  expect read_table(
-    "{table_header}1,100,1,0\n2,200,1,{each("25.001", "-25.001")}\n",
-    samples.vessel,
-  ) fails Mistake { line: some(3), .. }
+test "the pivot may be a quarter of the length between the marks away, and no more" {
+  expect read_table("{table_header}1,100,1,-12.5\n2,200,1,12.5\n", samples.vessel).rows.size == 2
+
+  pivot = each("", "-") + each("12.500001", "25.001", "25310")
+  text = "{table_header}1,100,1,0\n2,200,1,{pivot}\n"
+  expect read_table(text, samples.vessel) fails Mistake(mistake)
+    and mistake == Mistake {
+      line: 3,
+      message: "lcf_aft_m is {pivot} m, but may be at most 12.5 m either way, which is a quarter "
+        + "of the 50 m between the marks. Measure it from the middle marks",
+    }
 }
 
-test "or between the perpendiculars, whether they're outside the marks or inside" {
+test "or of that between the perpendiculars, whether they're outside the marks or inside" {
   hull = Perpendiculars { length: 48, bow_marks_aft: -4, middle_marks_aft: 9, stern_marks_aft: 2 }
-  (vessel, end) =
-    each((samples.raked_vessel, 30), (Vessel { ..samples.raked_vessel, perpendiculars: hull }, 24))
-  expect read_table("{table_header}1,100,1,-{end}\n2,200,1,{end}\n", vessel).rows.size == 2
+  (vessel, limit) =
+    each((samples.raked_vessel, 15), (Vessel { ..samples.raked_vessel, perpendiculars: hull }, 12))
+  expect read_table("{table_header}1,100,1,-{limit}\n2,200,1,{limit}\n", vessel).rows.size == 2
 
-  text = "{table_header}1,100,1,0\n2,200,1,{each("", "-")}{end}.000001\n"
-  expect read_table(text, vessel) fails Mistake {
-    line: some(3),
-    message: "lcf_aft_m is beyond the forward or aft perpendicular. Measure it from midships",
-  }
+  pivot = "{each("", "-")}{limit}.000001"
+  expect read_table("{table_header}1,100,1,0\n2,200,1,{pivot}\n", vessel) fails Mistake(mistake)
+    and mistake == Mistake {
+      line: 3,
+      message: "lcf_aft_m is {pivot} m, but may be at most {limit} m either way, which is a "
+        + "quarter of the {limit * 4} m between the perpendiculars. Measure it from midships",
+    }
+}
+
+test "a quarter of the length is never rounded up" {
+  vessel = Vessel { ..samples.vessel, length: 50.000003 }
+  expect read_table("{table_header}1,100,1,-12.5\n2,200,1,12.5\n", vessel) succeeds
+  expect read_table(
+    "{table_header}1,100,1,0\n2,200,1,{each("", "-")}12.500001\n",
+    vessel,
+  ) fails Mistake { line: some(3), .. }
 }
 
 const mtc_header = "draft_m,displacement_t,tonnes_per_cm,lcf_aft_m,mtc_tm_per_cm\n"

@@ -73,7 +73,7 @@ claim before survey.calculate(observed, vessel, table) {
   }
 }
 
-// The table was checked against this vessel's own ends.
+// The table was checked against this vessel's own length.
 claim before survey.calculate(_, vessel, table) { inputs.pivots_near_middle(table, vessel) }
 
 // No weight is worked out from readings that are further apart than this vessel's file allows.

@@ -461,7 +461,8 @@ test "an LCF that's measured from the stern is refused, by this vessel's length"
   with_tool(() => {
     write_file("table.csv", table_csv.replace("-0.15", "27.15"))
     expect run_tool() == bad_input(
-      "table.csv, line 6: lcf_aft_m is beyond the bow or stern marks. Measure it from the middle marks"
+      "table.csv, line 6: lcf_aft_m is 27.15 m, but may be at most 13.5 m either way, which is a "
+        + "quarter of the 54 m between the marks. Measure it from the middle marks"
     )
   })
 }

@@ -24,7 +24,7 @@ pub data Vessel {
   where perpendiculars is not some(hull)
     or hull.length - hull.bow_marks_aft + hull.stern_marks_aft == length
 
-// The length that the trim is measured over, and that the pivot has to be within.
+// The length that the trim is measured over, and that limits the pivot.
 pub fn Vessel.trim_length(self) -> Length {
   claim if @perpendiculars is some(hull) { result == hull.length } else { result == @length }
 

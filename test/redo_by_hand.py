@@ -183,6 +183,17 @@ def contradiction(vessel, table, before, after):
                 "that lie aft of their perpendicular are positive, and those forward of it are negative"
             )
 
+    length, ends, origin = vessel["length_between_marks_m"], "marks", "the middle marks"
+    if PERPENDICULARS in vessel:
+        length, ends, origin = vessel[PERPENDICULARS], "perpendiculars", "midships"
+    for line, row in enumerate(table, start=2):
+        if abs(row[3]) > length / 4:
+            return "LCF too far", (
+                f"table.csv, line {line}: lcf_aft_m is {plain(row[3])} m, but may be at most "
+                f"{plain(length / 4)} m either way, which is a quarter of the {plain(length)} m "
+                f"between the {ends}. Measure it from {origin}"
+            )
+
     span = table[-1][0] - table[0][0]
     if has_mtc(table) and span < Fraction(1, 2):
         return "too short for MTC", (
@@ -390,13 +401,13 @@ endings = collections.Counter(check(*random_survey(False, False)) for _ in range
 
 # Each visit can pass either end of the table in two ways or have too much in its tanks, and a
 # cargo can go in or out. Any of the six pairs can be too far apart, and either of two rows can
-# be under or over their slope.
-assert len(endings) == 22 and min(endings.values()) >= 5, f"some ending was hardly tried: {endings}"
+# be under or over their slope. A short barge's LCF can be too far from its middle.
+assert len(endings) == 23 and min(endings.values()) >= 5, f"some ending was hardly tried: {endings}"
 
 # The two further corrections are tried alone and together. Each brings one more mistake.
 for raked, mtc in [(True, False), (False, True), (True, True)]:
     endings = collections.Counter(check(*random_survey(raked, mtc)) for _ in range(600))
-    assert len(endings) == 22 + raked + mtc, f"some ending wasn't tried: {endings}"
+    assert len(endings) == 23 + raked + mtc, f"some ending wasn't tried: {endings}"
 
 # A load draft may be on any row, between two, or past either end of the table.
 endings = collections.Counter(check(*random_survey_with_load_draft()) for _ in range(1000))
@@ -404,8 +415,8 @@ for ending in ["loaded", "discharged", "load draft too shallow", "load draft too
     assert endings[ending] >= 20, f"{ending} was hardly tried: {endings}"
 
 # Every number is at the end of its range.
-half = Fraction(1, 2)
-extreme = [[Fraction(0), 0, 150, half], [Fraction(1000), 10**7, 150, half]]
+half, quarter = Fraction(1, 2), Fraction(1, 4)
+extreme = [[Fraction(0), 0, 150, quarter], [Fraction(1000), 10**7, 150, quarter]]
 vessel = vessel_of(1, "999.999999", 1000, half)
 empty, full = visit_of(*[0] * 6, half, 10**7, 10**7), visit_of(*[1000] * 6, 2, 0, 0)
 assert check(vessel, extreme, empty, full) == "overfull before"
@@ -420,19 +431,19 @@ for load_draft in [Fraction(0), Fraction(1000)]:
     assert check(marked, extreme, visit_of(*[0] * 6, 2, 0, 0), full) == "loaded"
 
 # The most tonnes per cm only agrees with a table that's shorter.
-assert check(vessel, [[*row[:2], 10_000, half] for row in extreme], empty, full) == (
+assert check(vessel, [[*row[:2], 10_000, quarter] for row in extreme], empty, full) == (
     "shallower row over its slope"
 )
-steep = [[Fraction(990), 0, 10_000, half], [Fraction(1000), 10**7, 10_000, half]]
+steep = [[Fraction(990), 0, 10_000, quarter], [Fraction(1000), 10**7, 10_000, quarter]]
 assert check(vessel, steep, visit_of(*[990] * 6, half, 0, 0), full) == "loaded"
-steep = [[Fraction(660), 0, 10_000, half], [Fraction(670), 10**7, 10_000, half]]
+steep = [[Fraction(660), 0, 10_000, quarter], [Fraction(670), 10**7, 10_000, quarter]]
 assert check(vessel, steep, visit_of(0, 0, *[1000] * 4, 2, 0, 0), full) == "too heavy before"
 
 # The marks are as close as they can be, so the drafts reach -500 and 1,500 m. MTC rises or falls by
 # its whole range in the shortest table.
 close = with_perpendiculars(vessel, 2, half, 0, -half)
 on_end, level = visit_of(0, 0, 500, 500, 1000, 1000, 2, 0, 0), visit_of(*[500] * 6, 2, 0, 0)
-short = [[Fraction(500), 0, 10_000, 1], [500 + half, 500_000, 10_000, 1]]
+short = [[Fraction(500), 0, 10_000, half], [500 + half, 500_000, 10_000, half]]
 least, most = Fraction(1, 1000), 10**6
 assert check(close, [short[0] + [least], short[1] + [most]], level, on_end) == "too heavy after"
 assert check(close, [short[0] + [most], short[1] + [least]], level, on_end) == "too light after"
