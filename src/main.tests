@@ -489,6 +489,19 @@ test "so is a whole table that's measured from the stern, of a barge that pivots
   })
 }
 
+test "a density that no harbour has is refused, whether it's measured or the table's"
+    with scenarios {
+  with_tool(() => {
+    wanted = "but has to be tonnes per cubic metre from 0.95 to 1.05, with at most 6 decimal places"
+    write_file("survey.csv", survey_csv.replace("1.014", "1.14"))
+    expect run_tool() == bad_input("survey.csv, line 8: density_t_m3 (after) is \"1.14\", {wanted}")
+
+    write_file("vessel.csv", vessel_csv.replace("1.025", "1.25"))
+    expect run_tool()
+      == bad_input("vessel.csv, line 5: table_density_t_m3 (value) is \"1.25\", {wanted}")
+  })
+}
+
 test "an empty cell isn't taken as zero" with scenarios {
   with_tool(() => {
     write_file("survey.csv", survey_csv.replace("12.5", ""))
