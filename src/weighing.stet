@@ -205,9 +205,11 @@ pub fn weigh(readings: Readings, density: Density, vessel: Vessel, table: Table)
   // A barge with no trim is weighed at every draft that the table covers.
   claim if fails Refusal(:trim_outside_table(flotation)) { flotation.trim != 0 }
 
-  // No barge weighs less than nothing, or more than its table's last row could in any water.
+  // No barge weighs less than nothing, and no water changes its weight by more than a ninth, apart
+  // from rounding.
   claim if succeeds {
-    0 <= result.displacement <= table.rows[table.rows.size - 1].displacement * 4
+    change = result.displacement - result.flotation.trimmed
+    result.displacement >= 0 and max(change, -change) * 9 <= result.flotation.trimmed + 0.005
   }
 
   // The first correction can only add weight if the pivot is toward the deeper end, and only take
