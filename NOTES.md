@@ -30,6 +30,7 @@
 13. The load draft never changes the cargo figure, and the room left is shown only when it's given.
 14. I'm never given a weight from a table with an LCF that's more than a quarter of the length, either
     way. That's the length between perpendiculars if it's given, or else between the marks.
+15. I'm never given a weight from a density that's below 0.95 or above 1.05, measured or the table's.
 
 ## Other rules that a user would notice
 - Ballast and fuel that outweigh the barge are refused, and not reported with a warning.
@@ -62,7 +63,6 @@
 - A number with more places than are kept is refused and not rounded. Densities and weighting
   factors may have 6, and zeros at the end don't count. Numbers have no commas or units. They may be
   written as `12`, `12.`, `.5`, `+0.5` or `1.25e1`.
-- A density has to be from 0.5 to 2, which catches one that's in kg/m3.
 - The first LCF that's over its limit is named, ahead of rows that are out of order. The message gives
   the limit rounded down to 6 places, which is the largest LCF that's accepted.
 - The other ranges only keep the arithmetic from overflowing: readings and the table's drafts 0 to

@@ -122,6 +122,11 @@ the marks, so in the example the limit is 13.5 m. It catches a table that's meas
 the bow. A reversed sign still passes, and so can an LCF in feet. A true row is refused if the hull
 really pivots that far out, as it may near the keel. Leave that row out if the survey doesn't need it.
 
+**Every density, measured or the table's, has to be from 0.95 to 1.05,** ends included. That covers
+fresh water and the sea, and catches 1.14 typed for 1.014. Brine is refused even if it's measured
+correctly, so a barge in a salt lake can't be weighed. A slip inside the range still passes: in the
+example, 1.041 for 1.014 adds 67 t.
+
 ## Files that contradict themselves
 These are mistakes in a file, so the exit code is 2 and there's no report.
 
@@ -185,6 +190,7 @@ That the report's other lines show the right figures, including the room left, i
 - Each set of marks is within a quarter of the length from its perpendicular or midships, and the two
   lengths agree. A table with MTC spans at least 0.5 m.
 - Each LCF is at most a quarter of the length between the perpendiculars, or the marks if there are none.
+- Each density, measured or the table's, is from 0.95 to 1.05.
 
 **The two limits.**
 - The calculation is never given a pair of readings that's further apart than this vessel's limit.
@@ -210,6 +216,7 @@ That the report's other lines show the right figures, including the room left, i
 - The mean draft lies among the three drafts, and an interpolated displacement between its rows.
 - The first trim correction can only add weight if the pivot is toward the deeper end, and only take it
   away if the pivot is toward the shallower end. Water that's lighter than the table's never adds weight.
+- The density correction never changes a weight by more than a ninth, apart from rounding.
 - The cargo is zero exactly when ballast and fuel account for the whole change in displacement.
 - The room is worked out just when there's a load draft. A load draft that's inside the table never
   changes the cargo, and never stops the calculation.

@@ -76,13 +76,6 @@ claim before survey.calculate(observed, vessel, table) {
 // The table was checked against this vessel's own length.
 claim before survey.calculate(_, vessel, table) { inputs.pivots_near_middle(table, vessel) }
 
-// No weight is worked out from a density that no harbour has.
-claim before survey.calculate(observed, vessel, _) {
-  every density in [observed.before.density, observed.after.density, vessel.table_density] {
-    0.95 <= density <= 1.05
-  }
-}
-
 // No weight is worked out from readings that are further apart than this vessel's file allows.
 claim before survey.calculate(observed, vessel, _) {
   sides_agree(observed.before.readings, vessel.max_side_difference)

@@ -444,7 +444,7 @@ test "a mistake is reported with its file and line" with scenarios {
     write_file("survey.csv", survey_csv.replace("1.014", "1014"))
     expect run_tool() == bad_input(
       "survey.csv, line 8: density_t_m3 (after) is \"1014\", but has to be tonnes per cubic metre "
-        + "from 0.5 to 2, with at most 6 decimal places"
+        + "from 0.95 to 1.05, with at most 6 decimal places"
     )
 
     write_file("table.csv", table_csv.replace("1728.0", "172.8"))

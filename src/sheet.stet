@@ -242,7 +242,7 @@ pub fn Cell.density(self) -> Density {
     return density
   }
 
-  fail @expected("tonnes per cubic metre from 0.5 to 2", TonnesPerCubicMetre.places)
+  fail @expected("tonnes per cubic metre from 0.95 to 1.05", TonnesPerCubicMetre.places)
 }
 
 pub fn Cell.weight(self) -> Weight {

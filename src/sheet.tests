@@ -50,7 +50,7 @@ test "each quantity is read exactly, to the ends of its range" {
   expect cell("0").load() == 0 and cell("10000000.000").load() == 10_000_000
   expect cell("0.0001").immersion() == 0.0001
   expect cell("1").length() == 1 and cell("1000").length() == 1000
-  expect cell("0.5").density() == 0.5 and cell("2").density() == 2
+  expect cell("0.95").density() == 0.95 and cell("1.05").density() == 1.05
   expect cell("0").weight() == 0 and cell("0.125").weight() == 0.125
 }
 
@@ -69,7 +69,10 @@ test "anything else is refused, and nothing is rounded" {
 
 test "a length, a density and a weighting factor have their own ranges" {
   expect cell(each("0", "1000.1")).length() fails Mistake { .. }
-  expect cell(each("0", "0.499", "62.4", "1025")).density() fails Mistake { .. }
+  expect cell(each("0", "0.499", "0.949999", "1.050001", "62.4", "1025")).density() fails Mistake {
+    ..,
+  }
+
   expect cell(each("-1", "1001", "1/8")).weight() fails Mistake { .. }
 }
 

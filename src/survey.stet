@@ -20,8 +20,8 @@ pub type Reason = outside_table(Refusal) | tanks_too_heavy(Tanks)
 // What's said to be in the tanks, and the weighing of the whole barge that they're part of.
 pub data Tanks { ballast: Load, fuel: Load, weighing: Weighing }
 
-// The range is the heaviest weighing.
-pub type Cargo = Tonnes where -40_000_000 <= it <= 40_000_000
+// The range covers the heaviest weighing.
+pub type Cargo = Tonnes where -12_000_000 <= it <= 12_000_000
 
 // Each change is after minus before, so `cargo` is negative for a discharge.
 pub data Outcome {

@@ -29,8 +29,8 @@ pub type Mtc = TonneMetresPerCm where 0 < it <= 1_000_000
 // How far one point of the hull lies aft of another. Forward is negative.
 pub type Position = Metres where -1000 <= it <= 1000
 
-// All water is in this range, and a figure in kg/m3 or lb/ft3 isn't.
-pub type Density = TonnesPerCubicMetre where 0.5 <= it <= 2
+// A harbour's water is in this range, whether it's fresh or salt. Brine isn't.
+pub type Density = TonnesPerCubicMetre where 0.95 <= it <= 1.05
 
 // Says that `figure` is the whole number nearest to the fraction, with a tie going away from zero.
 pub spec fn is_rounded(figure: Int, numerator: Int, denominator: Int) -> Bool {

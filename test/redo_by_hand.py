@@ -171,8 +171,20 @@ def room_column(vessel, table, seen, weight):
     ]
 
 
-def contradiction(vessel, table, before, after):
-    """Returns the first way in which a file contradicts itself, and the message for it, if any."""
+def density_mistake(cell, density):
+    if not Fraction("0.95") <= density <= Fraction("1.05"):
+        return "density out of range", (
+            f'{cell} is "{float(density):.6f}", but has to be tonnes per cubic metre '
+            "from 0.95 to 1.05, with at most 6 decimal places"
+        )
+
+
+def first_mistake(vessel, table, before, after):
+    """Returns the first mistake in the files, and the message for it, if any."""
+    cell = "vessel.csv, line 5: table_density_t_m3 (value)"
+    if found := density_mistake(cell, vessel["table_density_t_m3"]):
+        return found
+
     if PERPENDICULARS in vessel:
         given = vessel["length_between_marks_m"]
         implied = vessel[PERPENDICULARS] - vessel["bow_marks_aft_m"] + vessel["stern_marks_aft_m"]
@@ -211,6 +223,11 @@ def contradiction(vessel, table, before, after):
                     f"between {plain(low[1])} t at {plain(low[0])} m "
                     f"and {plain(high[1])} t at {plain(high[0])} m. Check both rows"
                 )
+
+    for visit, seen in [("before", before), ("after", after)]:
+        cell = f"survey.csv, line 8: density_t_m3 ({visit})"
+        if found := density_mistake(cell, seen["density_t_m3"]):
+            return found
 
     limit = vessel.get("max_side_difference_m", Fraction(1, 2))
     for visit, seen in [("before", before), ("after", after)]:
@@ -254,7 +271,7 @@ def check(vessel, table, before, after):
     command = [os.environ["PROGRAM"], "vessel.csv", "table.csv", "survey.csv"]
     run = subprocess.run(command, capture_output=True, text=True)
 
-    if found := contradiction(vessel, table, before, after):
+    if found := first_mistake(vessel, table, before, after):
         ending, message = found
         assert (run.returncode, run.stdout, run.stderr) == (2, "", f"draft-survey: {message}\n"), run
         return ending
@@ -355,6 +372,11 @@ def random_table(size):
     return table
 
 
+def random_density(usual):
+    """A few are on a limit, or just past it."""
+    return rng.choice(["0.949999", "0.95", "1.05", "1.050001"]) if rng.random() < 0.03 else usual
+
+
 def random_visit(vessel, table):
     # Some are near the table's ends, where the refusals are.
     draft = rng.choice([table[0][0], table[-1][0]] + [between(table[0][0], table[-1][0], 2)] * 4)
@@ -369,7 +391,7 @@ def random_visit(vessel, table):
             offsets = [slope * vessel[item] for item in MARKS for _ in range(2)]
             readings = [rounded(reading + offset, 6) for reading, offset in zip(readings, offsets)]
     ballast = between(0, 3000 if rng.random() < 0.1 else 90, 3)
-    return visit_of(*readings, between(0.99, 1.03, 4), ballast, between(0, 9, 1))
+    return visit_of(*readings, random_density(between(0.99, 1.03, 4)), ballast, between(0, 9, 1))
 
 
 def random_survey(raked, mtc):
@@ -377,7 +399,7 @@ def random_survey(raked, mtc):
     if mtc:
         table = [[*row, between(30, 90, 3)] for row in table]
     weights = rng.choice([(1, 6), (1, 4), (3, 14), ("0.125", "0.75"), (0, 1), (2, 3)])
-    vessel = vessel_of(between(20, 120, 2), *weights, rng.choice(["1", "1.025"]))
+    vessel = vessel_of(between(20, 120, 2), *weights, random_density(rng.choice(["1", "1.025"])))
     if rng.random() < 0.3:
         vessel["max_side_difference_m"] = between(0.3, 0.9, 2)
     if raked:
@@ -401,13 +423,14 @@ endings = collections.Counter(check(*random_survey(False, False)) for _ in range
 
 # Each visit can pass either end of the table in two ways or have too much in its tanks, and a
 # cargo can go in or out. Any of the six pairs can be too far apart, and either of two rows can
-# be under or over their slope. A short barge's LCF can be too far from its middle.
-assert len(endings) == 23 and min(endings.values()) >= 5, f"some ending was hardly tried: {endings}"
+# be under or over their slope. A short barge's LCF can be too far from its middle, and a
+# density can be out of range.
+assert len(endings) == 24 and min(endings.values()) >= 5, f"some ending was hardly tried: {endings}"
 
 # The two further corrections are tried alone and together. Each brings one more mistake.
 for raked, mtc in [(True, False), (False, True), (True, True)]:
     endings = collections.Counter(check(*random_survey(raked, mtc)) for _ in range(600))
-    assert len(endings) == 23 + raked + mtc, f"some ending wasn't tried: {endings}"
+    assert len(endings) == 24 + raked + mtc, f"some ending wasn't tried: {endings}"
 
 # A load draft may be on any row, between two, or past either end of the table.
 endings = collections.Counter(check(*random_survey_with_load_draft()) for _ in range(1000))
@@ -416,33 +439,35 @@ for ending in ["loaded", "discharged", "load draft too shallow", "load draft too
 
 # Every number is at the end of its range.
 half, quarter = Fraction(1, 2), Fraction(1, 4)
+fresh, salt = Fraction("0.95"), Fraction("1.05")
 extreme = [[Fraction(0), 0, 150, quarter], [Fraction(1000), 10**7, 150, quarter]]
-vessel = vessel_of(1, "999.999999", 1000, half)
-empty, full = visit_of(*[0] * 6, half, 10**7, 10**7), visit_of(*[1000] * 6, 2, 0, 0)
+vessel = vessel_of(1, "999.999999", 1000, fresh)
+empty, full = visit_of(*[0] * 6, fresh, 10**7, 10**7), visit_of(*[1000] * 6, salt, 0, 0)
 assert check(vessel, extreme, empty, full) == "overfull before"
-assert check(vessel, extreme, visit_of(*[0] * 6, half, 0, 0), full) == "loaded"
-assert check(vessel, extreme, full, visit_of(*[500] * 6, 2, 10**7, 10**7)) == "discharged"
-assert check(vessel, extreme, empty, visit_of(0, 0, *[1000] * 4, 2, 0, 0)) == "too heavy after"
-listing = visit_of(*[0, 1000] * 3, 2, 0, 0)
+assert check(vessel, extreme, visit_of(*[0] * 6, fresh, 0, 0), full) == "loaded"
+for tanks in [(10**7, 10**6), (10**6, 10**7)]:
+    assert check(vessel, extreme, full, visit_of(*[1000] * 6, salt, *tanks)) == "discharged"
+assert check(vessel, extreme, empty, visit_of(0, 0, *[1000] * 4, salt, 0, 0)) == "too heavy after"
+listing = visit_of(*[0, 1000] * 3, salt, 0, 0)
 assert check(vessel | {"max_side_difference_m": 1000}, extreme, listing, full) == "loaded"
 assert check(vessel | {"max_side_difference_m": 0}, extreme, full, listing) == "bow apart after"
 for load_draft in [Fraction(0), Fraction(1000)]:
     marked = vessel | {"load_draft_m": load_draft}
-    assert check(marked, extreme, visit_of(*[0] * 6, 2, 0, 0), full) == "loaded"
+    assert check(marked, extreme, visit_of(*[0] * 6, salt, 0, 0), full) == "loaded"
 
 # The most tonnes per cm only agrees with a table that's shorter.
 assert check(vessel, [[*row[:2], 10_000, quarter] for row in extreme], empty, full) == (
     "shallower row over its slope"
 )
 steep = [[Fraction(990), 0, 10_000, quarter], [Fraction(1000), 10**7, 10_000, quarter]]
-assert check(vessel, steep, visit_of(*[990] * 6, half, 0, 0), full) == "loaded"
+assert check(vessel, steep, visit_of(*[990] * 6, fresh, 0, 0), full) == "loaded"
 steep = [[Fraction(660), 0, 10_000, quarter], [Fraction(670), 10**7, 10_000, quarter]]
-assert check(vessel, steep, visit_of(0, 0, *[1000] * 4, 2, 0, 0), full) == "too heavy before"
+assert check(vessel, steep, visit_of(0, 0, *[1000] * 4, salt, 0, 0), full) == "too heavy before"
 
 # The marks are as close as they can be, so the drafts reach -500 and 1,500 m. MTC rises or falls by
 # its whole range in the shortest table.
 close = with_perpendiculars(vessel, 2, half, 0, -half)
-on_end, level = visit_of(0, 0, 500, 500, 1000, 1000, 2, 0, 0), visit_of(*[500] * 6, 2, 0, 0)
+on_end, level = visit_of(0, 0, 500, 500, 1000, 1000, salt, 0, 0), visit_of(*[500] * 6, salt, 0, 0)
 short = [[Fraction(500), 0, 10_000, half], [500 + half, 500_000, 10_000, half]]
 least, most = Fraction(1, 1000), 10**6
 assert check(close, [short[0] + [least], short[1] + [most]], level, on_end) == "too heavy after"
