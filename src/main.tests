@@ -15,6 +15,8 @@ const room_txt: Str = embed "../test/reports/room.txt"
 const overloaded_txt: Str = embed "../test/reports/overloaded.txt"
 const at_load_draft_txt: Str = embed "../test/reports/at_load_draft.txt"
 const room_on_a_row_txt: Str = embed "../test/reports/room_on_a_row.txt"
+const deep_stern_txt: Str = embed "../test/reports/deep_stern.txt"
+const sag_and_list_txt: Str = embed "../test/reports/sag_and_list.txt"
 
 fn with_tool(scene: fn()) {
   scenarios.run(
@@ -406,6 +408,34 @@ test "a load draft that's on a row uses that row and the shallower one" with sce
     write_file("vessel.csv", "{vessel_csv}load_draft_m,3\n")
     write_file("survey.csv", survey_csv.replace("before,after", "after,before"))
     expect run_tool() == CommandResult { stdout: room_on_a_row_txt }
+  })
+}
+
+test "a stern that's past the load draft gets a warning, though there's room" with scenarios {
+  with_tool(() => {
+    write_file("vessel.csv", "{vessel_csv}load_draft_m,3.2\n")
+    write_file("survey.csv", survey_with_ends("2.10", "2.14", "3.58", "3.54"))
+    expect run_tool() == CommandResult { stdout: deep_stern_txt }
+  })
+}
+
+test "so does a sag past it, but not a list that just reaches it" with scenarios {
+  with_tool(() => {
+    write_file("vessel.csv", "{vessel_csv}load_draft_m,3.2\n")
+    survey = """
+      item,before,after
+      bow_port_m,3.05,3.2
+      bow_starboard_m,3.05,2.9
+      middle_port_m,3.21,3.2
+      middle_starboard_m,3.23,2.9
+      stern_port_m,3.05,3.2
+      stern_starboard_m,3.05,2.9
+      density_t_m3,1.012,1.014
+      ballast_t,60,12.5
+      fuel_t,4.2,3.9
+      """
+    write_file("survey.csv", survey)
+    expect run_tool() == CommandResult { stdout: sag_and_list_txt }
   })
 }
 

@@ -93,5 +93,6 @@ Barge draft survey
     = at the load draft x measured density / table density
   Room left (t, - overloaded)        1,866.071           -105.151
     = in this water - corrected for density
+  Warning: the deepest "after" reading, 2.980 m, is deeper than the load draft.
 
 Cargo loaded: 2,023.750 t
