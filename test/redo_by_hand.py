@@ -171,6 +171,16 @@ def room_column(vessel, table, seen, weight):
     ]
 
 
+def warnings(vessel, before, after):
+    """Returns the lines that end section 7."""
+    return [
+        f'Warning: the deepest "{visit}" reading, {figure(max(seen[item] for item in READINGS))} m, '
+        "is deeper than the load draft."
+        for visit, seen in [("before", before), ("after", after)]
+        if "load_draft_m" in vessel and any(seen[item] > vessel["load_draft_m"] for item in READINGS)
+    ]
+
+
 def density_mistake(cell, density):
     if not Fraction("0.95") <= density <= Fraction("1.05"):
         return "density out of range", (
@@ -336,6 +346,7 @@ def check(vessel, table, before, after):
         f"Less fuel change (t) {figure(fuel)}",
         f"Cargo (t, + loaded) {figure(cargo)}",
         *side_by_side(rooms),
+        *warnings(vessel, before, after),
         f"Cargo {direction}: {figure(abs(cargo))} t",
     ])
     return direction
@@ -416,7 +427,8 @@ def random_survey_with_load_draft():
     first, last, hair = table[0][0], table[-1][0], Fraction(1, 10**6)
     outside = [first - hair, last + hair, between(0, 1000, 6)]
     inside = [first, last, rng.choice(table)[0]] + [between(first, last, 6)] * 4
-    return vessel | {"load_draft_m": rng.choice(outside + inside)}, table, before, after
+    deepest = max(map(rng.choice([before, after]).get, READINGS))
+    return vessel | {"load_draft_m": rng.choice(outside + inside + [deepest, deepest - hair])}, table, before, after
 
 
 endings = collections.Counter(check(*random_survey(False, False)) for _ in range(1200))
@@ -432,7 +444,8 @@ for raked, mtc in [(True, False), (False, True), (True, True)]:
     endings = collections.Counter(check(*random_survey(raked, mtc)) for _ in range(600))
     assert len(endings) == 24 + raked + mtc, f"some ending wasn't tried: {endings}"
 
-# A load draft may be on any row, between two, or past either end of the table.
+# A load draft may be on any row, between two, or past either end of the table. It may also be on
+# a visit's deepest reading, or just short of it.
 endings = collections.Counter(check(*random_survey_with_load_draft()) for _ in range(1000))
 for ending in ["loaded", "discharged", "load draft too shallow", "load draft too deep"]:
     assert endings[ending] >= 20, f"{ending} was hardly tried: {endings}"
