@@ -31,6 +31,8 @@
 14. I'm never given a weight from a table with an LCF that's more than a quarter of the length, either
     way. That's the length between perpendiculars if it's given, or else between the marks.
 15. I'm never given a weight from a density that's below 0.95 or above 1.05, measured or the table's.
+16. I'm warned about a visit exactly when one of its six readings, as written, is deeper than the load
+    draft. The warning changes no figure and no exit code.
 
 ## Other rules that a user would notice
 - Ballast and fuel that outweigh the barge are refused, and not reported with a warning.

@@ -107,8 +107,16 @@ could go on at each visit. The cargo is the same, and is still the last line. Wi
         = in this water - corrected for density
 
 So 312.820 t more can go on. **A negative figure is what has to come off,** and the report is still
-printed. The barge is taken to be level at its load draft, with its ballast and fuel as they are. So a
-trimmed or bent barge may have one end deeper than the load draft, and still be shown room.
+printed. The barge is taken to be level at its load draft, with its ballast and fuel as they are. So one
+that trims, bends or lists may be past its load draft somewhere, and still be shown room.
+
+**You're warned if any reading is deeper than the load draft,** whatever the room's sign. Section 7
+then ends with a line for that visit, with "before" ahead of "after":
+
+      Warning: the deepest "after" reading, 3.580 m, is deeper than the load draft.
+
+It changes no figure, and the exit code is still 0. A reading exactly at the load draft gets none. It
+goes by the six readings as they're written, so it doesn't see an end that's only too deep beyond its marks.
 
 **The table has to cover the load draft.** If it doesn't, the room would be extrapolated, so the
 calculation stops with exit code 1 and there's no report. Leave the row out to get the cargo alone.
@@ -175,8 +183,9 @@ and tonnes to 3. Later steps use the figure as it's printed, so any line can be 
 
 ## What's proved, and what's tested
 ### Proved
-The proofs cover reading the files, working out every figure, and the cargo on the report's last line.
-That the report's other lines show the right figures, including the room left, is only tested.
+The proofs cover reading the files, working out every figure, when there's a warning, and the cargo on
+the report's last line. That the report's other lines show the right figures, including the room left,
+is only tested.
 
 **Reading,** for any file that's accepted.
 - Each number is exactly the one that's written for it. A number that's missing, repeated or unreadable
@@ -226,6 +235,8 @@ That the report's other lines show the right figures, including the room left, i
 **Printing and exiting.**
 - Apart from help, standard output gets at most a title and one report, which is made from that
   calculation and its inputs. Its last line gives the cargo exactly, as loaded or discharged by its sign.
+- Section 7 ends with a warning for a visit just when one of its six readings is deeper than the load
+  draft. The warning's words and figure are only tested.
 - If the calculation stops, an explanation is printed.
 - Once the command line is accepted, the exit code is 0 just when the whole report was written, 1
   just when the calculation stopped, and 3 just when the write failed.

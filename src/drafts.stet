@@ -22,6 +22,12 @@ pub spec fn sides_agree(readings: Readings, limit: Draft) -> Bool {
   }
 }
 
+pub spec fn is_deeper_anywhere(readings: Readings, draft: Draft) -> Bool {
+  any pair in [readings.bow, readings.middle, readings.stern] {
+    pair.port_side > draft or pair.starboard_side > draft
+  }
+}
+
 pub spec fn is_pair_mean(mean: Draft, pair: Pair) -> Bool {
   is_rounded(mean.units, pair.port_side.units + pair.starboard_side.units, 2)
 }
@@ -49,6 +55,14 @@ pub spec fn are_means(
     and are_corrected(means.stations, perpendiculars)
     and is_rounded(means.weighted.units, total, ends + center + ends)
 }
+
+pub fn Readings.deepest(self) -> Draft {
+  claim every draft: Draft { (result > draft) == is_deeper_anywhere(self, draft) }
+
+  max(@bow.deeper_side(), max(@middle.deeper_side(), @stern.deeper_side()))
+}
+
+fn Pair.deeper_side(self) -> Draft { max(@port_side, @starboard_side) }
 
 fn Pair.mean(self) -> Draft {
   claim is_pair_mean(result, self)

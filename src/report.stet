@@ -1,7 +1,7 @@
 // Puts a calculation into words. Every figure is printed with all of its digits.
 must not panic
 
-import ./drafts { Means, Pair }
+import ./drafts { Means, Pair, Readings, is_deeper_anywhere }
 import ./hydrostatics { MtcRow, Row, Table }
 import ./perpendiculars { Perpendiculars, Station, Stations }
 import ./room { Rooms }
@@ -19,6 +19,16 @@ pub fn full(survey: Survey, vessel: Vessel, outcome: Outcome) -> Text {
     result.ends_with("\nCargo discharged: {figure(-outcome.cargo)} t\n")
   }
 
+  // Between the room's formula and that line, there are the visits' warnings and nothing else.
+  claim if outcome.rooms is some(rooms) {
+    result.ends_with(
+      note("= in this water - corrected for density")
+        + warning(:before, survey.before.readings, rooms.lookup.found.draft)
+        + warning(:after, survey.after.readings, rooms.lookup.found.draft)
+        + "\n{conclusion(outcome.cargo)}\n"
+    )
+  }
+
   (before, after) = (outcome.before.flotation, outcome.after.flotation)
   var sections: List<Text> = [pair_section(survey, before.means.stations, after.means.stations)]
   if vessel.perpendiculars is some(hull) {
@@ -33,7 +43,7 @@ pub fn full(survey: Survey, vessel: Vessel, outcome: Outcome) -> Text {
     cargo_section(survey, outcome),
   ]
 
-  if outcome.rooms is some(rooms) { sections.push(room_section(rooms)) }
+  if outcome.rooms is some(rooms) { sections.push(room_section(survey, rooms)) }
 
   "{sections.join("\n")}\n{conclusion(outcome.cargo)}\n"
 }
@@ -144,7 +154,7 @@ fn cargo_section(survey: Survey, outcome: Outcome) -> Text {
     + line("Cargo (t, + loaded)", [outcome.cargo])
 }
 
-fn room_section(rooms: Rooms) -> Text {
+fn room_section(survey: Survey, rooms: Rooms) -> Text {
   Rooms { lookup, before, after } = rooms
   heading("7. Room to the load draft")
     + line("Load draft (m)", [lookup.found.draft, lookup.found.draft])
@@ -155,6 +165,17 @@ fn room_section(rooms: Rooms) -> Text {
     + note("= at the load draft x measured density / table density")
     + line("Room left (t, - overloaded)", [before.left, after.left])
     + note("= in this water - corrected for density")
+    + warning(:before, survey.before.readings, lookup.found.draft)
+    + warning(:after, survey.after.readings, lookup.found.draft)
+}
+
+// The room is for a level barge, so trim, bending or a list can pass the load draft with room left.
+fn warning(visit: Visit, readings: Readings, load_draft: Draft) -> Text {
+  claim (result != "") == is_deeper_anywhere(readings, load_draft)
+
+  deepest = readings.deepest()
+  if deepest <= load_draft { return "" }
+  "  Warning: the deepest \"{visit.name}\" reading, {figure(deepest)} m, is deeper than the load draft.\n"
 }
 
 fn load_row_lines(title: Str, row: Row) -> Text {
