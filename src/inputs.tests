@@ -110,6 +110,11 @@ test "an MTC column that's empty isn't taken as left out" {
     }
 }
 
+test "nor is one that comes first, behind a second byte-order mark" {
+  text = "\u{feff}\u{feff}mtc_tm_per_cm,{table_header}9,1,100,1,0\n8,2,200,1,0\n"
+  expect read_table(text, samples.vessel) fails Mistake { line: some(1), .. }
+}
+
 const vessel_text = """
   item,value
   length_between_marks_m,50

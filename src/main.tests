@@ -300,6 +300,19 @@ test "an MTC column adds the second trim correction" with scenarios {
   })
 }
 
+test "an MTC column whose name is nearly right is refused, and not dropped" with scenarios {
+  with_tool(() => {
+    name = each("mtc_tm_per_cm\u{a0}", "mtc_tm_per_cm\u{200b}", "mtc_tm_per_cm\u{b}", "MTC")
+    write_file("vessel.csv", raked_vessel_csv)
+    write_file("table.csv", mtc_table_csv.replace("mtc_tm_per_cm", name))
+    write_file("survey.csv", survey_with_ends("2.10", "2.14", "3.58", "3.54"))
+    expect run_tool() == bad_input(
+      "table.csv, line 1: column 5 looks like mtc_tm_per_cm, but doesn't have exactly that name. "
+        + "The difference may be invisible, so retype that heading or remove the column"
+    )
+  })
+}
+
 test "both work together, even with the bow clear of the water" with scenarios {
   with_tool(() => {
     write_file("vessel.csv", raked_vessel_csv)
