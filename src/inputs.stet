@@ -261,11 +261,13 @@ fn plain<D: Decimal>(number: D) -> Text { number.text().without_trailing_zeros()
 const table_columns: [Str] = ["draft_m", "displacement_t", "tonnes_per_cm", "lcf_aft_m"]
 const optional_table_columns: [Str] = ["mtc_tm_per_cm"]
 
-// Says that the table is the file's rows, all of them and in their order.
+// Says that the table is the file's rows, all of them and in their order, and that it hasn't lost
+// a column that looks like its MTC.
 pub spec fn is_table_in(file: [u8], table: Table) -> Bool {
   rows = written.rows(file)
   rows.size == table.rows.size + 1
-    and every index, row in table.rows { is_row_in(rows[0], rows[index + 1], row) }
+    and (every index, row in table.rows { is_row_in(rows[0], rows[index + 1], row) })
+    and (table.rows[0].mtc is not none or not written.has_column_starting(rows[0], "mtc"))
 }
 
 spec fn is_row_in(header: [[u8]], cells: [[u8]], row: Row) -> Bool {

@@ -372,6 +372,21 @@ test "a table's rows are never put back in order" (rises: Rises, vessel: Vessel,
   expect read_table(file.text, vessel) fails Mistake(mistake) and mistake.line == file.lines[row]
 }
 
+test "no stray character in its heading can lose the MTC" (strays: List<Char>, seed: u64) {
+  var rng = random.new(seed)
+  var heading = grids.pick(["mtc_tm_per_cm", "MTC", "M.T.C.", "Mtc (t m/cm)"], edit rng).char_list()
+  for stray in strays.filter(character => character.lower_ascii() is not 'a'..='z') {
+    heading.insert(rng.below(heading.size + 1), stray)
+  }
+
+  rows = samples.table().rows.map(row => Row { ..row, mtc: 30 })
+  var grid = grids.of_table(rows)
+  grid[0][4] = heading.map(character => "{character}").join("")
+  grids.shuffle_columns(edit grid, edit rng)
+  table = read_table(grids.export(grid, edit rng).text, samples.vessel) catch _ { return }
+  expect table.rows == rows
+}
+
 test "no remark can lose or change a row of the table" (rises: Rises, vessel: Vessel, seed: u64) {
   rows = grids.rising_rows(rises, vessel.trim_length())
   var rng = random.new(seed), grid = grids.of_table(rows)

@@ -35,6 +35,13 @@ pub spec fn has_column(header: [[u8]], column: [u8]) -> Bool {
   header.map(text => name(text)).has(column)
 }
 
+// Says that some column's name begins with `start`, if only its letters a to z are counted.
+pub spec fn has_column_starting(header: [[u8]], start: [u8]) -> Bool {
+  any given in header.map(text => name(text)) { letters(given).starts_with(start) }
+}
+
+pub spec fn letters(text: [u8]) -> [u8] { text.filter(byte => byte.is_letter()) }
+
 // The item that each row of a form is for.
 pub spec fn items(file: [u8]) -> [[u8]] {
   all = rows(file)
