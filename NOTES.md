@@ -33,6 +33,8 @@
 15. I'm never given a weight from a density that's below 0.95 or above 1.05, measured or the table's.
 16. I'm warned about a visit exactly when one of its six readings, as written, is deeper than the load
     draft. The warning changes no figure and no exit code.
+17. I'm never given a weight from a table that lacks `mtc_tm_per_cm` but has a column whose letters
+    begin with "mtc".
 
 ## Other rules that a user would notice
 - Ballast and fuel that outweigh the barge are refused, and not reported with a warning.
@@ -61,6 +63,8 @@
 - A table's slopes are checked once it has no other mistake, which includes being too short for its
   MTC column. The first pair of rows at fault is named, by the line of the row whose tonnes per cm is
   out, or of the shallower one if both are.
+- A column that looks like MTC is reported once the header has no other mistake, and ahead of any row.
+  The first is named, by its position. Beside a column that's named `mtc_tm_per_cm`, it's ignored.
 - MTC isn't interpolated, and needn't rise from row to row.
 - A number with more places than are kept is refused and not rounded. Densities and weighting
   factors may have 6, and zeros at the end don't count. Numbers have no commas or units. They may be
@@ -74,7 +78,7 @@
 - Columns and items may come in any order and any case. A row with nothing but spaces and commas
   is ignored, even above the header.
 - Spaces and tabs around a cell's text are ignored. A space outside a cell's quotes is refused, and so
-  is a no-break space beside a name or a number.
+  is a no-break space beside a name or a number that's read.
 - A quoted cell may have commas or line breaks, but not both, even in a column that's ignored. That's
   how rows look when they're caught between two stray quotes, such as ditto marks.
 - No two columns may have the same name, even ones that the table ignores, unless the name is empty.

@@ -47,7 +47,8 @@ Four more can be added for [the perpendiculars](#from-the-marks-to-the-perpendic
 **TABLE** has the columns `draft_m,displacement_t,tonnes_per_cm,lcf_aft_m`. It needs two rows or
 more, with both draft and displacement rising. `tonnes_per_cm` is the weight that sinks the hull one
 more centimetre (TPC). It may also have `mtc_tm_per_cm`, for
-[the second trim correction](#the-second-trim-correction). Other columns are ignored.
+[the second trim correction](#the-second-trim-correction). Other columns are ignored, unless one
+looks like that column under the wrong name.
 
 **SURVEY** has the columns `item,before,after`, and these nine rows:
 
@@ -86,6 +87,11 @@ table's LCF is then measured from midships, and is limited by the length between
 Add the column `mtc_tm_per_cm` to the table, and section 4 of the report gains this correction. It's
 the moment that changes trim by one centimetre (MTC), in tonne-metres. Every row needs a value above 0
 and up to 1,000,000, with at most 3 decimal places, and the table has to span at least 0.5 m of draft.
+
+**A table with no column of that name is refused if another's name begins with "mtc",** counting only
+its letters a to z, in either case. That catches `MTC`, `M.T.C.` and the right name with an invisible
+character in it. Retype the heading, or remove the column. An unrelated column such as `MT cargo` is
+refused too, and needs another name. One such as `MCT` or `moment to trim` is still ignored.
 
 ## Room to the load draft
 Add `load_draft_m` to the vessel file, and the report gains section 7, which says how many more tonnes
@@ -192,8 +198,8 @@ is only tested.
   is never guessed at. The one default is 0.5 m, when there's no row for `max_side_difference_m`.
 - The perpendiculars and the load draft are used whenever the vessel file has them. The vessel and
   survey files have no unknown row or column.
-- MTC is used whenever the table has a column named `mtc_tm_per_cm`, in upper or lower case. Under any
-  other name, even that one with a no-break space beside it, the column is ignored with no warning.
+- MTC is used whenever the table has a column named `mtc_tm_per_cm`, in upper or lower case. A table
+  without one has no column whose letters begin with "mtc".
 - Every row of the table is read, in order, with drafts and displacements rising. Text between two
   quotes counts as one cell, so the proof doesn't cover a row that stray quotes hide.
 - Each set of marks is within a quarter of the length from its perpendicular or midships, and the two
@@ -270,7 +276,8 @@ records. These can all give a wrong weight with no warning:
 - A slip that stays within the two limits, or the same slip on both sides of a pair.
 - A wrong density, ballast, fuel or MTC, or a wrong load draft that's inside the table.
 - A reversed sign on the LCF or on `middle_marks_aft_m`.
-- A misspelled name for the MTC column. Look for the second trim correction in section 4.
+- A name for the MTC column whose letters don't begin with "mtc". Look for the second trim correction
+  in section 4.
 - A file that's cut off inside its last number, or a vessel file that has lost its optional rows.
 - A decimal comma in a table's row that also lacks its cell for an ignored column, since the figures
   then shift by a column. It's only caught if they break a limit.

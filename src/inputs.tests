@@ -7,7 +7,7 @@ const table_header = "draft_m,displacement_t,tonnes_per_cm,lcf_aft_m\n"
 
 test "a table is read, and columns that aren't needed are ignored" {
   text = """
-    draft_m,displacement_t,mtc,tonnes_per_cm,lcf_aft_m
+    draft_m,displacement_t,kmt,tonnes_per_cm,lcf_aft_m
     0.5,400,31,8.6,-0.3
     1.5,1290,35,9.2,0.1
     3,2715,,9.8,0.7
@@ -113,6 +113,18 @@ test "an MTC column that's empty isn't taken as left out" {
 test "nor is one that comes first, behind a second byte-order mark" {
   text = "\u{feff}\u{feff}mtc_tm_per_cm,{table_header}9,1,100,1,0\n8,2,200,1,0\n"
   expect read_table(text, samples.vessel) fails Mistake { line: some(1), .. }
+}
+
+fn table_with_column(name: Str) -> Text {
+  "\n{table_header.trim()},{name}\n1,100,1,0,9\n2,200,1,0,8\n"
+}
+
+test "a column looks like MTC just when its letters begin with mtc" {
+  alike = each("mtc", "M.T.C.", "5 mTc", "MT cm", "\u{394}MTC", "mtc_tm_per_cm2", "\"mt\nc\"")
+  expect read_table(table_with_column(alike), samples.vessel) fails Mistake { line: some(2), .. }
+
+  other = each("", "mt", "KMT cm", "MCT", "dMTC", "m_t_per_cm")
+  expect read_table(table_with_column(other), samples.vessel).last().mtc is none
 }
 
 const vessel_text = """
@@ -304,7 +316,8 @@ test "so does a survey" (survey: Survey, seed: u64) {
 test "so does a table, among other columns" (rises: Rises, vessel: Vessel, seed: u64) {
   rows = grids.rising_rows(rises, vessel.trim_length())
   var rng = random.new(seed), grid = grids.of_table(rows)
-  for name in ["mtc", "", "draft", "", "lcf_aft_m2"] {
+  like_mtc = if rows[0].mtc is none { "KMT cm" } else { "mtc" }
+  for name in [like_mtc, "", "draft", "", "lcf_aft_m2"] {
     if rng.chance(0.5) { continue }
     grid[0].push(name)
     for edit row in grid[1..] { row.push(grids.pick(["", "7.5", "one, two"], edit rng)) }

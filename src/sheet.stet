@@ -51,7 +51,8 @@ pub spec fn are_rows(found: [Record], rows: [[[u8]]], columns: [Str], optional: 
 pub type OtherColumns = ignored | refused
 
 // Names are matched in any case, spaces around a cell are dropped, and blank rows are skipped.
-// The `optional` columns are read too, if the header has them.
+// The `optional` columns are read too, if the header has them. If it lacks one, no other name's
+// letters may begin with that one's first word.
 pub fn records(
   text: Str,
   columns: [Str],
@@ -62,12 +63,20 @@ pub fn records(
   proved require every column in optional { column != "" }
   claim if succeeds { are_rows(result, written.rows(text), columns, optional) }
   claim if succeeds and others is :refused { written.rows(text)[0].size <= columns.size }
+  claim if succeeds {
+    header = written.rows(text)[0]
+    every column in optional {
+      written.has_column(header, column)
+        or not written.has_column_starting(header, column.cut('_').0)
+    }
+  }
 
   // csv.named_reader would refuse a blank row that doesn't have a comma for each column.
   var reader = csv.reader(text, ','), names = List<Text>()
   if next_row(edit reader) { names = reader.row.map(name => name.trim().lower_ascii()) }
   check_distinct(names, reader.line)
   check_columns(names, columns, others)
+  for column in optional { check_not_misnamed(names, column, reader.line) }
   var present = copy columns
   present.extend(optional.filter(column => names.has(column)))
 
@@ -189,6 +198,25 @@ fn check_columns(names: [Text], columns: [Str], others: OtherColumns) {
 
   if others is :refused and names.size > columns.size {
     fail Mistake { message: "the first row has to name only {columns.join(",")}" }
+  }
+}
+
+// Under a name that's only nearly right, an optional column would pass for one that was left out.
+fn check_not_misnamed(names: [Text], column: Str, line: Size) {
+  claim fails
+    == (not names.has(column)
+      and any name in names { written.letters(name).starts_with(column.cut('_').0) })
+
+  if names.has(column) { return }
+  (first_word, _) = column.cut('_')
+  for index, name in names {
+    if name.bytes.filter(byte => byte.is_letter()).starts_with(first_word) {
+      fail Mistake {
+        line,
+        message: "column {index + 1} looks like {column}, but doesn't have exactly that name. The "
+          + "difference may be invisible, so retype that heading or remove the column",
+      }
+    }
   }
 }
 
