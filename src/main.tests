@@ -545,6 +545,26 @@ test "a density that no harbour has is refused, whether it's measured or the tab
   })
 }
 
+test "ditto marks can't hide a row, whatever ends the line between them" with scenarios {
+  with_tool(() => {
+    line_break = each("\n", "\r", "\u{b}", "\u{c}", "\u{85}", "\u{2028}", "\u{2029}")
+    table = """
+      draft_m,displacement_t,tonnes_per_cm,lcf_aft_m,remarks
+      0.5,415.5,8.42,0.69,
+      1,842,8.64,0.48,
+      1.5,1279.5,8.86,0.27,
+      2,1728,9.08,0.06,
+      2.5,2187.5,9.3,-0.15,"{line_break}3,2658,9.52,-0.36,"
+      3.5,3139.5,9.74,-0.57,
+      """
+    write_file("table.csv", table)
+    expect run_tool() == bad_input(
+      "table.csv, line 6: a quote isn't closed on its line, and could hide other rows. Remove it, "
+        + "or keep its cell on one line"
+    )
+  })
+}
+
 test "an empty cell isn't taken as zero" with scenarios {
   with_tool(() => {
     write_file("survey.csv", survey_csv.replace("12.5", ""))
