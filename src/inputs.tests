@@ -412,6 +412,32 @@ test "no remark can lose or change a row of the table" (rises: Rises, vessel: Ve
   expect table.rows == rows
 }
 
+test "nor can two ditto marks, whatever ends the lines between them" (
+  rises: Rises,
+  vessel: Vessel,
+  seed: u64,
+) {
+  rows = grids.rising_rows(rises, vessel.trim_length())
+  var rng = random.new(seed), grid = grids.of_table(rows)
+  first = rng.below(grid.size - 1)
+  last = first + 1 + rng.below(grid.size - first - 1)
+  for index, edit cells in grid {
+    cells.push(if index == first or index == last { "\"" } else { "" })
+  }
+
+  grids.shuffle_columns(edit grid, edit rng)
+
+  // These are all that Unicode says must end a line.
+  line_break = each("\n", "\r\n", "\r", "\u{b}", "\u{c}", "\u{85}", "\u{2028}", "\u{2029}")
+  var text = ""
+  for index, cells in grid {
+    text += cells.join(",") + if first <= index < last { line_break } else { "\n" }
+  }
+
+  table = read_table(text, vessel) catch _ { return }
+  expect table.rows == rows
+}
+
 // Half are empty, so that many tables are accepted.
 fn typed_remark(edit rng: random.Rng) -> Text {
   if rng.chance(0.5) { return "" }
