@@ -35,6 +35,8 @@
     draft. The warning changes no figure and no exit code.
 17. I'm never given a weight from a table that lacks `mtc_tm_per_cm` but has a column whose letters
     begin with "mtc".
+18. I'm never given a weight from a table that lost a row between two stray quotes, whichever line
+    breaks are between them.
 
 ## Other rules that a user would notice
 - Ballast and fuel that outweigh the barge are refused, and not reported with a warning.
@@ -80,7 +82,8 @@
 - Spaces and tabs around a cell's text are ignored. A space outside a cell's quotes is refused, and so
   is a no-break space beside a name or a number that's read.
 - A quoted cell may have commas or line breaks, but not both, even in a column that's ignored. That's
-  how rows look when they're caught between two stray quotes, such as ditto marks.
+  how rows look when they're caught between two stray quotes, such as ditto marks. A line break is
+  LF, CR, a vertical tab, a form feed, U+0085, U+2028 or U+2029, but only LF counts in a line's number.
 - No two columns may have the same name, even ones that the table ignores, unless the name is empty.
 - A file needn't end with a line break. So one that's cut off inside its last number is read: 2.70
   becomes 2.

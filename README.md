@@ -32,6 +32,10 @@ Lengths are in metres, weights in tonnes, and densities in tonnes per cubic metr
 ## The files
 All three are CSV with a header row. To start, copy those in [example/](example).
 
+A quoted cell may have commas or line breaks, but not both, since that's how rows look between two ditto
+marks. A lone CR, a vertical tab, a form feed, U+0085, U+2028 and U+2029 all count as line breaks there.
+A real remark with both is refused too, so take out one or the other.
+
 **VESSEL** has the columns `item,value`, and these rows, of which only the last two may be left out.
 Four more can be added for [the perpendiculars](#from-the-marks-to-the-perpendiculars).
 
@@ -254,9 +258,8 @@ are. No rule is left to a check at run time.
 ### Only tested
 - **That valid files are accepted.** src/inputs.tests writes random vessels, tables and surveys, with
   their rows, columns, case, spaces, quotes and blank rows varied, and reads them back.
-- **That a stray quote can't hide a row,** if lines end in LF or CR LF. A test types remarks with quotes
-  into random tables, and expects a refusal or else every row unchanged. Two stray quotes can still
-  hide a row if the line between them ends in a lone CR: see [REVIEWS.md](REVIEWS.md).
+- **That a stray quote can't hide a row.** Tests type remarks with quotes into random tables, and expect
+  a refusal or else every row unchanged. Two ditto marks have to be refused, with each kind of line break.
 - **What's said about a mistake.** The same tests make 14 kinds of mistake at random places, and expect
   a refusal that names the right line. The wording, the exit code 2 and the ends of each number's
   range rest on fixed examples.

@@ -412,7 +412,7 @@ test "no remark can lose or change a row of the table" (rises: Rises, vessel: Ve
   expect table.rows == rows
 }
 
-test "nor can two ditto marks, whatever ends the lines between them" (
+test "two ditto marks are refused at the first, whatever ends the lines between them" (
   rises: Rises,
   vessel: Vessel,
   seed: u64,
@@ -434,8 +434,7 @@ test "nor can two ditto marks, whatever ends the lines between them" (
     text += cells.join(",") + if first <= index < last { line_break } else { "\n" }
   }
 
-  table = read_table(text, vessel) catch _ { return }
-  expect table.rows == rows
+  expect read_table(text, vessel) fails Mistake(mistake) and mistake.line == first + 1
 }
 
 // Half are empty, so that many tables are accepted.

@@ -155,12 +155,17 @@ fn next_row(edit reader: csv.Reader) -> Bool {
 // To CSV, two stray quotes such as ditto marks make one cell of all the rows between them. Those
 // rows bring their commas along, which tells them from a heading that's wrapped onto a second line.
 fn check_quotes(row: [Text], line: Size) {
-  if row.any(cell => cell.has('\n') and cell.has(',')) {
+  if row.any(cell => cell.has(',') and cell.chars.any(character => is_line_break(character))) {
     fail Mistake {
       line,
       message: "a quote isn't closed on its line, and could hide other rows. Remove it, or keep its cell on one line",
     }
   }
+}
+
+// CSV only ends a row at LF or CR LF, but an editor may show any of these as the end of a line.
+fn is_line_break(character: Char) -> Bool {
+  character is '\n' | '\r' | '\u{b}' | '\u{c}' | '\u{85}' | '\u{2028}' | '\u{2029}'
 }
 
 // Any number of columns may have no name, since a spreadsheet exports its unused ones that way.

@@ -23,6 +23,16 @@ test "a quoted cell may have a line break or a comma, but not both" {
   }
 }
 
+test "so it is with the other six line breaks" {
+  line_break = each("\r", "\u{b}", "\u{c}", "\u{85}", "\u{2028}", "\u{2029}")
+  expect records("a,b\n1,\"one{line_break}two\"\n", ["a"]).size == 1
+  expect records("a,b\n1,\"one,{line_break}two\"\n", ["a"]) fails Mistake { line: some(2), .. }
+}
+
+test "a character that only shares a byte with one of them isn't a line break" {
+  expect records("a,b\n1,\"one, {each("\u{c5}", "\u{2026}", "\u{a8}")}\"\n", ["a"]).size == 1
+}
+
 test "spaces may be inside a cell's quotes, but not outside them" {
   expect records("a\n\" 1 \"\n", ["a"])[0].cell("a").text == "1"
   expect records(each("a\n \"1\"\n", "a\n\"1\" \n"), ["a"]) fails Mistake { line: some(2), .. }
