@@ -17,6 +17,7 @@ const at_load_draft_txt: Str = embed "../test/reports/at_load_draft.txt"
 const room_on_a_row_txt: Str = embed "../test/reports/room_on_a_row.txt"
 const deep_stern_txt: Str = embed "../test/reports/deep_stern.txt"
 const sag_and_list_txt: Str = embed "../test/reports/sag_and_list.txt"
+const on_the_limits_txt: Str = embed "../test/reports/on_the_limits.txt"
 
 fn with_tool(scene: fn()) {
   scenarios.run(
@@ -562,6 +563,25 @@ test "ditto marks can't hide a row, whatever ends the line between them" with sc
       "table.csv, line 6: a quote isn't closed on its line, and could hide other rows. Remove it, "
         + "or keep its cell on one line"
     )
+  })
+}
+
+test "LCFs and densities on their limits are accepted, among harmless columns" with scenarios {
+  with_tool(() => {
+    table = """
+      draft_m,displacement_t,tonnes_per_cm,lcf_aft_m,KMT cm,remarks
+      0.5,415.5,8.42,0.69,900,
+      1,842,8.64,0.48,900,
+      1.5,1279.5,8.86,15,900,
+      2,1728,9.08,-15,900,
+      2.5,2187.5,9.3,-0.15,900,"sounded, 2019"
+      3,2658,9.52,-0.36,900,
+      3.5,3139.5,9.74,-0.57,900,
+      """
+    write_file("vessel.csv", raked_vessel_csv)
+    write_file("table.csv", table)
+    write_file("survey.csv", survey_csv.replace("1.012,1.014", "0.95,1.05"))
+    expect run_tool() == CommandResult { stdout: on_the_limits_txt }
   })
 }
 
