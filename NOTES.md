@@ -1,14 +1,11 @@
 # Notes
 
 ## Open questions about the spec
-- **Should a load draft that's outside the table hold back the cargo figure too?** Today it does: the
-  calculation stops with an explanation, exit code 1 and no report. The request for `load_draft_m`
-  wants section 7 for any value from 0 to 1,000 m, but SPEC.md says that any lookup outside the table
-  stops the calculation, and so does rule 1. So rule 2 now counts the load draft among the lookups.
-  The other choice is to print the cargo, with the explanation in place of section 7's weights.
+None.
 
 ## Rules that must always hold
-1. I'm never given a weight from outside the table. The calculation stops, and tells me why.
+1. I'm never given a weight from outside the table. The calculation stops, and tells me why. A load
+   draft that's outside the table stops it too, so there's no cargo figure either.
 2. If the files have no mistake, a survey whose mean drafts, trim-corrected weights and load draft, if
    there is one, are inside the table is never refused, even on its first or last row, unless its
    ballast and fuel outweigh the barge. Being overloaded is no reason to stop.

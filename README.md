@@ -276,8 +276,9 @@ are. No rule is left to a check at run time.
 ### Neither
 Most mistakes that leave a valid file go unnoticed, so check the report's inputs against your own
 records. These can all give a wrong weight with no warning:
-- A slip that stays within the two limits, or the same slip on both sides of a pair.
-- A wrong density, ballast, fuel or MTC, or a wrong load draft that's inside the table.
+- A slip that stays within the limits above, or the same slip on both sides of a pair.
+- A wrong ballast, fuel or MTC, a wrong density or LCF that's in range, or a wrong load draft that's
+  inside the table.
 - A reversed sign on the LCF or on `middle_marks_aft_m`.
 - A name for the MTC column whose letters don't begin with "mtc". Look for the second trim correction
   in section 4.

@@ -1,4 +1,6 @@
 # Reviews
+Each review describes the commit that it names. Bugs 1 and 2 have since been fixed, and README.md says
+which slips still pass.
 
 ## 2027-01-06, at 73982b6
 Two bugs, both in reading the table. Each gives a wrong cargo with exit code 0, but needs an unusual
