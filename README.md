@@ -211,7 +211,7 @@ is only tested.
 - Each LCF is at most a quarter of the length between the perpendiculars, or the marks if there are none.
 - Each density, measured or the table's, is from 0.95 to 1.05.
 
-**The two limits.**
+**The two limits on files that contradict themselves.**
 - The calculation is never given a pair of readings that's further apart than this vessel's limit.
 - Every table's tonnes per cm agrees with its slopes, and so does the one that's interpolated for the
   trim correction.
