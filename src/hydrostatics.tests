@@ -79,7 +79,7 @@ test "MTC comes from the nearest rows that are at least 0.5 m away" {
   expect mtc_drafts(table, 2.000001) == (1.5, 2.75)
 }
 
-test "or from the table's ends, if no row is that far away" {
+test "MTC comes from the table's ends, if no row is 0.5 m away" {
   expect mtc_drafts(mtc_table([1, 1.25, 1.5, 2]), 1) == (1, 1.5)
   expect mtc_drafts(mtc_table([1, 1.25, 1.5, 2]), 2) == (1.5, 2)
   expect mtc_drafts(mtc_table([1, 1.25, 1.5]), each(1, 1.25, 1.5)) == (1, 1.5)

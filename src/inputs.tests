@@ -1,5 +1,6 @@
 import random
 import ./damage { Damage }
+import ./example { Csv }
 import ./grids { Rises }
 import ./samples
 
@@ -63,7 +64,7 @@ test "the pivot may be a quarter of the length between the marks away, and no mo
     }
 }
 
-test "or of that between the perpendiculars, whether they're outside the marks or inside" {
+test "perpendiculars set the limit on the pivot, whether they're outside the marks or inside" {
   hull = Perpendiculars { length: 48, bow_marks_aft: -4, middle_marks_aft: 9, stern_marks_aft: 2 }
   (vessel, limit) =
     each((samples.raked_vessel, 15), (Vessel { ..samples.raked_vessel, perpendiculars: hull }, 12))
@@ -110,7 +111,7 @@ test "an MTC column that's empty isn't taken as left out" {
     }
 }
 
-test "nor is one that comes first, behind a second byte-order mark" {
+test "an MTC column behind a second byte-order mark isn't taken as left out" {
   text = "\u{feff}\u{feff}mtc_tm_per_cm,{table_header}9,1,100,1,0\n8,2,200,1,0\n"
   expect read_table(text, samples.vessel) fails Mistake { line: some(1), .. }
 }
@@ -168,34 +169,26 @@ test "a load draft that's there but wrong isn't taken as left out" {
 }
 
 test "the mean has to favor the middle" {
-  expect read_vessel(
-    vessel_text.replace("middle_weight,6", "middle_weight,{each(0, 1)}")
-  ) fails Mistake { line: some(4), .. }
+  vessel = example.vessel.with_value("end_weight", "1").with_value("middle_weight", each("0", "1"))
+  expect read_vessel(vessel.text()) fails Mistake { line: some(4), .. }
 }
 
-const raked_text = """
-  item,value
-  length_between_marks_m,54
-  end_weight,1
-  middle_weight,6
-  table_density_t_m3,1.025
-  length_between_perpendiculars_m,60
-  bow_marks_aft_m,4
-  middle_marks_aft_m,1.5
-  stern_marks_aft_m,-2
-  """
-
-expect read_vessel(raked_text) == samples.raked_vessel
+expect read_vessel(example.raked_vessel.text()) == samples.raked_vessel
 
 test "if only some items for the perpendiculars are there, just the others are named" {
-  rows = raked_text.lines()
-  var kept = copy rows[..5], missing = List<Text>()
-  for row in rows[5..] {
-    if each(true, false) { kept.push(row) } else { missing.push(row.cut(',').0) }
+  items: List<Text> = [
+    "length_between_perpendiculars_m", "bow_marks_aft_m", "middle_marks_aft_m", "stern_marks_aft_m",
+  ]
+
+  var vessel = copy example.raked_vessel, missing = List<Text>()
+  for item in items {
+    if each(true, false) { continue }
+    vessel = vessel.without_row(item)
+    missing.push(item)
   }
 
   if missing.size == 0 or missing.size == 4 { return }
-  expect read_vessel(kept.join("\n")) fails Mistake(mistake)
+  expect read_vessel(vessel.text()) fails Mistake(mistake)
     and mistake == Mistake {
       message: "there's no row for {missing.join(", ")}. The four items for the perpendiculars go "
         + "together, so give all of them or none",
@@ -203,13 +196,16 @@ test "if only some items for the perpendiculars are there, just the others are n
 }
 
 test "marks may be a quarter of the length away, and no more" {
-  (line, row) =
-    each((7, "bow_marks_aft_m,4"), (8, "middle_marks_aft_m,1.5"), (9, "stern_marks_aft_m,-2"))
-  (item, sign) = (row.cut(',').0, each(1, -1))
-  between_marks = if line == 7 { 58 - 15 * sign } else if line == 8 { 54 } else { 56 + 15 * sign }
-  text = raked_text.replace(",54", ",{between_marks}")
-  expect read_vessel(text.replace(row, "{item},{15 * sign}")) succeeds
-  expect read_vessel(text.replace(row, "{item},{15 * sign}.000001")) fails Mistake(mistake)
+  sign = each(1, -1)
+  (line, item, between_marks) = each(
+    (7, "bow_marks_aft_m", 58 - 15 * sign),
+    (8, "middle_marks_aft_m", 54),
+    (9, "stern_marks_aft_m", 56 + 15 * sign),
+  )
+
+  vessel = example.raked_vessel.with_value("length_between_marks_m", "{between_marks}")
+  expect read_vessel(vessel.with_value(item, "{15 * sign}").text()) succeeds
+  expect read_vessel(vessel.with_value(item, "{15 * sign}.000001").text()) fails Mistake(mistake)
     and mistake == Mistake {
       line,
       message: "{item} (value) is {15 * sign}.000001 m, but may be at most a quarter of the 60 m "
@@ -218,12 +214,14 @@ test "marks may be a quarter of the length away, and no more" {
 }
 
 test "the length between perpendiculars is from 1 to 1,000 m" {
-  text = raked_text.replace(",60", ",{each("0.999999", "1000.000001")}")
+  length = each("0.999999", "1000.000001")
+  text = example.raked_vessel.with_value("length_between_perpendiculars_m", length).text()
   expect read_vessel(text) fails Mistake { line: some(6), .. }
 }
 
 test "the two lengths have to agree exactly" {
-  text = raked_text.replace(",54", ",{each("53.999999", "54.000001", "60")}")
+  length = each("53.999999", "54.000001", "60")
+  text = example.raked_vessel.with_value("length_between_marks_m", length).text()
   expect read_vessel(text) fails Mistake(mistake)
     and mistake.message.starts_with("length_between_marks_m is ")
 }
@@ -252,25 +250,19 @@ test "each cell of a survey goes to its own place" {
   expect after.density == 1.02 and after.ballast == 10 and after.fuel == 4.5
 }
 
-// A survey whose readings are all 2 m, but for these, which are given by their item and visit.
-fn survey_text(others: [(Str, Visit, Metres)]) -> Text {
+fn level_survey() -> Csv {
   level = Condition { readings: samples.upright(2, 2, 2), density: 1, ballast: 0, fuel: 0 }
-  var grid = grids.of_survey(Survey { before: level, after: level })
-  for (item, visit, draft) in others {
-    edit row = grid.first_where(cells => cells[0] == item) else panic("no such item")
-    row[1 + Int(visit)] = "{draft}"
-  }
-
-  grid.map(cells => cells.join(",")).join("\n")
+  Csv { grid: grids.of_survey(Survey { before: level, after: level }) }
 }
 
 test "any reading may differ from its other side's by the limit, and no more" {
-  (visit, place) = (each(Visit.all), each("bow", "middle", "stern"))
+  (visit, place) = (each("before", "after"), each("bow", "middle", "stern"))
   item = "{place}_{each("port", "starboard")}_m"
-  edges: (Metres, Metres) = each((2.5, 2.500001), (1.5, 1.499999))
-  expect read_survey(survey_text([(item, visit, edges.0)]), 0.5) succeeds
-  expect read_survey(survey_text([(item, visit, edges.1)]), 0.5) fails Mistake(mistake)
-    and mistake.message.starts_with("the \"{visit.name}\" readings at the {place} ")
+  (on_limit, past_limit) = each(("2.5", "2.500001"), ("1.5", "1.499999"))
+  expect read_survey(level_survey().with_cell(item, visit, on_limit).text(), 0.5) succeeds
+  expect read_survey(level_survey().with_cell(item, visit, past_limit).text(), 0.5) fails Mistake(
+    mistake
+  ) and mistake.message.starts_with("the \"{visit}\" readings at the {place} ")
 }
 
 test "the first pair at fault is named, by visit and then from bow to stern" {
@@ -286,11 +278,10 @@ test "the first pair at fault is named, by visit and then from bow to stern" {
   first = each(0..5)
   (visit, place) = pairs[first]
   (later_visit, later_place) = pairs[each(first + 1..6)]
-  (item, later_item) = ("{place}_port_m", "{later_place}_port_m")
-  expect read_survey(
-    survey_text([(item, visit, 3), (later_item, later_visit, 9)]),
-    0.5,
-  ) fails Mistake(mistake)
+  survey = level_survey()
+    .with_cell("{place}_port_m", visit.name, "3")
+    .with_cell("{later_place}_port_m", later_visit.name, "9")
+  expect read_survey(survey.text(), 0.5) fails Mistake(mistake)
     and mistake.message.starts_with("the \"{visit.name}\" readings at the {place} ")
 }
 
@@ -306,14 +297,18 @@ test "a vessel reads back, however its file is arranged" (
   expect read_vessel(grids.export(grid, edit rng).text) == vessel
 }
 
-test "so does a survey" (survey: Survey, seed: u64) {
+test "a survey reads back, however its file is arranged" (survey: Survey, seed: u64) {
   var rng = random.new(seed), grid = grids.of_survey(survey)
   grids.shuffle_rows(edit grid, edit rng)
   grids.shuffle_columns(edit grid, edit rng)
   expect read_survey(grids.export(grid, edit rng).text, 1000) == survey
 }
 
-test "so does a table, among other columns" (rises: Rises, vessel: Vessel, seed: u64) {
+test "a table reads back, however its file is arranged, among other columns" (
+  rises: Rises,
+  vessel: Vessel,
+  seed: u64,
+) {
   rows = grids.rising_rows(rises, vessel.trim_length())
   var rng = random.new(seed), grid = grids.of_table(rows)
   like_mtc = if rows[0].mtc is none { "KMT cm" } else { "mtc" }
@@ -342,7 +337,11 @@ test "a damaged vessel file is refused, at the line that's wrong" (
 }
 
 // Most of these also have a pair that's over the limit, which has to wait its turn.
-test "so is a damaged survey" (survey: Survey, limit: Draft, seed: u64) {
+test "a damaged survey file is refused, at the line that's wrong" (
+  survey: Survey,
+  limit: Draft,
+  seed: u64,
+) {
   var rng = random.new(seed), grid = grids.of_survey(survey)
   grids.shuffle_rows(edit grid, edit rng)
   for damage in Damage.all {
@@ -351,7 +350,11 @@ test "so is a damaged survey" (survey: Survey, limit: Draft, seed: u64) {
   }
 }
 
-test "so is a damaged table" (rises: Rises, vessel: Vessel, seed: u64) {
+test "a damaged table is refused, at the line that's wrong" (
+  rises: Rises,
+  vessel: Vessel,
+  seed: u64,
+) {
   var rng = random.new(seed)
   grid = grids.of_table(grids.rising_rows(rises, vessel.trim_length()))
   for damage in Damage.all.filter(kind => kind.of_tables) {

@@ -23,13 +23,13 @@ test "a quoted cell may have a line break or a comma, but not both" {
   }
 }
 
-test "so it is with the other six line breaks" {
+test "a quoted cell may not have a comma and any of the other six line breaks" {
   line_break = each("\r", "\u{b}", "\u{c}", "\u{85}", "\u{2028}", "\u{2029}")
   expect records("a,b\n1,\"one{line_break}two\"\n", ["a"]).size == 1
   expect records("a,b\n1,\"one,{line_break}two\"\n", ["a"]) fails Mistake { line: some(2), .. }
 }
 
-test "a character that only shares a byte with one of them isn't a line break" {
+test "a character that only shares a byte with a line break isn't one" {
   expect records("a,b\n1,\"one, {each("\u{c5}", "\u{2026}", "\u{a8}")}\"\n", ["a"]).size == 1
 }
 
@@ -68,7 +68,7 @@ test "a number may be spelled in any of the usual ways" {
   expect cell(each("12", "12.", "+12", "012", "12.00000", "1.2e1", ".12E2")).load() == 12
 }
 
-test "anything else is refused, and nothing is rounded" {
+test "a number that's unreadable, out of range or too fine is refused, and never rounded" {
   expect cell(each("", "-0.001", "1000.001", "2.0000001", "2,5", "2.5 m", "NaN", "inf"))
     .draft() fails Mistake { line: some(7), .. }
   expect records("a\n2.5\u{a0}\n", ["a"])[0].cell("a").draft() fails Mistake { line: some(2), .. }

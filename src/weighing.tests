@@ -92,12 +92,12 @@ test "the second correction's sign is that of the rise in MTC, whichever end is 
   expect weigh_with_mtc(readings, 18).flotation.second?.correction == -2
 }
 
-test "it uses the trim and the length between perpendiculars, if there are any" {
+test "the second correction uses the trim and the length between perpendiculars, if there are any" {
   flotation = weigh_with_mtc(upright(1.74, 2.015, 2.28), 42, samples.raked_vessel).flotation
   expect flotation.second?.correction == 2.4  // 50 x 0.6 x 0.6 / 60 x 12 / 1.5
 }
 
-test "only the total is held to the table" {
+test "only the total of the two trim corrections is held to the table" {
   // On the last row, the first correction adds 2.744 t and the second takes only 0.8 t away.
   expect weigh_with_mtc(upright(2.9, 3, 3.1), 0.001) fails :trim_outside_table(_)
 
