@@ -1,10 +1,10 @@
-// These tests run the real main on a simulated machine, which has the files in example/.
+// Runs the real main on a simulated machine. The tests that use this are in runs/, by subject.
 import server/scenarios { CommandResult, run_command, write_file }
+import ./example { Csv }
 
 const vessel_csv: Str = embed "../example/vessel.csv"
 const table_csv: Str = embed "../example/table.csv"
 const survey_csv: Str = embed "../example/survey.csv"
-const report_txt: Str = embed "../example/report.txt"
 const raked_vessel_csv: Str = embed "../example/raked_vessel.csv"
 const perpendiculars_txt: Str = embed "../test/reports/perpendiculars.txt"
 const mtc_table_csv: Str = embed "../example/mtc_table.csv"
@@ -18,6 +18,27 @@ const room_on_a_row_txt: Str = embed "../test/reports/room_on_a_row.txt"
 const deep_stern_txt: Str = embed "../test/reports/deep_stern.txt"
 const sag_and_list_txt: Str = embed "../test/reports/sag_and_list.txt"
 const on_the_limits_txt: Str = embed "../test/reports/on_the_limits.txt"
+
+// Each file is the example's, unless the test gives another.
+pub fn run_with(
+  vessel: Csv = example.vessel,
+  table: Csv = example.table,
+  survey: Csv = example.survey,
+) -> CommandResult {
+  run_on(vessel.text(), table.text(), survey.text())
+}
+
+pub fn run_on(
+  vessel: [u8],
+  table: [u8],
+  survey: [u8],
+  arguments: Str = "vessel.csv table.csv survey.csv",
+) -> CommandResult {
+  var outcome = CommandResult {}
+  files = [("vessel.csv", vessel), ("table.csv", table), ("survey.csv", survey)]
+  scenarios.run(main, autostart: false, files: files, () => { outcome = run_command(arguments) })
+  outcome
+}
 
 fn with_tool(scene: fn()) {
   scenarios.run(
@@ -44,7 +65,7 @@ fn survey_with_ends(
     .replace("2.94", stern_starboard)
 }
 
-fn refusal(visit: Str, reason: Str) -> CommandResult {
+pub fn outside_table(visit: Str, reason: Str) -> CommandResult {
   stderr = """
     draft-survey: stopped, because the "{visit}" readings are outside the hydrostatic table.
     {reason}
@@ -55,7 +76,7 @@ fn refusal(visit: Str, reason: Str) -> CommandResult {
   CommandResult { exit_code: 1, stderr }
 }
 
-fn bad_input(message: Str) -> CommandResult {
+pub fn bad_input(message: Str) -> CommandResult {
   CommandResult { exit_code: 2, stderr: "draft-survey: {message}\n" }
 }
 
@@ -64,118 +85,6 @@ fn off_slope(line: Int, tonnes_per_cm: Str, rows: Str) -> CommandResult {
     "table.csv, line {line}: tonnes_per_cm is {tonnes_per_cm}, but has to be from two thirds to one "
       + "and a half times the rise in displacement per cm, between {rows}. Check both rows"
   )
-}
-
-test "the example gives its report" with scenarios {
-  with_tool(() => { expect run_tool() == CommandResult { stdout: report_txt } })
-}
-
-test "the same survey backward is a discharge of the same weight" with scenarios {
-  with_tool(() => {
-    write_file("survey.csv", survey_csv.replace("before,after", "after,before"))
-    expect run_tool().stdout.ends_with("\nCargo discharged: 2,024.797 t\n")
-  })
-}
-
-test "a draft that's too deep stops with an explanation, and no report" with scenarios {
-  with_tool(() => {
-    write_file("survey.csv", survey_csv.replace("2.86", "3.86").replace("2.90", "3.90"))
-    reason = """
-      The mean draft is 3.620 m, but the table only covers 0.500 to 3.500 m.
-      It's the weighted mean of bow 2.720 m, middle 3.880 m and stern 2.960 m.
-      """
-    expect run_tool() == refusal("after", reason)
-  })
-}
-
-test "so does a draft that's too shallow" with scenarios {
-  with_tool(() => {
-    write_file("survey.csv", survey_csv.replace("0.62", "0.22"))
-    reason = """
-      The mean draft is 0.490 m, but the table only covers 0.500 to 3.500 m.
-      It's the weighted mean of bow 0.550 m, middle 0.435 m and stern 0.760 m.
-      """
-    expect run_tool() == refusal("before", reason)
-  })
-}
-
-test "so does a trim correction that leaves the table" with scenarios {
-  with_tool(() => {
-    write_file("table.csv", table_csv.replace("0.50,415.5,8.42,0.69", "0.64,534,8.5,-0.54"))
-    reason = """
-      The mean draft of 0.640 m gives 534.000 t.
-      The correction for a trim of 0.210 m is -1.785 t.
-      That makes 532.215 t, but the table only covers 534.000 to 3,139.500 t.
-      """
-    expect run_tool() == refusal("before", reason)
-  })
-}
-
-test "ballast that's written in kilograms isn't billed as cargo" with scenarios {
-  with_tool(() => {
-    write_file("survey.csv", survey_csv.replace("60,12.5", "60000,12500"))
-    stderr = """
-      draft-survey: stopped, because the "before" ballast and fuel weigh more than the whole barge.
-      They're 60,000.000 t and 4.200 t, but its displacement is 530.191 t.
-      No weight is given, since those can't all be right.
-      Check the readings, and that the ballast, the fuel and the table are in tonnes.
-
-      """
-    expect run_tool() == CommandResult { exit_code: 1, stderr }
-  })
-}
-
-test "a slip in one reading isn't billed as cargo" with scenarios {
-  with_tool(() => {
-    write_file("survey.csv", survey_csv.replace("2.70", "7.20"))
-    expect run_tool() == bad_input(
-      "survey.csv: the \"after\" readings at the bow are 7.2 m to port and 2.74 m to starboard, "
-        + "but may differ by at most 0.5 m. Check them both. If the barge really lists that much, "
-        + "max_side_difference_m in the vessel file sets the limit"
-    )
-  })
-}
-
-test "a slip is reported ahead of any lookup" with scenarios {
-  with_tool(() => {
-    write_file("survey.csv", survey_csv.replace("0.62", "0.22").replace("2.86", "4.86"))
-    result = run_tool()
-    expect result.exit_code == 2 and result.stdout == ""
-    expect result.stderr.contains("\"after\" readings at the middle")
-  })
-}
-
-test "readings that are exactly 0.5 m apart give the same cargo" with scenarios {
-  with_tool(() => {
-    write_file("survey.csv", survey_csv.replace("2.86", "2.63").replace("2.90", "3.13"))
-    stdout = report_txt.replace("2.860", "2.630").replace("2.900", "3.130")
-    expect run_tool() == CommandResult { stdout }
-  })
-}
-
-test "the vessel file may raise the limit, for a barge that really lists" with scenarios {
-  with_tool(() => {
-    write_file("survey.csv", survey_csv.replace("2.86", "2.55").replace("2.90", "3.25"))
-    expect run_tool().exit_code == 2
-
-    write_file("vessel.csv", "{vessel_csv}max_side_difference_m,0.7\n")
-    result = run_tool()
-    expect result.exit_code == 0 and result.stdout.ends_with("\nCargo loaded: 2,038.733 t\n")
-  })
-}
-
-test "or it may lower the limit" with scenarios {
-  with_tool(() => {
-    write_file("vessel.csv", "{vessel_csv}max_side_difference_m,0.04\n")
-    expect run_tool() == CommandResult { stdout: report_txt }
-
-    write_file("vessel.csv", "{vessel_csv}max_side_difference_m,0.025\n")
-    expect run_tool() == bad_input(
-      "survey.csv: the \"before\" readings at the middle are 0.62 m to port and 0.65 m to starboard, "
-        + "but may differ by at most 0.025 m. Check them both. If the barge really lists that much, "
-        + "max_side_difference_m in the vessel file sets the limit"
-    )
-  })
 }
 
 test "tonnes per metre aren't taken as tonnes per cm" with scenarios {
@@ -269,7 +178,7 @@ test "it's the corrected drafts that have to be in the table" with scenarios {
       The mean draft is 0.49875 m, but the table only covers 0.500 to 3.500 m.
       It's the weighted mean of bow 0.210 m, middle 0.495 m and stern 0.810 m.
       """
-    expect run_tool() == refusal("before", reason)
+    expect run_tool() == outside_table("before", reason)
   })
 }
 
@@ -378,7 +287,7 @@ test "a second correction that leaves the table is explained beside the first" w
       The second trim correction is 6.296 t.
       That makes 3,142.483 t, but the table only covers 415.500 to 3,139.500 t.
       """
-    expect run_tool() == refusal("after", reason)
+    expect run_tool() == outside_table("after", reason)
   })
 }
 
