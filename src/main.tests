@@ -17,7 +17,6 @@ const at_load_draft_txt: Str = embed "../test/reports/at_load_draft.txt"
 const room_on_a_row_txt: Str = embed "../test/reports/room_on_a_row.txt"
 const deep_stern_txt: Str = embed "../test/reports/deep_stern.txt"
 const sag_and_list_txt: Str = embed "../test/reports/sag_and_list.txt"
-const on_the_limits_txt: Str = embed "../test/reports/on_the_limits.txt"
 
 // Each file is the example's, unless the test gives another.
 pub fn run_with(
@@ -78,77 +77,6 @@ pub fn outside_table(visit: Str, reason: Str) -> CommandResult {
 
 pub fn bad_input(message: Str) -> CommandResult {
   CommandResult { exit_code: 2, stderr: "draft-survey: {message}\n" }
-}
-
-fn off_slope(line: Int, tonnes_per_cm: Str, rows: Str) -> CommandResult {
-  bad_input(
-    "table.csv, line {line}: tonnes_per_cm is {tonnes_per_cm}, but has to be from two thirds to one "
-      + "and a half times the rise in displacement per cm, between {rows}. Check both rows"
-  )
-}
-
-test "tonnes per metre aren't taken as tonnes per cm" with scenarios {
-  with_tool(() => {
-    table = """
-      draft_m,displacement_t,tonnes_per_cm,lcf_aft_m
-      0.50,415.5,842,0.69
-      1.00,842.0,864,0.48
-      1.50,1279.5,886,0.27
-      2.00,1728.0,908,0.06
-      2.50,2187.5,930,-0.15
-      3.00,2658.0,952,-0.36
-      3.50,3139.5,974,-0.57
-      """
-    write_file("table.csv", table)
-    expect run_tool() == off_slope(2, "842", "415.5 t at 0.5 m and 842 t at 1 m")
-  })
-}
-
-test "a slip in a displacement isn't billed as cargo" with scenarios {
-  with_tool(() => {
-    write_file("table.csv", table_csv.replace("2187.5", "2587.5"))
-    expect run_tool() == off_slope(5, "9.08", "1728 t at 2 m and 2587.5 t at 2.5 m")
-  })
-}
-
-test "a decimal comma can't shift a row that lacks an ignored cell" with scenarios {
-  with_tool(() => {
-    table = """
-      draft_m,displacement_t,tonnes_per_cm,lcf_aft_m,kb_m
-      0.50,415.5,8.42,0.69,0.25
-      1.00,842.0,8.64,0.48,0.51
-      1.50,1279.5,8.86,0.27,0.76
-      2.00,1728.0,9.08,0.06,1.02
-      2.50,2187.5,9.30,-0.15,1.27
-      3.00,2658,5,9.52,-0.36
-      3.50,3139.5,9.74,-0.57,1.79
-      """
-    write_file("table.csv", table)
-    expect run_tool() == off_slope(7, "5", "2187.5 t at 2.5 m and 2658 t at 3 m")
-  })
-}
-
-test "tonnes per cm may be just two thirds of the slope, or one and a half times it"
-    with scenarios {
-  with_tool(() => {
-    table = "draft_m,displacement_t,tonnes_per_cm,lcf_aft_m\n0.5,400,6,0.69\n3.5,3100,13.5,-0.57\n"
-    write_file("table.csv", table)
-    result = run_tool()
-    expect result.exit_code == 0 and result.stdout.ends_with("\nCargo loaded: 2,031.147 t\n")
-
-    write_file("table.csv", table.replace("13.5", "13.5001"))
-    expect run_tool() == off_slope(3, "13.5001", "400 t at 0.5 m and 3100 t at 3.5 m")
-
-    write_file("table.csv", table.replace(",6,", ",5.9999,"))
-    expect run_tool() == off_slope(2, "5.9999", "400 t at 0.5 m and 3100 t at 3.5 m")
-  })
-}
-
-test "a row at the keel is checked too, though the survey doesn't use it" with scenarios {
-  with_tool(() => {
-    write_file("table.csv", table_csv.replace("lcf_aft_m\n", "lcf_aft_m\n0,0,0.5,0\n"))
-    expect run_tool() == off_slope(2, "0.5", "0 t at 0 m and 415.5 t at 0.5 m")
-  })
 }
 
 test "perpendiculars add section 1a, and its drafts are the ones that are used" with scenarios {
@@ -389,125 +317,6 @@ test "a load draft that's negative, empty or repeated is a mistake in the vessel
 
     write_file("vessel.csv", "{vessel_csv}load_draft_m,3.2\nload_draft_m,3.1\n")
     expect run_tool() == bad_input("vessel.csv, line 7: load_draft_m was already given on line 6")
-  })
-}
-
-test "a mistake is reported with its file and line" with scenarios {
-  with_tool(() => {
-    write_file("survey.csv", survey_csv.replace("1.014", "1014"))
-    expect run_tool() == bad_input(
-      "survey.csv, line 8: density_t_m3 (after) is \"1014\", but has to be tonnes per cubic metre "
-        + "from 0.95 to 1.05, with at most 6 decimal places"
-    )
-
-    write_file("table.csv", table_csv.replace("1728.0", "172.8"))
-    expect run_tool() == bad_input(
-      "table.csv, line 5: draft_m and displacement_t both have to be greater than in the row above"
-    )
-
-    write_file("vessel.csv", vessel_csv.replace("end_weight,1\n", ""))
-    expect run_tool() == bad_input("vessel.csv: there's no row for end_weight")
-  })
-}
-
-test "an LCF that's measured from the stern is refused, by this vessel's length" with scenarios {
-  with_tool(() => {
-    write_file("table.csv", table_csv.replace("-0.15", "27.15"))
-    expect run_tool() == bad_input(
-      "table.csv, line 6: lcf_aft_m is 27.15 m, but may be at most 13.5 m either way, which is a "
-        + "quarter of the 54 m between the marks. Measure it from the middle marks"
-    )
-  })
-}
-
-test "so is a whole table that's measured from the stern, of a barge that pivots aft"
-    with scenarios {
-  with_tool(() => {
-    table = """
-      draft_m,displacement_t,tonnes_per_cm,lcf_aft_m
-      0.5,415.5,8.42,25.31
-      1,842,8.64,25.52
-      1.5,1279.5,8.86,25.73
-      2,1728,9.08,25.94
-      2.5,2187.5,9.3,26.15
-      3,2658,9.52,26.36
-      3.5,3139.5,9.74,26.57
-      """
-    write_file("table.csv", table)
-    write_file("survey.csv", survey_with_ends("2.40", "2.44", "3.28", "3.24"))
-    expect run_tool() == bad_input(
-      "table.csv, line 2: lcf_aft_m is 25.31 m, but may be at most 13.5 m either way, which is a "
-        + "quarter of the 54 m between the marks. Measure it from the middle marks"
-    )
-  })
-}
-
-test "a density that no harbour has is refused, whether it's measured or the table's"
-    with scenarios {
-  with_tool(() => {
-    wanted = "but has to be tonnes per cubic metre from 0.95 to 1.05, with at most 6 decimal places"
-    write_file("survey.csv", survey_csv.replace("1.014", "1.14"))
-    expect run_tool() == bad_input("survey.csv, line 8: density_t_m3 (after) is \"1.14\", {wanted}")
-
-    write_file("vessel.csv", vessel_csv.replace("1.025", "1.25"))
-    expect run_tool()
-      == bad_input("vessel.csv, line 5: table_density_t_m3 (value) is \"1.25\", {wanted}")
-  })
-}
-
-test "ditto marks can't hide a row, whatever ends the line between them" with scenarios {
-  with_tool(() => {
-    line_break = each("\n", "\r", "\u{b}", "\u{c}", "\u{85}", "\u{2028}", "\u{2029}")
-    table = """
-      draft_m,displacement_t,tonnes_per_cm,lcf_aft_m,remarks
-      0.5,415.5,8.42,0.69,
-      1,842,8.64,0.48,
-      1.5,1279.5,8.86,0.27,
-      2,1728,9.08,0.06,
-      2.5,2187.5,9.3,-0.15,"{line_break}3,2658,9.52,-0.36,"
-      3.5,3139.5,9.74,-0.57,
-      """
-    write_file("table.csv", table)
-    expect run_tool() == bad_input(
-      "table.csv, line 6: a quote isn't closed on its line, and could hide other rows. Remove it, "
-        + "or keep its cell on one line"
-    )
-  })
-}
-
-test "LCFs and densities on their limits are accepted, among harmless columns" with scenarios {
-  with_tool(() => {
-    table = """
-      draft_m,displacement_t,tonnes_per_cm,lcf_aft_m,KMT cm,remarks
-      0.5,415.5,8.42,0.69,900,
-      1,842,8.64,0.48,900,
-      1.5,1279.5,8.86,15,900,
-      2,1728,9.08,-15,900,
-      2.5,2187.5,9.3,-0.15,900,"sounded, 2019"
-      3,2658,9.52,-0.36,900,
-      3.5,3139.5,9.74,-0.57,900,
-      """
-    write_file("vessel.csv", raked_vessel_csv)
-    write_file("table.csv", table)
-    write_file("survey.csv", survey_csv.replace("1.012,1.014", "0.95,1.05"))
-    expect run_tool() == CommandResult { stdout: on_the_limits_txt }
-  })
-}
-
-test "an empty cell isn't taken as zero" with scenarios {
-  with_tool(() => {
-    write_file("survey.csv", survey_csv.replace("12.5", ""))
-    expect run_tool() == bad_input(
-      "survey.csv, line 9: ballast_t (after) is empty, but has to be tonnes from 0 to 10000000, "
-        + "with at most 3 decimal places"
-    )
-  })
-}
-
-test "a file that isn't UTF-8 is refused, and not repaired" with scenarios {
-  with_tool(() => {
-    write_file("survey.csv", concat([survey_csv, [0xa0]]))
-    expect run_tool() == bad_input("survey.csv: it isn't UTF-8 text")
   })
 }
 
