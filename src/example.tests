@@ -14,6 +14,9 @@ pub const table = Csv(table_text)
 pub const mtc_table = Csv(mtc_table_text)
 pub const survey = Csv(survey_text)
 
+pub const stern_heavy_survey =
+  survey.with_pair("after", "bow", "2.10", "2.14").with_pair("after", "stern", "3.58", "3.54")
+
 // A row goes by its first cell, which is an item or a draft. Nothing is quoted for CSV's sake, so a
 // cell may hold whatever could be typed there.
 pub data Csv { grid: Grid }
@@ -44,6 +47,13 @@ pub fn Csv.with_pair(
     .with_cell("{place}_starboard_m", visit, starboard_side)
 }
 
+// Changes all six of a visit's readings, to those of a barge that leans to neither side.
+pub fn Csv.with_drafts(take self, visit: Str, bow: Str, middle: Str, stern: Str) -> Csv {
+  @with_pair(visit, "bow", bow, bow)
+    .with_pair(visit, "middle", middle, middle)
+    .with_pair(visit, "stern", stern, stern)
+}
+
 // Adds a row at the end, or else below the one that's named.
 pub fn Csv.with_row(take self, take cells: List<Text>, below: Str? = none) -> Csv {
   index = if below is some(row) { @row_index(row) + 1 } else { @grid.size }
@@ -67,6 +77,11 @@ pub fn Csv.with_column(take self, column: Str, cells: [Str]) -> Csv {
   }
 
   for index, cell in cells { @grid[index + 1][@column_index(column)] = cell }
+  self
+}
+
+pub fn Csv.with_heading(take self, column: Str, heading: Str) -> Csv {
+  @grid[0][@column_index(column)] = heading
   self
 }
 

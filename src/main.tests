@@ -6,11 +6,7 @@ const vessel_csv: Str = embed "../example/vessel.csv"
 const table_csv: Str = embed "../example/table.csv"
 const survey_csv: Str = embed "../example/survey.csv"
 const raked_vessel_csv: Str = embed "../example/raked_vessel.csv"
-const perpendiculars_txt: Str = embed "../test/reports/perpendiculars.txt"
 const mtc_table_csv: Str = embed "../example/mtc_table.csv"
-const mtc_txt: Str = embed "../test/reports/mtc.txt"
-const light_bow_txt: Str = embed "../test/reports/light_bow.txt"
-const falling_mtc_txt: Str = embed "../test/reports/falling_mtc.txt"
 const room_txt: Str = embed "../test/reports/room.txt"
 const overloaded_txt: Str = embed "../test/reports/overloaded.txt"
 const at_load_draft_txt: Str = embed "../test/reports/at_load_draft.txt"
@@ -77,146 +73,6 @@ pub fn outside_table(visit: Str, reason: Str) -> CommandResult {
 
 pub fn bad_input(message: Str) -> CommandResult {
   CommandResult { exit_code: 2, stderr: "draft-survey: {message}\n" }
-}
-
-test "perpendiculars add section 1a, and its drafts are the ones that are used" with scenarios {
-  with_tool(() => {
-    write_file("vessel.csv", raked_vessel_csv)
-    expect run_tool() == CommandResult { stdout: perpendiculars_txt }
-  })
-}
-
-test "it's the corrected drafts that have to be in the table" with scenarios {
-  with_tool(() => {
-    write_file("vessel.csv", raked_vessel_csv)
-    survey = """
-      item,before,after
-      bow_port_m,0.25,2.7
-      bow_starboard_m,0.25,2.74
-      middle_port_m,0.51,2.86
-      middle_starboard_m,0.51,2.9
-      stern_port_m,0.79,2.98
-      stern_starboard_m,0.79,2.94
-      density_t_m3,1.012,1.014
-      ballast_t,60,12.5
-      fuel_t,4.2,3.9
-      """
-    write_file("survey.csv", survey)
-    reason = """
-      The mean draft is 0.49875 m, but the table only covers 0.500 to 3.500 m.
-      It's the weighted mean of bow 0.210 m, middle 0.495 m and stern 0.810 m.
-      """
-    expect run_tool() == outside_table("before", reason)
-  })
-}
-
-test "a reversed sign on the stern marks is refused" with scenarios {
-  with_tool(() => {
-    write_file("vessel.csv", raked_vessel_csv.replace("-2", "2"))
-    expect run_tool() == bad_input(
-      "vessel.csv: length_between_marks_m is 54 m, but length_between_perpendiculars_m - "
-        + "bow_marks_aft_m + stern_marks_aft_m is 58 m. Check the signs: marks that lie aft of "
-        + "their perpendicular are positive, and those forward of it are negative"
-    )
-  })
-}
-
-test "marks that are left out aren't taken to be at midships" with scenarios {
-  with_tool(() => {
-    write_file("vessel.csv", raked_vessel_csv.replace("middle_marks_aft_m,1.5\n", ""))
-    expect run_tool() == bad_input(
-      "vessel.csv: there's no row for middle_marks_aft_m. The four items for the perpendiculars "
-        + "go together, so give all of them or none"
-    )
-  })
-}
-
-test "an MTC column adds the second trim correction" with scenarios {
-  with_tool(() => {
-    write_file("table.csv", mtc_table_csv)
-    expect run_tool() == CommandResult { stdout: mtc_txt }
-  })
-}
-
-test "an MTC column whose name is nearly right is refused, and not dropped" with scenarios {
-  with_tool(() => {
-    name = each("mtc_tm_per_cm\u{a0}", "mtc_tm_per_cm\u{200b}", "mtc_tm_per_cm\u{b}", "MTC")
-    write_file("vessel.csv", raked_vessel_csv)
-    write_file("table.csv", mtc_table_csv.replace("mtc_tm_per_cm", name))
-    write_file("survey.csv", survey_with_ends("2.10", "2.14", "3.58", "3.54"))
-    expect run_tool() == bad_input(
-      "table.csv, line 1: column 5 looks like mtc_tm_per_cm, but doesn't have exactly that name. "
-        + "The difference may be invisible, so retype that heading or remove the column"
-    )
-  })
-}
-
-test "both work together, even with the bow clear of the water" with scenarios {
-  with_tool(() => {
-    write_file("vessel.csv", raked_vessel_csv)
-    write_file("table.csv", mtc_table_csv)
-    survey = """
-      item,before,after
-      bow_port_m,2.75,0.04
-      bow_starboard_m,2.77,0.06
-      middle_port_m,2.48,0.66
-      middle_starboard_m,2.49,0.68
-      stern_port_m,2.21,1.21
-      stern_starboard_m,2.23,1.23
-      density_t_m3,1.012,1.014
-      ballast_t,0,12.5
-      fuel_t,4.2,3.9
-      """
-    write_file("survey.csv", survey)
-    expect run_tool() == CommandResult { stdout: light_bow_txt }
-  })
-}
-
-test "an MTC that falls takes weight away" with scenarios {
-  with_tool(() => {
-    write_file("vessel.csv", raked_vessel_csv)
-    write_file("table.csv", mtc_table_csv.replace("-0.57,57", "-0.57,48.9"))
-    survey = """
-      item,before,after
-      bow_port_m,0.54,3.02
-      bow_starboard_m,0.56,3.02
-      middle_port_m,0.62,3.51
-      middle_starboard_m,0.65,3.51
-      stern_port_m,0.75,3.96
-      stern_starboard_m,0.77,3.96
-      density_t_m3,1.012,1.014
-      ballast_t,60,12.5
-      fuel_t,4.2,3.9
-      """
-    write_file("survey.csv", survey)
-    expect run_tool() == CommandResult { stdout: falling_mtc_txt }
-  })
-}
-
-test "a second correction that leaves the table is explained beside the first" with scenarios {
-  with_tool(() => {
-    write_file("table.csv", mtc_table_csv)
-    survey = """
-      item,before,after
-      bow_port_m,0.54,3.986
-      bow_starboard_m,0.56,3.986
-      middle_port_m,0.62,3.486
-      middle_starboard_m,0.65,3.486
-      stern_port_m,0.75,2.986
-      stern_starboard_m,0.77,2.986
-      density_t_m3,1.012,1.014
-      ballast_t,60,12.5
-      fuel_t,4.2,3.9
-      """
-    write_file("survey.csv", survey)
-    reason = """
-      The mean draft of 3.486 m gives 3,126.018 t.
-      The correction for a trim of -1.000 m is 10.169 t.
-      The second trim correction is 6.296 t.
-      That makes 3,142.483 t, but the table only covers 415.500 to 3,139.500 t.
-      """
-    expect run_tool() == outside_table("after", reason)
-  })
 }
 
 test "a load draft adds section 7, and the cargo is still the last line" with scenarios {
