@@ -14,9 +14,6 @@ pub const table = Csv(table_text)
 pub const mtc_table = Csv(mtc_table_text)
 pub const survey = Csv(survey_text)
 
-pub const stern_heavy_survey =
-  survey.with_pair("after", "bow", "2.10", "2.14").with_pair("after", "stern", "3.58", "3.54")
-
 // A row goes by its first cell, which is an item or a draft. Nothing is quoted for CSV's sake, so a
 // cell may hold whatever could be typed there.
 pub data Csv { grid: Grid }

@@ -14,7 +14,10 @@ test "an MTC column adds the second trim correction" with scenarios {
 test "an MTC column whose name is nearly right is refused, and not dropped" with scenarios {
   name = each("mtc_tm_per_cm\u{a0}", "mtc_tm_per_cm\u{200b}", "mtc_tm_per_cm\u{b}", "MTC")
   table = example.mtc_table.with_heading("mtc_tm_per_cm", name)
-  expect run_with(example.raked_vessel, table, example.stern_heavy_survey) == bad_input(
+  survey = example.survey
+    .with_pair("after", "bow", "2.10", "2.14")
+    .with_pair("after", "stern", "3.58", "3.54")
+  expect run_with(example.raked_vessel, table, survey) == bad_input(
     "table.csv, line 1: column 5 looks like mtc_tm_per_cm, but doesn't have exactly that name. "
       + "The difference may be invisible, so retype that heading or remove the column"
   )
