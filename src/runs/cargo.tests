@@ -4,6 +4,7 @@ import ../example
 import ../main { outside_table, run_with }
 
 const report: Str = embed "../../example/report.txt"
+const no_cargo: Str = embed "../../test/reports/no_cargo.txt"
 
 test "the example gives its report" with scenarios {
   expect run_with() == CommandResult { stdout: report }
@@ -59,4 +60,21 @@ test "ballast that's written in kilograms isn't billed as cargo" with scenarios 
     .with_cell("ballast_t", "after", "12500")
   figures = "They're 60,000.000 t and 4.200 t, but its displacement is 530.191 t."
   expect run_with(survey: survey) == tanks_too_heavy("before", figures)
+}
+
+test "ballast that's in kilograms after loading alone is blamed on that visit" with scenarios {
+  survey = example.survey.with_cell("ballast_t", "after", "12500")
+  figures = "They're 12,500.000 t and 3.900 t, but its displacement is 2,507.188 t."
+  expect run_with(survey: survey) == tanks_too_heavy("after", figures)
+}
+
+test "ballast that takes the barge from the table's first row to its last is no cargo"
+    with scenarios {
+  survey = example.survey
+    .with_drafts("before", "0.5", "0.5", "0.5")
+    .with_drafts("after", "3.5", "3.5", "3.5")
+    .with_cell("density_t_m3", "before", "1.025")
+    .with_cell("density_t_m3", "after", "1.025")
+    .with_cell("ballast_t", "after", "2784.3")
+  expect run_with(survey: survey) == CommandResult { stdout: no_cargo }
 }

@@ -9,6 +9,7 @@ const at_load_draft: Str = embed "../../test/reports/at_load_draft.txt"
 const room_on_a_row: Str = embed "../../test/reports/room_on_a_row.txt"
 const deep_stern: Str = embed "../../test/reports/deep_stern.txt"
 const sag_and_list: Str = embed "../../test/reports/sag_and_list.txt"
+const two_warnings: Str = embed "../../test/reports/two_warnings.txt"
 
 fn with_load_draft(draft: Str) -> Csv { example.vessel.with_row(["load_draft_m", draft]) }
 
@@ -51,6 +52,15 @@ test "a sag past the load draft gets a warning, but a list that just reaches it 
     .with_pair("after", "middle", "3.2", "2.9")
     .with_pair("after", "stern", "3.2", "2.9")
   expect run_with(with_load_draft("3.2"), survey: survey) == CommandResult { stdout: sag_and_list }
+}
+
+test "each visit that's past the load draft gets its own warning, with every digit" with scenarios {
+  vessel = with_load_draft("2.9").with_value("middle_weight", "4")
+  survey = example.survey
+    .with_pair("before", "bow", "2.950001", "2.9")
+    .with_pair("before", "middle", "2.7", "2.72")
+    .with_pair("before", "stern", "2.44", "2.46")
+  expect run_with(vessel, survey: survey) == CommandResult { stdout: two_warnings }
 }
 
 test "a load draft outside the table stops with an explanation, and no report" with scenarios {

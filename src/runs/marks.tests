@@ -32,3 +32,13 @@ test "marks that are left out aren't taken to be at midships" with scenarios {
       + "go together, so give all of them or none"
   )
 }
+
+test "marks that are too far out are reported ahead of the other files' mistakes" with scenarios {
+  vessel = example.raked_vessel.with_value("middle_marks_aft_m", "-15.000001")
+  table = example.table.with_cell("1.50", "lcf_aft_m", "27")
+  survey = example.survey.with_cell("density_t_m3", "after", "1.14")
+  expect run_with(vessel, table, survey) == bad_input(
+    "vessel.csv, line 8: middle_marks_aft_m (value) is -15.000001 m, but may be at most a quarter "
+      + "of the 60 m between the perpendiculars, either way"
+  )
+}

@@ -43,3 +43,10 @@ test "a file that isn't UTF-8 is refused, and not repaired" with scenarios {
   expect run_on(example.vessel.text(), example.table.text(), survey)
     == bad_input("survey.csv: it isn't UTF-8 text")
 }
+
+test "a weight with a fourth decimal place is refused, and not rounded" with scenarios {
+  expect run_with(survey: example.survey.with_cell("fuel_t", "after", "3.9001")) == bad_input(
+    "survey.csv, line 10: fuel_t (after) is \"3.9001\", but has to be tonnes from 0 to 10000000, "
+      + "with at most 3 decimal places"
+  )
+}

@@ -28,6 +28,11 @@ test "a table that's measured from the stern is refused, even if the barge pivot
   expect run_with(table: table, survey: survey) == lcf_too_far(2, "25.31")
 }
 
+test "an LCF in millimetres is told the limit for this vessel" with scenarios {
+  table = example.table.with_cell("0.50", "lcf_aft_m", "1690")
+  expect run_with(table: table) == lcf_too_far(2, "1690")
+}
+
 test "a density that no harbour has is refused, whether it's measured or the table's"
     with scenarios {
   wanted = "but has to be tonnes per cubic metre from 0.95 to 1.05, with at most 6 decimal places"
