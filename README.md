@@ -256,8 +256,8 @@ The proofs rely on Stet's libraries, which are proved separately, for what CSV a
 are. No rule is left to a check at run time.
 
 ### Only tested
-- **That valid files are accepted.** src/inputs.tests writes random vessels, tables and surveys, with
-  their rows, columns, case, spaces, quotes and blank rows varied, and reads them back.
+- **That valid files are accepted.** The tests in src/*_file.tests write random vessels, tables and surveys, with
+  their rows, columns, case, spaces, quotes and blank rows varied, and read them back.
 - **That a stray quote can't hide a row.** Tests type remarks with quotes into random tables, and expect
   a refusal or else every row unchanged. Two ditto marks have to be refused, with each kind of line break.
 - **What's said about a mistake.** The same tests make 14 kinds of mistake at random places, and expect

@@ -9,10 +9,12 @@ import io
 import printf
 import system
 import ./drafts { sides_agree }
-import ./inputs
 import ./report
 import ./sheet { Mistake }
 import ./survey
+import ./survey_file
+import ./table_file
+import ./vessel_file
 
 // Calculates a barge's cargo weight from its drafts before and after loading.
 // The files are CSV, in metres and tonnes. Trim is positive when the stern is deeper,
@@ -62,19 +64,19 @@ fn title(options: Options) -> Text {
 claim before survey.calculate(observed, vessel, table) {
   any cli.read<Options>(_, _, _, _, _) returned options {
     (any io.read_text(path, _) returned text {
-      path == options.vessel.path() and inputs.is_vessel_in(text, vessel)
+      path == options.vessel.path() and vessel_file.is_vessel_in(text, vessel)
     })
       and (any io.read_text(path, _) returned text {
-        path == options.table.path() and inputs.is_table_in(text, table)
+        path == options.table.path() and table_file.is_table_in(text, table)
       })
       and (any io.read_text(path, _) returned text {
-        path == options.survey.path() and inputs.is_survey_in(text, observed)
+        path == options.survey.path() and survey_file.is_survey_in(text, observed)
       })
   }
 }
 
 // The table was checked against this vessel's own length.
-claim before survey.calculate(_, vessel, table) { inputs.pivots_near_middle(table, vessel) }
+claim before survey.calculate(_, vessel, table) { table_file.pivots_near_middle(table, vessel) }
 
 // No weight is worked out from readings that are further apart than this vessel's file allows.
 claim before survey.calculate(observed, vessel, _) {
@@ -95,9 +97,9 @@ claim before io.write_stdout(printed) {
 claim never uses Stdout except [io.write_stdout, cli.read, cli.report]
 
 fn run(options: Options) {
-  vessel = read(options.vessel, text => inputs.read_vessel(text))
-  table = read(options.table, text => inputs.read_table(text, vessel))
-  observed = read(options.survey, text => inputs.read_survey(text, vessel.max_side_difference))
+  vessel = read(options.vessel, text => vessel_file.read_vessel(text))
+  table = read(options.table, text => table_file.read_table(text, vessel))
+  observed = read(options.survey, text => survey_file.read_survey(text, vessel.max_side_difference))
   outcome = survey.calculate(observed, vessel, table) catch stopped {
     fail Failure.stopped(report.explanation(stopped, table))
   }

@@ -1,7 +1,7 @@
 import random
 import ./damage { Damage }
-import ./example { Csv }
 import ./grids { Rises }
+import ./perpendiculars { Perpendiculars }
 import ./samples
 
 const table_header = "draft_m,displacement_t,tonnes_per_cm,lcf_aft_m\n"
@@ -128,182 +128,6 @@ test "a column looks like MTC just when its letters begin with mtc" {
   expect read_table(table_with_column(other), samples.vessel).last().mtc is none
 }
 
-const vessel_text = """
-  item,value
-  length_between_marks_m,50
-  end_weight,1
-  middle_weight,6
-  table_density_t_m3,1.025
-  """
-
-expect read_vessel(vessel_text) == samples.vessel
-
-test "the limit on a pair may be from 0 to 1,000 m" {
-  limit: Draft = each(0, 0.025, 0.7, 1000)
-  expect read_vessel("{vessel_text}\nmax_side_difference_m,{limit}")
-    == Vessel { ..samples.vessel, max_side_difference: limit }
-}
-
-test "a limit that's there but wrong isn't taken as the default" {
-  value = each("", "-0.000001", "1000.000001", "0.5000001", "0.5 m", "0,5")
-  expect read_vessel("{vessel_text}\nmax_side_difference_m,{value}") fails Mistake {
-    line: some(6),
-    ..,
-  }
-
-  expect read_vessel(vessel_text + "\nmax_side_difference_m,0.5".repeat(2)) fails Mistake {
-    line: some(7),
-    ..,
-  }
-}
-
-test "the load draft may be from 0 to 1,000 m" {
-  load_draft: Draft = each(0, 0.000001, 3.2, 1000)
-  expect read_vessel("{vessel_text}\nload_draft_m,{load_draft}")
-    == Vessel { ..samples.vessel, load_draft }
-}
-
-test "a load draft that's there but wrong isn't taken as left out" {
-  value = each("", "-0.000001", "1000.000001", "3.2000001", "3.2 m", "3,2")
-  expect read_vessel("{vessel_text}\nload_draft_m,{value}") fails Mistake { line: some(6), .. }
-}
-
-test "the mean has to favor the middle" {
-  vessel = example.vessel.with_value("end_weight", "1").with_value("middle_weight", each("0", "1"))
-  expect read_vessel(vessel.text()) fails Mistake { line: some(4), .. }
-}
-
-expect read_vessel(example.raked_vessel.text()) == samples.raked_vessel
-
-test "if only some items for the perpendiculars are there, just the others are named" {
-  items: List<Text> = [
-    "length_between_perpendiculars_m", "bow_marks_aft_m", "middle_marks_aft_m", "stern_marks_aft_m",
-  ]
-
-  var vessel = copy example.raked_vessel, missing = List<Text>()
-  for item in items {
-    if each(true, false) { continue }
-    vessel = vessel.without_row(item)
-    missing.push(item)
-  }
-
-  if missing.size == 0 or missing.size == 4 { return }
-  expect read_vessel(vessel.text()) fails Mistake(mistake)
-    and mistake == Mistake {
-      message: "there's no row for {missing.join(", ")}. The four items for the perpendiculars go "
-        + "together, so give all of them or none",
-    }
-}
-
-test "marks may be a quarter of the length away, and no more" {
-  sign = each(1, -1)
-  (line, item, between_marks) = each(
-    (7, "bow_marks_aft_m", 58 - 15 * sign),
-    (8, "middle_marks_aft_m", 54),
-    (9, "stern_marks_aft_m", 56 + 15 * sign),
-  )
-
-  vessel = example.raked_vessel.with_value("length_between_marks_m", "{between_marks}")
-  expect read_vessel(vessel.with_value(item, "{15 * sign}").text()) succeeds
-  expect read_vessel(vessel.with_value(item, "{15 * sign}.000001").text()) fails Mistake(mistake)
-    and mistake == Mistake {
-      line,
-      message: "{item} (value) is {15 * sign}.000001 m, but may be at most a quarter of the 60 m "
-        + "between the perpendiculars, either way",
-    }
-}
-
-test "the length between perpendiculars is from 1 to 1,000 m" {
-  length = each("0.999999", "1000.000001")
-  text = example.raked_vessel.with_value("length_between_perpendiculars_m", length).text()
-  expect read_vessel(text) fails Mistake { line: some(6), .. }
-}
-
-test "the two lengths have to agree exactly" {
-  length = each("53.999999", "54.000001", "60")
-  text = example.raked_vessel.with_value("length_between_marks_m", length).text()
-  expect read_vessel(text) fails Mistake(mistake)
-    and mistake.message.starts_with("length_between_marks_m is ")
-}
-
-test "each cell of a survey goes to its own place" {
-  text = """
-    item,after,before
-    fuel_t,4.5,5
-    bow_port_m,2.1,1.1
-    bow_starboard_m,2.2,1.2
-    middle_port_m,2.3,1.3
-    middle_starboard_m,2.4,1.4
-    stern_port_m,2.5,1.5
-    stern_starboard_m,2.6,1.6
-    density_t_m3,1.02,1.01
-    ballast_t,10,60
-    """
-  Survey { before, after } = read_survey(text, 0.5)
-  expect before.readings.bow == Pair { port_side: 1.1, starboard_side: 1.2 }
-  expect before.readings.middle == Pair { port_side: 1.3, starboard_side: 1.4 }
-  expect before.readings.stern == Pair { port_side: 1.5, starboard_side: 1.6 }
-  expect before.density == 1.01 and before.ballast == 60 and before.fuel == 5
-  expect after.readings.bow == Pair { port_side: 2.1, starboard_side: 2.2 }
-  expect after.readings.middle == Pair { port_side: 2.3, starboard_side: 2.4 }
-  expect after.readings.stern == Pair { port_side: 2.5, starboard_side: 2.6 }
-  expect after.density == 1.02 and after.ballast == 10 and after.fuel == 4.5
-}
-
-fn level_survey() -> Csv {
-  level = Condition { readings: samples.upright(2, 2, 2), density: 1, ballast: 0, fuel: 0 }
-  Csv { grid: grids.of_survey(Survey { before: level, after: level }) }
-}
-
-test "any reading may differ from its other side's by the limit, and no more" {
-  (visit, place) = (each("before", "after"), each("bow", "middle", "stern"))
-  item = "{place}_{each("port", "starboard")}_m"
-  (on_limit, past_limit) = each(("2.5", "2.500001"), ("1.5", "1.499999"))
-  expect read_survey(level_survey().with_cell(item, visit, on_limit).text(), 0.5) succeeds
-  expect read_survey(level_survey().with_cell(item, visit, past_limit).text(), 0.5) fails Mistake(
-    mistake
-  ) and mistake.message.starts_with("the \"{visit}\" readings at the {place} ")
-}
-
-test "the first pair at fault is named, by visit and then from bow to stern" {
-  pairs: List<(Visit, Str)> = [
-    (:before, "bow"),
-    (:before, "middle"),
-    (:before, "stern"),
-    (:after, "bow"),
-    (:after, "middle"),
-    (:after, "stern"),
-  ]
-
-  first = each(0..5)
-  (visit, place) = pairs[first]
-  (later_visit, later_place) = pairs[each(first + 1..6)]
-  survey = level_survey()
-    .with_cell("{place}_port_m", visit.name, "3")
-    .with_cell("{later_place}_port_m", later_visit.name, "9")
-  expect read_survey(survey.text(), 0.5) fails Mistake(mistake)
-    and mistake.message.starts_with("the \"{visit.name}\" readings at the {place} ")
-}
-
-test "a vessel reads back, however its file is arranged" (
-  drawn: Vessel,
-  hull: Perpendiculars?,
-  seed: u64,
-) {
-  vessel = grids.with_perpendiculars(drawn, hull)
-  var rng = random.new(seed), grid = grids.of_vessel(vessel)
-  grids.shuffle_rows(edit grid, edit rng)
-  grids.shuffle_columns(edit grid, edit rng)
-  expect read_vessel(grids.export(grid, edit rng).text) == vessel
-}
-
-test "a survey reads back, however its file is arranged" (survey: Survey, seed: u64) {
-  var rng = random.new(seed), grid = grids.of_survey(survey)
-  grids.shuffle_rows(edit grid, edit rng)
-  grids.shuffle_columns(edit grid, edit rng)
-  expect read_survey(grids.export(grid, edit rng).text, 1000) == survey
-}
-
 test "a table reads back, however its file is arranged, among other columns" (
   rises: Rises,
   vessel: Vessel,
@@ -320,34 +144,6 @@ test "a table reads back, however its file is arranged, among other columns" (
 
   grids.shuffle_columns(edit grid, edit rng)
   expect read_table(grids.export(grid, edit rng).text, vessel).rows == rows
-}
-
-test "a damaged vessel file is refused, at the line that's wrong" (
-  drawn: Vessel,
-  hull: Perpendiculars?,
-  seed: u64,
-) {
-  vessel = grids.with_perpendiculars(drawn, hull)
-  var rng = random.new(seed), grid = grids.of_vessel(vessel)
-  grids.shuffle_rows(edit grid, edit rng)
-  for damage in Damage.all {
-    damaged = damage.apply(grid, edit rng)
-    expect read_vessel(damaged.text) fails Mistake(mistake) and mistake.line == damaged.line
-  }
-}
-
-// Most of these also have a pair that's over the limit, which has to wait its turn.
-test "a damaged survey file is refused, at the line that's wrong" (
-  survey: Survey,
-  limit: Draft,
-  seed: u64,
-) {
-  var rng = random.new(seed), grid = grids.of_survey(survey)
-  grids.shuffle_rows(edit grid, edit rng)
-  for damage in Damage.all {
-    damaged = damage.apply(grid, edit rng)
-    expect read_survey(damaged.text, limit) fails Mistake(mistake) and mistake.line == damaged.line
-  }
 }
 
 test "a damaged table is refused, at the line that's wrong" (

@@ -1,0 +1,157 @@
+// Reads the vessel file, which README.md describes.
+must not panic
+
+import ./drafts { Factor, Weights }
+import ./form { Form }
+import ./layout { plain }
+import ./perpendiculars { Perpendiculars }
+import ./sheet { Cell, Mistake }
+import ./units { Draft, Length, Metres, Position, TonnesPerCubicMetre }
+import ./weighing { Vessel }
+import ./written { entry, is_number }
+
+// This spells the items out again, so that the reader can't take a row that has no place in the
+// calculation.
+pub spec fn is_vessel_in(file: [u8], vessel: Vessel) -> Bool {
+  used: [Str] = [
+    "length_between_marks_m", "end_weight", "middle_weight", "table_density_t_m3",
+    "max_side_difference_m", "length_between_perpendiculars_m", "bow_marks_aft_m",
+    "middle_marks_aft_m", "stern_marks_aft_m", "load_draft_m",
+  ]
+
+  written.has_only(file, used, 2)
+    and are_perpendiculars_in(file, vessel.perpendiculars)
+    and is_load_draft_in(file, vessel.load_draft)
+    and is_number<Metres>(entry(file, "length_between_marks_m", "value"), vessel.length)
+    and is_number<Factor>(entry(file, "end_weight", "value"), vessel.weights.ends)
+    and is_number<Factor>(entry(file, "middle_weight", "value"), vessel.weights.middle)
+    and is_number<TonnesPerCubicMetre>(
+      entry(file, "table_density_t_m3", "value"),
+      vessel.table_density,
+    )
+    and if written.has_no_row(file, "max_side_difference_m") {
+      vessel.max_side_difference == 0.5
+    } else {
+      is_number<Metres>(entry(file, "max_side_difference_m", "value"), vessel.max_side_difference)
+    }
+}
+
+spec fn are_perpendiculars_in(file: [u8], perpendiculars: Perpendiculars?) -> Bool {
+  if perpendiculars is some(hull) {
+    is_number<Metres>(entry(file, "length_between_perpendiculars_m", "value"), hull.length)
+      and is_number<Metres>(entry(file, "bow_marks_aft_m", "value"), hull.bow_marks_aft)
+      and is_number<Metres>(entry(file, "middle_marks_aft_m", "value"), hull.middle_marks_aft)
+      and is_number<Metres>(entry(file, "stern_marks_aft_m", "value"), hull.stern_marks_aft)
+  } else {
+    written.has_no_row(file, "length_between_perpendiculars_m")
+      and written.has_no_row(file, "bow_marks_aft_m")
+      and written.has_no_row(file, "middle_marks_aft_m")
+      and written.has_no_row(file, "stern_marks_aft_m")
+  }
+}
+
+spec fn is_load_draft_in(file: [u8], load_draft: Draft?) -> Bool {
+  if load_draft is some(draft) {
+    is_number<Metres>(entry(file, "load_draft_m", "value"), draft)
+  } else {
+    written.has_no_row(file, "load_draft_m")
+  }
+}
+
+const default_max_side_difference: Draft = 0.5
+
+pub fn read_vessel(text: Str) -> Vessel {
+  claim if succeeds { is_vessel_in(text, result) }
+
+  items: [Str] = [
+    "length_between_marks_m", "end_weight", "middle_weight", "table_density_t_m3",
+    "max_side_difference_m", "length_between_perpendiculars_m", "bow_marks_aft_m",
+    "middle_marks_aft_m", "stern_marks_aft_m", "load_draft_m",
+  ]
+
+  // Only the first four have to be there.
+  form = Form.read(text, items, ["value"], optional: items[4..])
+  length = form.cell("length_between_marks_m", "value").length()
+  ends = form.cell("end_weight", "value").weight()
+  middle_cell = form.cell("middle_weight", "value")
+  middle = middle_cell.weight()
+  table_density = form.cell("table_density_t_m3", "value").density()
+  max_side_difference = if form.has_row("max_side_difference_m") {
+    form.cell("max_side_difference_m", "value").draft()
+  } else {
+    default_max_side_difference
+  }
+
+  load_draft: Draft? = if form.has_row("load_draft_m") {
+    form.cell("load_draft_m", "value").draft()
+  } else {
+    none
+  }
+
+  if middle <= ends {
+    fail Mistake {
+      line: middle_cell.line,
+      message: "middle_weight has to be greater than end_weight, so that the mean favors the middle",
+    }
+  }
+
+  perpendiculars = read_perpendiculars(form)
+  if perpendiculars is some(hull) { check_lengths(length, hull) }
+
+  weights = Weights { ends, middle }
+  Vessel { length, weights, table_density, max_side_difference, perpendiculars, load_draft }
+}
+
+const perpendicular_items: [Str] = [
+  "length_between_perpendiculars_m", "bow_marks_aft_m", "middle_marks_aft_m", "stern_marks_aft_m",
+]
+
+fn read_perpendiculars(form: Form) -> Perpendiculars? {
+  proved require every item in perpendicular_items {
+    if form.has_row(item) { form.has(item, "value") }
+  }
+
+  if not perpendicular_items.any(item => form.has_row(item)) { return none }
+
+  missing = perpendicular_items.filter(item => not form.has_row(item))
+  if not missing.is_empty() {
+    fail Mistake {
+      message: "there's no row for {missing.join(", ")}. The four items for the perpendiculars go "
+        + "together, so give all of them or none",
+    }
+  }
+
+  length = form.cell("length_between_perpendiculars_m", "value").length()
+  Perpendiculars {
+    length,
+    bow_marks_aft: read_marks(form.cell("bow_marks_aft_m", "value"), length),
+    middle_marks_aft: read_marks(form.cell("middle_marks_aft_m", "value"), length),
+    stern_marks_aft: read_marks(form.cell("stern_marks_aft_m", "value"), length),
+  }
+}
+
+// `length` is between the perpendiculars.
+fn read_marks(cell: Cell, length: Length) -> Position {
+  marks_aft = cell.position()
+  if marks_aft.abs() * 4 > length {
+    fail Mistake {
+      line: cell.line,
+      message: "{cell.name} is {plain(marks_aft)} m, but may be at most a quarter of the "
+        + "{plain(length)} m between the perpendiculars, either way",
+    }
+  }
+
+  marks_aft
+}
+
+// The mistake has no line, since any of four rows could be the wrong one.
+fn check_lengths(between_marks: Length, hull: Perpendiculars) {
+  if between_marks != hull.length_between_marks() {
+    fail Mistake {
+      message: "length_between_marks_m is {plain(between_marks)} m, but "
+        + "length_between_perpendiculars_m - bow_marks_aft_m + stern_marks_aft_m is "
+        + "{plain(hull.length_between_marks())} m. Check the signs: marks that lie aft of their "
+        + "perpendicular are positive, and those forward of it are negative",
+    }
+  }
+}
