@@ -1,15 +1,97 @@
 // Reads the hydrostatic table's file, which README.md describes.
 must not panic
 
-import ./hydrostatics { OffSlope, Row, Table }
+import ./hydrostatics { OffSlope, Row, Table, TableError }
 import ./layout { plain }
 import ./sheet { Cell, Mistake, Record }
 import ./units { Metres, Position, TonneMetresPerCm, Tonnes, TonnesPerCm }
 import ./weighing { Vessel }
 import ./written { is_number }
 
-const table_columns: [Str] = ["draft_m", "displacement_t", "tonnes_per_cm", "lcf_aft_m"]
-const optional_table_columns: [Str] = ["mtc_tm_per_cm"]
+const columns: [Str] = ["draft_m", "displacement_t", "tonnes_per_cm", "lcf_aft_m"]
+const optional_columns: [Str] = ["mtc_tm_per_cm"]
+
+pub fn read_table(text: Str, vessel: Vessel) -> Table {
+  claim if succeeds { is_table_in(text, result) }
+  claim if succeeds { pivots_near_middle(result, vessel) }
+
+  records = sheet.records(text, columns, optional: optional_columns)
+  rows = records.map(record => read_row(record, vessel))
+  Table.new(rows) catch error { fail not_a_table(error, records) }
+}
+
+fn read_row(record: Record, vessel: Vessel) -> Row {
+  proved require every column in columns { record.has(column) }
+  claim every header: List<List<u8>>, cells: List<List<u8>> {
+    if succeeds
+        and record.is_row(header, cells, columns)
+        and record.has_optional(header, cells, optional_columns) {
+      is_row_in(header, cells, result)
+    }
+  }
+
+  Row {
+    draft: record.cell("draft_m").draft(),
+    displacement: record.cell("displacement_t").load(),
+    immersion: record.cell("tonnes_per_cm").immersion(),
+    pivot: read_pivot(record.cell("lcf_aft_m"), vessel),
+    mtc: if record.has_column("mtc_tm_per_cm") { record.cell("mtc_tm_per_cm").mtc() } else { none },
+  }
+}
+
+// An LCF that's measured from an end is about half the length.
+fn read_pivot(cell: Cell, vessel: Vessel) -> Position {
+  length = vessel.trim_length()
+  limit = Metres.units(length.units / 4)  // What's dropped is finer than an LCF can be written.
+
+  // This comes ahead of a position's wider range, so that an LCF in millimetres is told its limit.
+  if Metres.read(cell.text) is some(pivot) and (pivot > limit or pivot < -limit) {
+    fail pivot_too_far(cell, pivot, limit, vessel)
+  }
+
+  cell.position()
+}
+
+// ## Messages
+
+fn pivot_too_far(cell: Cell, pivot: Metres, limit: Metres, vessel: Vessel) -> Mistake {
+  (ends, origin) = if vessel.perpendiculars is none {
+    ("marks", "the middle marks")
+  } else {
+    ("perpendiculars", "midships")
+  }
+
+  Mistake {
+    line: cell.line,
+    message: "{cell.name} is {plain(pivot)} m, but may be at most {plain(limit)} m either way, "
+      + "which is a quarter of the {plain(vessel.trim_length())} m between the {ends}. Measure it from {origin}",
+  }
+}
+
+fn not_a_table(error: TableError, records: [Record]) -> Mistake {
+  match error {
+    :too_few_rows => Mistake { message: "the table needs at least two rows to interpolate between" }
+    :out_of_order(index) => Mistake {
+      line: records[index].line,
+      message: "draft_m and displacement_t both have to be greater than in the row above",
+    }
+    :too_short_for_mtc(span) => Mistake {
+      message: "the table only spans {plain(span)} m of draft, but with mtc_tm_per_cm it has to "
+        + "span at least 0.5 m. Add rows, or leave that column out",
+    }
+    :off_slope(fault) => Mistake { line: records[fault.index].line, message: explain_slope(fault) }
+  }
+}
+
+fn explain_slope(fault: OffSlope) -> Text {
+  OffSlope { immersion, shallower, deeper, .. } = fault
+  "tonnes_per_cm is {plain(immersion)}, but has to be from two thirds to one and a half times the "
+    + "rise in displacement per cm, between {plain(shallower.displacement)} t at "
+    + "{plain(shallower.draft)} m and {plain(deeper.displacement)} t at {plain(deeper.draft)} m. "
+    + "Check both rows"
+}
+
+// ## What the file says, in terms for claims
 
 // Says that the table is the file's rows, all of them and in their order, and that it hasn't lost
 // a column that looks like its MTC.
@@ -37,81 +119,4 @@ spec fn is_row_in(header: [[u8]], cells: [[u8]], row: Row) -> Bool {
 pub spec fn pivots_near_middle(table: Table, vessel: Vessel) -> Bool {
   length = if vessel.perpendiculars is some(hull) { hull.length } else { vessel.length }
   every row in table.rows { -length <= row.pivot * 4 <= length }
-}
-
-pub fn read_table(text: Str, vessel: Vessel) -> Table {
-  claim if succeeds { is_table_in(text, result) }
-  claim if succeeds { pivots_near_middle(result, vessel) }
-
-  records = sheet.records(text, table_columns, optional: optional_table_columns)
-  rows = records.map(record => read_row(record, vessel))
-  Table.new(rows) catch error {
-    fail match error {
-      :too_few_rows => Mistake {
-        message: "the table needs at least two rows to interpolate between",
-      }
-      :out_of_order(index) => Mistake {
-        line: records[index].line,
-        message: "draft_m and displacement_t both have to be greater than in the row above",
-      }
-      :too_short_for_mtc(span) => Mistake {
-        message: "the table only spans {plain(span)} m of draft, but with mtc_tm_per_cm it has to "
-          + "span at least 0.5 m. Add rows, or leave that column out",
-      }
-      :off_slope(fault) => Mistake {
-        line: records[fault.index].line,
-        message: explain_slope(fault),
-      }
-    }
-  }
-}
-
-fn explain_slope(fault: OffSlope) -> Text {
-  OffSlope { immersion, shallower, deeper, .. } = fault
-  "tonnes_per_cm is {plain(immersion)}, but has to be from two thirds to one and a half times the "
-    + "rise in displacement per cm, between {plain(shallower.displacement)} t at "
-    + "{plain(shallower.draft)} m and {plain(deeper.displacement)} t at {plain(deeper.draft)} m. "
-    + "Check both rows"
-}
-
-fn read_row(record: Record, vessel: Vessel) -> Row {
-  proved require every column in table_columns { record.has(column) }
-  claim every header: List<List<u8>>, cells: List<List<u8>> {
-    if succeeds
-        and record.is_row(header, cells, table_columns)
-        and record.has_optional(header, cells, optional_table_columns) {
-      is_row_in(header, cells, result)
-    }
-  }
-
-  Row {
-    draft: record.cell("draft_m").draft(),
-    displacement: record.cell("displacement_t").load(),
-    immersion: record.cell("tonnes_per_cm").immersion(),
-    pivot: read_pivot(record.cell("lcf_aft_m"), vessel),
-    mtc: if record.has_column("mtc_tm_per_cm") { record.cell("mtc_tm_per_cm").mtc() } else { none },
-  }
-}
-
-// An LCF that's measured from an end is about half the length.
-fn read_pivot(cell: Cell, vessel: Vessel) -> Position {
-  length = vessel.trim_length()
-  limit = Metres.units(length.units / 4)  // What's dropped is finer than an LCF can be written.
-
-  // This comes ahead of a position's wider range, so that an LCF in millimetres is told its limit.
-  if Metres.read(cell.text) is some(pivot) and (pivot > limit or pivot < -limit) {
-    (ends, origin) = if vessel.perpendiculars is none {
-      ("marks", "the middle marks")
-    } else {
-      ("perpendiculars", "midships")
-    }
-
-    fail Mistake {
-      line: cell.line,
-      message: "{cell.name} is {plain(pivot)} m, but may be at most {plain(limit)} m either way, "
-        + "which is a quarter of the {plain(length)} m between the {ends}. Measure it from {origin}",
-    }
-  }
-
-  cell.position()
 }

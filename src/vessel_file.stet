@@ -10,6 +10,114 @@ import ./units { Draft, Length, Metres, Position, TonnesPerCubicMetre }
 import ./weighing { Vessel }
 import ./written { entry, is_number }
 
+const required_items: List<Str> = [
+  "length_between_marks_m", "end_weight", "middle_weight", "table_density_t_m3",
+]
+
+const perpendicular_items: List<Str> = [
+  "length_between_perpendiculars_m", "bow_marks_aft_m", "middle_marks_aft_m", "stern_marks_aft_m",
+]
+
+// The message about an unknown item lists them in this order.
+const optional_items: List<Str> = ["max_side_difference_m"] + perpendicular_items + ["load_draft_m"]
+const items: List<Str> = required_items + optional_items
+
+const default_max_side_difference: Draft = 0.5
+
+pub fn read_vessel(text: Str) -> Vessel {
+  claim if succeeds { is_vessel_in(text, result) }
+
+  form = Form.read(text, items, ["value"], optional: optional_items)
+  length = form.cell("length_between_marks_m", "value").length()
+  ends = form.cell("end_weight", "value").weight()
+  middle_cell = form.cell("middle_weight", "value")
+  middle = middle_cell.weight()
+  table_density = form.cell("table_density_t_m3", "value").density()
+  max_side_difference = if form.has_row("max_side_difference_m") {
+    form.cell("max_side_difference_m", "value").draft()
+  } else {
+    default_max_side_difference
+  }
+
+  load_draft: Draft? = if form.has_row("load_draft_m") {
+    form.cell("load_draft_m", "value").draft()
+  } else {
+    none
+  }
+
+  if middle <= ends { fail middle_not_favored(middle_cell) }
+
+  perpendiculars = read_perpendiculars(form)
+  if perpendiculars is some(hull) and length != hull.length_between_marks() {
+    fail lengths_disagree(length, hull)
+  }
+
+  weights = Weights { ends, middle }
+  Vessel { length, weights, table_density, max_side_difference, perpendiculars, load_draft }
+}
+
+fn read_perpendiculars(form: Form) -> Perpendiculars? {
+  proved require every item in perpendicular_items {
+    if form.has_row(item) { form.has(item, "value") }
+  }
+
+  if not perpendicular_items.any(item => form.has_row(item)) { return none }
+
+  missing = perpendicular_items.filter(item => not form.has_row(item))
+  if not missing.is_empty() { fail perpendiculars_incomplete(missing) }
+
+  length = form.cell("length_between_perpendiculars_m", "value").length()
+  Perpendiculars {
+    length,
+    bow_marks_aft: read_marks(form.cell("bow_marks_aft_m", "value"), length),
+    middle_marks_aft: read_marks(form.cell("middle_marks_aft_m", "value"), length),
+    stern_marks_aft: read_marks(form.cell("stern_marks_aft_m", "value"), length),
+  }
+}
+
+// `length` is between the perpendiculars.
+fn read_marks(cell: Cell, length: Length) -> Position {
+  marks_aft = cell.position()
+  if marks_aft.abs() * 4 > length { fail marks_too_far(cell, marks_aft, length) }
+  marks_aft
+}
+
+// ## Messages
+
+fn middle_not_favored(middle_cell: Cell) -> Mistake {
+  Mistake {
+    line: middle_cell.line,
+    message: "middle_weight has to be greater than end_weight, so that the mean favors the middle",
+  }
+}
+
+fn perpendiculars_incomplete(missing: [Str]) -> Mistake {
+  Mistake {
+    message: "there's no row for {missing.join(", ")}. The four items for the perpendiculars go "
+      + "together, so give all of them or none",
+  }
+}
+
+fn marks_too_far(cell: Cell, marks_aft: Position, length: Length) -> Mistake {
+  Mistake {
+    line: cell.line,
+    message: "{cell.name} is {plain(marks_aft)} m, but may be at most a quarter of the "
+      + "{plain(length)} m between the perpendiculars, either way",
+  }
+}
+
+// The mistake has no line, since any of four rows could be the wrong one.
+fn lengths_disagree(between_marks: Length, hull: Perpendiculars) -> Mistake {
+  Mistake {
+    message: "length_between_marks_m is {plain(between_marks)} m, but "
+      + "length_between_perpendiculars_m - bow_marks_aft_m + stern_marks_aft_m is "
+      + "{plain(hull.length_between_marks())} m. Check the signs: marks that lie aft of their "
+      + "perpendicular are positive, and those forward of it are negative",
+  }
+}
+
+// ## What the file says, in terms for claims
+
 // This spells the items out again, so that the reader can't take a row that has no place in the
 // calculation.
 pub spec fn is_vessel_in(file: [u8], vessel: Vessel) -> Bool {
@@ -55,103 +163,5 @@ spec fn is_load_draft_in(file: [u8], load_draft: Draft?) -> Bool {
     is_number<Metres>(entry(file, "load_draft_m", "value"), draft)
   } else {
     written.has_no_row(file, "load_draft_m")
-  }
-}
-
-const default_max_side_difference: Draft = 0.5
-
-pub fn read_vessel(text: Str) -> Vessel {
-  claim if succeeds { is_vessel_in(text, result) }
-
-  items: [Str] = [
-    "length_between_marks_m", "end_weight", "middle_weight", "table_density_t_m3",
-    "max_side_difference_m", "length_between_perpendiculars_m", "bow_marks_aft_m",
-    "middle_marks_aft_m", "stern_marks_aft_m", "load_draft_m",
-  ]
-
-  // Only the first four have to be there.
-  form = Form.read(text, items, ["value"], optional: items[4..])
-  length = form.cell("length_between_marks_m", "value").length()
-  ends = form.cell("end_weight", "value").weight()
-  middle_cell = form.cell("middle_weight", "value")
-  middle = middle_cell.weight()
-  table_density = form.cell("table_density_t_m3", "value").density()
-  max_side_difference = if form.has_row("max_side_difference_m") {
-    form.cell("max_side_difference_m", "value").draft()
-  } else {
-    default_max_side_difference
-  }
-
-  load_draft: Draft? = if form.has_row("load_draft_m") {
-    form.cell("load_draft_m", "value").draft()
-  } else {
-    none
-  }
-
-  if middle <= ends {
-    fail Mistake {
-      line: middle_cell.line,
-      message: "middle_weight has to be greater than end_weight, so that the mean favors the middle",
-    }
-  }
-
-  perpendiculars = read_perpendiculars(form)
-  if perpendiculars is some(hull) { check_lengths(length, hull) }
-
-  weights = Weights { ends, middle }
-  Vessel { length, weights, table_density, max_side_difference, perpendiculars, load_draft }
-}
-
-const perpendicular_items: [Str] = [
-  "length_between_perpendiculars_m", "bow_marks_aft_m", "middle_marks_aft_m", "stern_marks_aft_m",
-]
-
-fn read_perpendiculars(form: Form) -> Perpendiculars? {
-  proved require every item in perpendicular_items {
-    if form.has_row(item) { form.has(item, "value") }
-  }
-
-  if not perpendicular_items.any(item => form.has_row(item)) { return none }
-
-  missing = perpendicular_items.filter(item => not form.has_row(item))
-  if not missing.is_empty() {
-    fail Mistake {
-      message: "there's no row for {missing.join(", ")}. The four items for the perpendiculars go "
-        + "together, so give all of them or none",
-    }
-  }
-
-  length = form.cell("length_between_perpendiculars_m", "value").length()
-  Perpendiculars {
-    length,
-    bow_marks_aft: read_marks(form.cell("bow_marks_aft_m", "value"), length),
-    middle_marks_aft: read_marks(form.cell("middle_marks_aft_m", "value"), length),
-    stern_marks_aft: read_marks(form.cell("stern_marks_aft_m", "value"), length),
-  }
-}
-
-// `length` is between the perpendiculars.
-fn read_marks(cell: Cell, length: Length) -> Position {
-  marks_aft = cell.position()
-  if marks_aft.abs() * 4 > length {
-    fail Mistake {
-      line: cell.line,
-      message: "{cell.name} is {plain(marks_aft)} m, but may be at most a quarter of the "
-        + "{plain(length)} m between the perpendiculars, either way",
-    }
-  }
-
-  marks_aft
-}
-
-// The mistake has no line, since any of four rows could be the wrong one.
-fn check_lengths(between_marks: Length, hull: Perpendiculars) {
-  if between_marks != hull.length_between_marks() {
-    fail Mistake {
-      message: "length_between_marks_m is {plain(between_marks)} m, but "
-        + "length_between_perpendiculars_m - bow_marks_aft_m + stern_marks_aft_m is "
-        + "{plain(hull.length_between_marks())} m. Check the signs: marks that lie aft of their "
-        + "perpendicular are positive, and those forward of it are negative",
-    }
   }
 }

@@ -44,6 +44,15 @@ test "a load draft that's there but wrong isn't taken as left out" {
   expect read_vessel("{vessel_text}\nload_draft_m,{value}") fails Mistake { line: some(6), .. }
 }
 
+test "an unknown item is told all that the file may have" {
+  expect read_vessel("{vessel_text}\nbeam_m,11") fails Mistake(mistake)
+    and mistake.message
+      == "\"beam_m\" isn't one of this file's items, which are "
+        + "length_between_marks_m, end_weight, middle_weight, table_density_t_m3, "
+        + "max_side_difference_m, length_between_perpendiculars_m, bow_marks_aft_m, "
+        + "middle_marks_aft_m, stern_marks_aft_m, load_draft_m"
+}
+
 test "the mean has to favor the middle" {
   vessel = example.vessel.with_value("end_weight", "1").with_value("middle_weight", each("0", "1"))
   expect read_vessel(vessel.text()) fails Mistake { line: some(4), .. }
