@@ -6,7 +6,7 @@ import ./hydrostatics { Row }
 import ./perpendiculars { Perpendiculars }
 import ./survey { Condition, Survey }
 import ./units { Immersion, Length, Metres, Mtc, Position, Tonnes, TonnesPerCm }
-import ./weighing { Vessel }
+import ./vessel { Vessel }
 
 // A file's cells, with the header first.
 pub type Grid = List<List<Text>>
@@ -14,7 +14,7 @@ pub type Grid = List<List<Text>>
 pub fn of_vessel(vessel: Vessel) -> Grid {
   var grid: Grid = [
     ["item", "value"],
-    ["length_between_marks_m", "{vessel.length}"],
+    ["length_between_marks_m", "{vessel.length_between_marks}"],
     ["end_weight", "{vessel.weights.ends}"],
     ["middle_weight", "{vessel.weights.middle}"],
     ["table_density_t_m3", "{vessel.table_density}"],
@@ -36,7 +36,7 @@ pub fn of_vessel(vessel: Vessel) -> Grid {
 pub fn with_perpendiculars(vessel: Vessel, perpendiculars: Perpendiculars?) -> Vessel {
   hull = perpendiculars else return vessel
   length = Length.of(hull.length - hull.bow_marks_aft + hull.stern_marks_aft) else return vessel
-  Vessel { ..vessel, length, perpendiculars }
+  Vessel { ..vessel, length_between_marks: length, perpendiculars }
 }
 
 pub fn of_survey(survey: Survey) -> Grid {

@@ -7,7 +7,8 @@ import ./perpendiculars { Perpendiculars, Station, Stations }
 import ./room { Rooms }
 import ./survey { Cargo, Outcome, Stopped, Survey, Tanks, Visit }
 import ./units { Draft, Length, Metres, Position, Tonnes, TonnesPerCm, TonnesPerCubicMetre }
-import ./weighing { Flotation, Refusal, SecondCorrection, Vessel }
+import ./vessel { Vessel }
+import ./weighing { Flotation, Refusal, SecondCorrection }
 
 pub fn full(survey: Survey, vessel: Vessel, outcome: Outcome) -> Text {
   // The last line is the one that goes on a bill.
@@ -32,7 +33,9 @@ pub fn full(survey: Survey, vessel: Vessel, outcome: Outcome) -> Text {
   (before, after) = (outcome.before.flotation, outcome.after.flotation)
   var sections: List<Text> = [pair_section(survey, before.means.stations, after.means.stations)]
   if vessel.perpendiculars is some(hull) {
-    sections.push(marks_section(vessel.length, hull, before.means.stations, after.means.stations))
+    sections.push(
+      marks_section(vessel.length_between_marks, hull, before.means.stations, after.means.stations)
+    )
   }
 
   sections += [

@@ -4,9 +4,8 @@ must not panic
 import ./drafts { Readings, floats_level_at }
 import ./hydrostatics { Lookup, Table, deeper_is_heavier, is_lookup }
 import ./units { Density, Draft, Tonnes, is_rounded, rounding_keeps_order }
-import ./weighing {
-  Vessel, Weighing, corrected_for_density, is_weighing, level_needs_no_correction,
-}
+import ./vessel { Vessel }
+import ./weighing { Weighing, corrected_for_density, is_weighing, level_needs_no_correction }
 
 // The table at the load draft, and the room that this leaves at each visit.
 pub data Rooms { lookup: Lookup, before: Room, after: Room }

@@ -3,10 +3,10 @@ import ./drafts { Pair, Readings, Weights }
 import ./hydrostatics { Row, Table }
 import ./perpendiculars { Perpendiculars }
 import ./units { Draft }
-import ./weighing { Vessel }
+import ./vessel as vessels { Vessel }
 
 pub const vessel = Vessel {
-  length: 50,
+  length_between_marks: 50,
   weights: Weights { ends: 1, middle: 6 },
   table_density: 1.025,
   max_side_difference: 0.5,
@@ -19,7 +19,7 @@ pub const raked_hull = Perpendiculars {
   stern_marks_aft: -2,
 }
 
-pub const raked_vessel = Vessel { ..vessel, length: 54, perpendiculars: raked_hull }
+pub const raked_vessel = Vessel { ..vessel, length_between_marks: 54, perpendiculars: raked_hull }
 
 pub fn table() -> Table {
   Table.new([

@@ -5,9 +5,8 @@ import ./drafts { Readings, floats_level_at }
 import ./hydrostatics { Table, is_lookup }
 import ./room { Room, Rooms, is_room }
 import ./units { Density, Draft, Load, Tonnes }
-import ./weighing {
-  Refusal, Vessel, Weighing, covers_draft, is_inside, is_justified, is_weighing, weigh,
-}
+import ./vessel { Vessel }
+import ./weighing { Refusal, Weighing, covers_draft, is_inside, is_justified, is_weighing, weigh }
 
 // What the surveyor records at one visit.
 pub data Condition { readings: Readings, density: Density, ballast: Load, fuel: Load }

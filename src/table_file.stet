@@ -5,7 +5,7 @@ import ./hydrostatics { OffSlope, Row, Table, TableError }
 import ./layout { plain }
 import ./sheet { Cell, Mistake, Record }
 import ./units { Metres, Position, TonneMetresPerCm, Tonnes, TonnesPerCm }
-import ./weighing { Vessel }
+import ./vessel { Vessel }
 import ./written { is_number }
 
 const columns: [Str] = ["draft_m", "displacement_t", "tonnes_per_cm", "lcf_aft_m"]
@@ -117,6 +117,11 @@ spec fn is_row_in(header: [[u8]], cells: [[u8]], row: Row) -> Bool {
 // Says that each row's pivot is at least as near to the middle as to either end. The ends are the
 // perpendiculars, or the bow and stern marks of a vessel that has none.
 pub spec fn pivots_near_middle(table: Table, vessel: Vessel) -> Bool {
-  length = if vessel.perpendiculars is some(hull) { hull.length } else { vessel.length }
+  length = if vessel.perpendiculars is some(hull) {
+    hull.length
+  } else {
+    vessel.length_between_marks
+  }
+
   every row in table.rows { -length <= row.pivot * 4 <= length }
 }

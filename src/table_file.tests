@@ -80,7 +80,7 @@ test "perpendiculars set the limit on the pivot, whether they're outside the mar
 }
 
 test "a quarter of the length is never rounded up" {
-  vessel = Vessel { ..samples.vessel, length: 50.000003 }
+  vessel = Vessel { ..samples.vessel, length_between_marks: 50.000003 }
   expect read_table("{table_header}1,100,1,-12.5\n2,200,1,12.5\n", vessel) succeeds
   expect read_table(
     "{table_header}1,100,1,0\n2,200,1,{each("", "-")}12.500001\n",

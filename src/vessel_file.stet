@@ -7,7 +7,7 @@ import ./layout { plain }
 import ./perpendiculars { Perpendiculars }
 import ./sheet { Cell, Mistake }
 import ./units { Draft, Length, Metres, Position, TonnesPerCubicMetre }
-import ./weighing { Vessel }
+import ./vessel { Vessel }
 import ./written { entry, is_number }
 
 const required_items: List<Str> = [
@@ -28,7 +28,7 @@ pub fn read_vessel(text: Str) -> Vessel {
   claim if succeeds { is_vessel_in(text, result) }
 
   form = Form.read(text, items, ["value"], optional: optional_items)
-  length = form.cell("length_between_marks_m", "value").length()
+  length_between_marks = form.cell("length_between_marks_m", "value").length()
   ends = form.cell("end_weight", "value").weight()
   middle_cell = form.cell("middle_weight", "value")
   middle = middle_cell.weight()
@@ -48,12 +48,19 @@ pub fn read_vessel(text: Str) -> Vessel {
   if middle <= ends { fail middle_not_favored(middle_cell) }
 
   perpendiculars = read_perpendiculars(form)
-  if perpendiculars is some(hull) and length != hull.length_between_marks() {
-    fail lengths_disagree(length, hull)
+  if perpendiculars is some(hull) and length_between_marks != hull.length_between_marks() {
+    fail lengths_disagree(length_between_marks, hull)
   }
 
   weights = Weights { ends, middle }
-  Vessel { length, weights, table_density, max_side_difference, perpendiculars, load_draft }
+  Vessel {
+    length_between_marks,
+    weights,
+    table_density,
+    max_side_difference,
+    perpendiculars,
+    load_draft,
+  }
 }
 
 fn read_perpendiculars(form: Form) -> Perpendiculars? {
@@ -130,7 +137,10 @@ pub spec fn is_vessel_in(file: [u8], vessel: Vessel) -> Bool {
   written.has_only(file, used, 2)
     and are_perpendiculars_in(file, vessel.perpendiculars)
     and is_load_draft_in(file, vessel.load_draft)
-    and is_number<Metres>(entry(file, "length_between_marks_m", "value"), vessel.length)
+    and is_number<Metres>(
+      entry(file, "length_between_marks_m", "value"),
+      vessel.length_between_marks,
+    )
     and is_number<Factor>(entry(file, "end_weight", "value"), vessel.weights.ends)
     and is_number<Factor>(entry(file, "middle_weight", "value"), vessel.weights.middle)
     and is_number<TonnesPerCubicMetre>(

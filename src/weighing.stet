@@ -1,35 +1,14 @@
 // Weighs the barge at one moment, by running the five steps in order.
 must not panic
 
-import ./drafts { Means, Readings, Weights, are_means, floats_level_at }
+import ./drafts { Means, Readings, are_means, floats_level_at }
 import ./hydrostatics { Lookup, MtcRows, Row, Table, are_mtc_rows, is_lookup }
-import ./perpendiculars { Perpendiculars, Stations }
+import ./perpendiculars { Stations }
 import ./units {
   Density, Draft, Length, Load, Metres, TonneMetresPerCm, Tonnes, TonnesPerCm, Trim, is_rounded,
   rounded,
 }
-
-// `length` is from the bow marks to the stern marks. If there are no `perpendiculars`, those marks
-// stand in for them, with the middle marks halfway.
-// `max_side_difference` is how far apart a port reading and its starboard one may be.
-// `load_draft` is the deepest that the barge is allowed to sit.
-pub data Vessel {
-  length: Length,
-  weights: Weights,
-  table_density: Density,
-  max_side_difference: Draft,
-  perpendiculars: Perpendiculars? = none,
-  load_draft: Draft? = none,
-}
-  where perpendiculars is not some(hull)
-    or hull.length - hull.bow_marks_aft + hull.stern_marks_aft == length
-
-// The length that the trim is measured over, and that limits the pivot.
-pub fn Vessel.trim_length(self) -> Length {
-  claim if @perpendiculars is some(hull) { result == hull.length } else { result == @length }
-
-  @perpendiculars?.length else @length
-}
+import ./vessel { Vessel }
 
 // Steps 1 to 4, which give what the barge would weigh in the table's water.
 pub data Flotation {

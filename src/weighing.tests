@@ -1,3 +1,4 @@
+import ./drafts { Weights }
 import ./samples { upright }
 import ./units { Mtc }
 

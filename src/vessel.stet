@@ -1,0 +1,32 @@
+// What's known about the barge itself, whatever it carries.
+must not panic
+
+import ./drafts { Weights }
+import ./perpendiculars { Perpendiculars }
+import ./units { Density, Draft, Length }
+
+// If there are no `perpendiculars`, the bow and stern marks stand in for them, with the middle
+// marks halfway.
+// `max_side_difference` is how far apart a port reading and its starboard one may be.
+// `load_draft` is the deepest that the barge is allowed to sit.
+pub data Vessel {
+  length_between_marks: Length,
+  weights: Weights,
+  table_density: Density,
+  max_side_difference: Draft,
+  perpendiculars: Perpendiculars? = none,
+  load_draft: Draft? = none,
+}
+  where perpendiculars is not some(hull)
+    or hull.length - hull.bow_marks_aft + hull.stern_marks_aft == length_between_marks
+
+// The length that the trim is measured over, and that limits the pivot.
+pub fn Vessel.trim_length(self) -> Length {
+  claim if @perpendiculars is some(hull) {
+    result == hull.length
+  } else {
+    result == @length_between_marks
+  }
+
+  @perpendiculars?.length else @length_between_marks
+}
