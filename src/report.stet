@@ -7,7 +7,7 @@ import ./perpendiculars { Perpendiculars, Station, Stations }
 import ./room { Rooms }
 import ./survey { Cargo, Outcome, Stopped, Survey, Tanks, Visit }
 import ./units { Draft, Length, Metres, Position, Tonnes, TonnesPerCm, TonnesPerCubicMetre }
-import ./vessel { Vessel }
+import ./vessel { Span, Vessel }
 import ./weighing { Flotation, Refusal, SecondCorrection }
 
 pub fn full(survey: Survey, vessel: Vessel, outcome: Outcome) -> Text {
@@ -41,7 +41,7 @@ pub fn full(survey: Survey, vessel: Vessel, outcome: Outcome) -> Text {
   sections += [
     mean_section(vessel, before, after),
     lookup_section(before, after),
-    trim_section(vessel, before, after),
+    trim_section(vessel.trim_span(), before, after),
     density_section(survey, vessel, outcome),
     cargo_section(survey, outcome),
   ]
@@ -106,16 +106,15 @@ fn row_lines(title: Str, before: Row, after: Row) -> Text {
     + line("  LCF (m, + aft of middle)", [before.pivot, after.pivot])
 }
 
-fn trim_section(vessel: Vessel, before: Flotation, after: Flotation) -> Text {
-  label = if vessel.perpendiculars is none {
-    "Length between marks"
-  } else {
-    "Between perpendiculars"
+fn trim_section(span: Span, before: Flotation, after: Flotation) -> Text {
+  label = match span.ends {
+    :marks => "Length between marks"
+    :perpendiculars => "Between perpendiculars"
   }
 
   heading("4. Trim correction")
     + line("Trim (m, + stern deeper)", [before.trim, after.trim])
-    + line("{label} (m)", [vessel.trim_length(), vessel.trim_length()])
+    + line("{label} (m)", [span.length, span.length])
     + line("Trim correction (t)", [before.trim_correction, after.trim_correction])
     + note("= trim x LCF / length x 100 x tonnes per cm")
     + second_correction_lines(before.second, after.second)

@@ -5,7 +5,7 @@ import ./hydrostatics { OffSlope, Row, Table, TableError }
 import ./layout { plain }
 import ./sheet { Cell, Mistake, Record }
 import ./units { Metres, Position, TonneMetresPerCm, Tonnes, TonnesPerCm }
-import ./vessel { Vessel }
+import ./vessel { Span, Vessel }
 import ./written { is_number }
 
 const columns: [Str] = ["draft_m", "displacement_t", "tonnes_per_cm", "lcf_aft_m"]
@@ -16,11 +16,12 @@ pub fn read_table(text: Str, vessel: Vessel) -> Table {
   claim if succeeds { pivots_near_middle(result, vessel) }
 
   records = sheet.records(text, columns, optional: optional_columns)
-  rows = records.map(record => read_row(record, vessel))
+  span = vessel.trim_span()
+  rows = records.map(record => read_row(record, span))
   Table.new(rows) catch error { fail not_a_table(error, records) }
 }
 
-fn read_row(record: Record, vessel: Vessel) -> Row {
+fn read_row(record: Record, span: Span) -> Row {
   proved require every column in columns { record.has(column) }
   claim every header: List<List<u8>>, cells: List<List<u8>> {
     if succeeds
@@ -34,19 +35,19 @@ fn read_row(record: Record, vessel: Vessel) -> Row {
     draft: record.cell("draft_m").draft(),
     displacement: record.cell("displacement_t").load(),
     immersion: record.cell("tonnes_per_cm").immersion(),
-    pivot: read_pivot(record.cell("lcf_aft_m"), vessel),
+    pivot: read_pivot(record.cell("lcf_aft_m"), span),
     mtc: if record.has_column("mtc_tm_per_cm") { record.cell("mtc_tm_per_cm").mtc() } else { none },
   }
 }
 
 // An LCF that's measured from an end is about half the length.
-fn read_pivot(cell: Cell, vessel: Vessel) -> Position {
-  length = vessel.trim_length()
-  limit = Metres.units(length.units / 4)  // What's dropped is finer than an LCF can be written.
+fn read_pivot(cell: Cell, span: Span) -> Position {
+  // What's dropped is finer than an LCF can be written.
+  limit = Metres.units(span.length.units / 4)
 
   // This comes ahead of a position's wider range, so that an LCF in millimetres is told its limit.
   if Metres.read(cell.text) is some(pivot) and (pivot > limit or pivot < -limit) {
-    fail pivot_too_far(cell, pivot, limit, vessel)
+    fail pivot_too_far(cell, pivot, limit, span)
   }
 
   cell.position()
@@ -54,17 +55,17 @@ fn read_pivot(cell: Cell, vessel: Vessel) -> Position {
 
 // ## Messages
 
-fn pivot_too_far(cell: Cell, pivot: Metres, limit: Metres, vessel: Vessel) -> Mistake {
-  (ends, origin) = if vessel.perpendiculars is none {
-    ("marks", "the middle marks")
-  } else {
-    ("perpendiculars", "midships")
+fn pivot_too_far(cell: Cell, pivot: Metres, limit: Metres, span: Span) -> Mistake {
+  origin = match span.ends {
+    :marks => "the middle marks"
+    :perpendiculars => "midships"
   }
 
   Mistake {
     line: cell.line,
     message: "{cell.name} is {plain(pivot)} m, but may be at most {plain(limit)} m either way, "
-      + "which is a quarter of the {plain(vessel.trim_length())} m between the {ends}. Measure it from {origin}",
+      + "which is a quarter of the {plain(span.length)} m between the {span.ends.name}. "
+      + "Measure it from {origin}",
   }
 }
 

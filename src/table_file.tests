@@ -133,7 +133,7 @@ test "a table reads back, however its file is arranged, among other columns" (
   vessel: Vessel,
   seed: u64,
 ) {
-  rows = grids.rising_rows(rises, vessel.trim_length())
+  rows = grids.rising_rows(rises, vessel.trim_span().length)
   var rng = random.new(seed), grid = grids.of_table(rows)
   like_mtc = if rows[0].mtc is none { "KMT cm" } else { "mtc" }
   for name in [like_mtc, "", "draft", "", "lcf_aft_m2"] {
@@ -152,7 +152,7 @@ test "a damaged table is refused, at the line that's wrong" (
   seed: u64,
 ) {
   var rng = random.new(seed)
-  grid = grids.of_table(grids.rising_rows(rises, vessel.trim_length()))
+  grid = grids.of_table(grids.rising_rows(rises, vessel.trim_span().length))
   for damage in Damage.all.filter(kind => kind.of_tables) {
     damaged = damage.apply(grid, edit rng)
     expect read_table(damaged.text, vessel) fails Mistake(mistake) and mistake.line == damaged.line
@@ -165,9 +165,9 @@ test "a table that's measured from either end is refused, whichever way it count
   hull: Perpendiculars?,
 ) {
   vessel = grids.with_perpendiculars(drawn, hull)
-  length = Metres(vessel.trim_length())
+  length = Metres(vessel.trim_span().length)
   (end, direction, reach) = (length.div(2, :down) * each(1, -1), each(1, -1), length.div(5, :down))
-  var rows = grids.rising_rows(rises, vessel.trim_length())
+  var rows = grids.rising_rows(rises, vessel.trim_span().length)
   for edit row in rows {
     row.pivot = (Metres(row.pivot).clamp(-reach, reach) - end) * direction
   }
@@ -177,7 +177,8 @@ test "a table that's measured from either end is refused, whichever way it count
 }
 
 test "a table's rows are never put back in order" (rises: Rises, vessel: Vessel, seed: u64) {
-  var rng = random.new(seed), grid = grids.of_table(grids.rising_rows(rises, vessel.trim_length()))
+  var rng = random.new(seed)
+  var grid = grids.of_table(grids.rising_rows(rises, vessel.trim_span().length))
   row = 2 + rng.below(grid.size - 2)
   grid.swap(row - 1, row)
   file = grids.export(grid, edit rng)
@@ -200,7 +201,7 @@ test "no stray character in its heading can lose the MTC" (strays: List<Char>, s
 }
 
 test "no remark can lose or change a row of the table" (rises: Rises, vessel: Vessel, seed: u64) {
-  rows = grids.rising_rows(rises, vessel.trim_length())
+  rows = grids.rising_rows(rises, vessel.trim_span().length)
   var rng = random.new(seed), grid = grids.of_table(rows)
   for edit cells in grid { cells.push(typed_remark(edit rng)) }
   grids.shuffle_columns(edit grid, edit rng)
@@ -216,7 +217,7 @@ test "two ditto marks are refused at the first, whatever ends the lines between 
   vessel: Vessel,
   seed: u64,
 ) {
-  rows = grids.rising_rows(rises, vessel.trim_length())
+  rows = grids.rising_rows(rises, vessel.trim_span().length)
   var rng = random.new(seed), grid = grids.of_table(rows)
   first = rng.below(grid.size - 1)
   last = first + 1 + rng.below(grid.size - first - 1)

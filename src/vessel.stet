@@ -20,13 +20,18 @@ pub data Vessel {
   where perpendiculars is not some(hull)
     or hull.length - hull.bow_marks_aft + hull.stern_marks_aft == length_between_marks
 
-// The length that the trim is measured over, and that limits the pivot.
-pub fn Vessel.trim_length(self) -> Length {
+// A length along the hull, and the two points that it's between.
+pub data Span { length: Length, ends: Ends }
+pub type Ends = marks | perpendiculars
+
+// The span that the trim is measured over, and that limits the pivot.
+pub fn Vessel.trim_span(self) -> Span {
   claim if @perpendiculars is some(hull) {
-    result == hull.length
+    result.length == hull.length and result.ends is :perpendiculars
   } else {
-    result == @length_between_marks
+    result.length == @length_between_marks and result.ends is :marks
   }
 
-  @perpendiculars?.length else @length_between_marks
+  hull = @perpendiculars else return Span { length: @length_between_marks, ends: :marks }
+  Span { length: hull.length, ends: :perpendiculars }
 }

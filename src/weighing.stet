@@ -98,10 +98,10 @@ spec fn is_flotation(
   are_means(means, readings, vessel.weights, vessel.perpendiculars)
     and is_lookup(lookup, table, means.weighted)
     and trim == means.stations.stern.draft - means.stations.bow.draft
-    and is_trim_correction(correction, trim, lookup.found, vessel.trim_length())
+    and is_trim_correction(correction, trim, lookup.found, vessel.trim_span().length)
     and if second is some(extra) {
       are_mtc_rows(extra.rows, table, means.weighted)
-        and is_second_correction(extra, trim, vessel.trim_length())
+        and is_second_correction(extra, trim, vessel.trim_span().length)
         and trimmed == lookup.found.displacement + correction + extra.correction
     } else {
       table.rows[0].mtc is none and trimmed == lookup.found.displacement + correction
@@ -141,7 +141,7 @@ pub proof fn level_needs_no_correction(
   prove flotation.trim == 0
   prove flotation.trim_correction == 0
   if flotation.second is some(extra) {
-    divisor = vessel.trim_length().units
+    divisor = vessel.trim_span().length.units
       * (extra.rows.deeper.draft.units - extra.rows.shallower.draft.units)
     prove divisor > 0
     prove is_rounded(extra.correction.units, 0, divisor * 1000)
@@ -222,7 +222,7 @@ pub fn weigh(readings: Readings, density: Density, vessel: Vessel, table: Table)
   trim = means.stations.stern.draft - means.stations.bow.draft
   prove (trim > 0) == (means.stations.apparent_trim > 0)
     and (trim < 0) == (means.stations.apparent_trim < 0)
-  length = vessel.trim_length()
+  length = vessel.trim_span().length
   correction = trim_correction(trim, lookup.found, length)
   second = table.mtc_rows(means.weighted).map(rows => second_correction(trim, rows, length))
   trimmed = lookup.found.displacement + correction + (second?.correction else 0)
