@@ -1,13 +1,8 @@
-// Reads a CSV file by its column names, and its cells as quantities.
+// Reads a CSV file by its column names.
 must not panic
 
 import csv
-import ./drafts { Factor, Weight }
 import ./written
-import ./units {
-  Density, Draft, Immersion, Length, Load, Metres, Mtc, Position, TonneMetresPerCm, Tonnes,
-  TonnesPerCm, TonnesPerCubicMetre,
-}
 
 // Something that's wrong in a file, in words for the person who wrote it.
 pub data Mistake { line: Size? = none, message: Text }
@@ -232,61 +227,4 @@ pub fn Record.cell(self, column: Str) -> Cell {
 
   text = @texts.get(column) else never
   Cell { line: @line, name: column, text }
-}
-
-pub fn Cell.draft(self) -> Draft {
-  if Metres.read(@text) is some(number) and Draft.of(number) is some(draft) { return draft }
-  fail @expected("metres from 0 to 1000", Metres.places)
-}
-
-pub fn Cell.length(self) -> Length {
-  if Metres.read(@text) is some(number) and Length.of(number) is some(length) { return length }
-  fail @expected("metres from 1 to 1000", Metres.places)
-}
-
-pub fn Cell.position(self) -> Position {
-  if Metres.read(@text) is some(number) and Position.of(number) is some(position) {
-    return position
-  }
-
-  fail @expected("metres from -1000 to 1000", Metres.places)
-}
-
-pub fn Cell.load(self) -> Load {
-  if Tonnes.read(@text) is some(number) and Load.of(number) is some(load) { return load }
-  fail @expected("tonnes from 0 to 10000000", Tonnes.places)
-}
-
-pub fn Cell.immersion(self) -> Immersion {
-  if TonnesPerCm.read(@text) is some(number) and Immersion.of(number) is some(immersion) {
-    return immersion
-  }
-
-  fail @expected("tonnes per centimetre, above 0 and up to 10000", TonnesPerCm.places)
-}
-
-pub fn Cell.mtc(self) -> Mtc {
-  if TonneMetresPerCm.read(@text) is some(number) and Mtc.of(number) is some(mtc) { return mtc }
-  fail @expected("tonne-metres per centimetre, above 0 and up to 1000000", TonneMetresPerCm.places)
-}
-
-pub fn Cell.density(self) -> Density {
-  if TonnesPerCubicMetre.read(@text) is some(number) and Density.of(number) is some(density) {
-    return density
-  }
-
-  fail @expected("tonnes per cubic metre from 0.95 to 1.05", TonnesPerCubicMetre.places)
-}
-
-pub fn Cell.weight(self) -> Weight {
-  if Factor.read(@text) is some(number) and Weight.of(number) is some(weight) { return weight }
-  fail @expected("a factor from 0 to 1000", Factor.places)
-}
-
-fn Cell.expected(self, wanted: Str, places: Int) -> Mistake {
-  found = if @text.is_empty() { "empty" } else { "\"{@text}\"" }
-  Mistake {
-    line: @line,
-    message: "{@name} is {found}, but has to be {wanted}, with at most {places} decimal places",
-  }
 }

@@ -1,5 +1,3 @@
-fn cell(text: Str) -> Cell { Cell { line: 7, name: "x", text } }
-
 test "a spreadsheet's export is read, whatever its column order" {
   found = records("\u{feff}Note, B ,a\r\n\"one, two\", 2 ,1\r\n,,\r\n\r\n,4,3\r\n", ["a", "b"])
   expect found.map(record => record.cell("a"))
@@ -51,44 +49,6 @@ test "a repeated column is refused" {
 
 test "a comma in a number can't shift the columns" {
   expect records("a,b\n1,2\n1,250.5,3\n", ["a", "b"]) fails Mistake { line: some(3), .. }
-}
-
-test "each quantity is read exactly, to the ends of its range" {
-  expect cell("0").draft() == 0 and cell("1000").draft() == 1000
-  expect cell("2.743201").draft() == 2.743201
-  expect cell("-1000").position() == -1000 and cell("+0.25").position() == 0.25
-  expect cell("0").load() == 0 and cell("10000000.000").load() == 10_000_000
-  expect cell("0.0001").immersion() == 0.0001
-  expect cell("1").length() == 1 and cell("1000").length() == 1000
-  expect cell("0.95").density() == 0.95 and cell("1.05").density() == 1.05
-  expect cell("0").weight() == 0 and cell("0.125").weight() == 0.125
-}
-
-test "a number may be spelled in any of the usual ways" {
-  expect cell(each("12", "12.", "+12", "012", "12.00000", "1.2e1", ".12E2")).load() == 12
-}
-
-test "a number that's unreadable, out of range or too fine is refused, and never rounded" {
-  expect cell(each("", "-0.001", "1000.001", "2.0000001", "2,5", "2.5 m", "NaN", "inf"))
-    .draft() fails Mistake { line: some(7), .. }
-  expect records("a\n2.5\u{a0}\n", ["a"])[0].cell("a").draft() fails Mistake { line: some(2), .. }
-  expect cell(each("-1000.1", "0.3A")).position() fails Mistake { .. }
-  expect cell(each("-1", "10000001", "1.0001", "1e99")).load() fails Mistake { .. }
-  expect cell(each("0", "10000.1")).immersion() fails Mistake { .. }
-}
-
-test "a length, a density and a weighting factor have their own ranges" {
-  expect cell(each("0", "1000.1")).length() fails Mistake { .. }
-  expect cell(each("0", "0.499", "0.949999", "1.050001", "62.4", "1025")).density() fails Mistake {
-    ..,
-  }
-
-  expect cell(each("-1", "1001", "1/8")).weight() fails Mistake { .. }
-}
-
-test "an MTC is above 0 and up to 1,000,000, with at most 3 places" {
-  expect cell("0.001").mtc() == 0.001 and cell("1000000").mtc() == 1_000_000
-  expect cell(each("", "0", "-38.2", "1000000.001", "38.2001")).mtc() fails Mistake { .. }
 }
 
 test "an optional column is read if it's there, and isn't asked for if it's not" {

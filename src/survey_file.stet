@@ -4,6 +4,7 @@ must not panic
 import ./drafts { Pair, Readings, sides_agree }
 import ./form { Form }
 import ./layout { plain }
+import ./quantities
 import ./sheet { Mistake }
 import ./survey { Condition, Survey, Visit }
 import ./units { Draft, Metres, Tonnes, TonnesPerCubicMetre }
@@ -45,9 +46,9 @@ fn read_condition(form: Form, visit: Visit) -> Condition {
       middle: read_pair(form, "middle", visit),
       stern: read_pair(form, "stern", visit),
     },
-    density: form.cell("density_t_m3", visit.name).density(),
-    ballast: form.cell("ballast_t", visit.name).load(),
-    fuel: form.cell("fuel_t", visit.name).load(),
+    density: quantities.density(form.cell("density_t_m3", visit.name)),
+    ballast: quantities.load(form.cell("ballast_t", visit.name)),
+    fuel: quantities.load(form.cell("fuel_t", visit.name)),
   }
 }
 
@@ -55,8 +56,8 @@ fn read_pair(form: Form, place: Str, visit: Visit) -> Pair {
   proved require form.has("{place}_port_m", visit.name), form.has("{place}_starboard_m", visit.name)
 
   Pair {
-    port_side: form.cell("{place}_port_m", visit.name).draft(),
-    starboard_side: form.cell("{place}_starboard_m", visit.name).draft(),
+    port_side: quantities.draft(form.cell("{place}_port_m", visit.name)),
+    starboard_side: quantities.draft(form.cell("{place}_starboard_m", visit.name)),
   }
 }
 

@@ -3,6 +3,7 @@ must not panic
 
 import ./hydrostatics { OffSlope, Row, Table, TableError }
 import ./layout { plain }
+import ./quantities
 import ./sheet { Cell, Mistake, Record }
 import ./units { Metres, Position, TonneMetresPerCm, Tonnes, TonnesPerCm }
 import ./vessel { Span, Vessel }
@@ -32,11 +33,15 @@ fn read_row(record: Record, span: Span) -> Row {
   }
 
   Row {
-    draft: record.cell("draft_m").draft(),
-    displacement: record.cell("displacement_t").load(),
-    immersion: record.cell("tonnes_per_cm").immersion(),
+    draft: quantities.draft(record.cell("draft_m")),
+    displacement: quantities.load(record.cell("displacement_t")),
+    immersion: quantities.immersion(record.cell("tonnes_per_cm")),
     pivot: read_pivot(record.cell("lcf_aft_m"), span),
-    mtc: if record.has_column("mtc_tm_per_cm") { record.cell("mtc_tm_per_cm").mtc() } else { none },
+    mtc: if record.has_column("mtc_tm_per_cm") {
+      quantities.mtc(record.cell("mtc_tm_per_cm"))
+    } else {
+      none
+    },
   }
 }
 
@@ -50,7 +55,7 @@ fn read_pivot(cell: Cell, span: Span) -> Position {
     fail pivot_too_far(cell, pivot, limit, span)
   }
 
-  cell.position()
+  quantities.position(cell)
 }
 
 // ## Messages

@@ -5,6 +5,7 @@ import ./drafts { Factor, Weights }
 import ./form { Form }
 import ./layout { plain }
 import ./perpendiculars { Perpendiculars }
+import ./quantities
 import ./sheet { Cell, Mistake }
 import ./units { Draft, Length, Metres, Position, TonnesPerCubicMetre }
 import ./vessel { Vessel }
@@ -28,19 +29,19 @@ pub fn read_vessel(text: Str) -> Vessel {
   claim if succeeds { is_vessel_in(text, result) }
 
   form = Form.read(text, items, ["value"], optional: optional_items)
-  length_between_marks = form.cell("length_between_marks_m", "value").length()
-  ends = form.cell("end_weight", "value").weight()
+  length_between_marks = quantities.length(form.cell("length_between_marks_m", "value"))
+  ends = quantities.weight(form.cell("end_weight", "value"))
   middle_cell = form.cell("middle_weight", "value")
-  middle = middle_cell.weight()
-  table_density = form.cell("table_density_t_m3", "value").density()
+  middle = quantities.weight(middle_cell)
+  table_density = quantities.density(form.cell("table_density_t_m3", "value"))
   max_side_difference = if form.has_row("max_side_difference_m") {
-    form.cell("max_side_difference_m", "value").draft()
+    quantities.draft(form.cell("max_side_difference_m", "value"))
   } else {
     default_max_side_difference
   }
 
   load_draft: Draft? = if form.has_row("load_draft_m") {
-    form.cell("load_draft_m", "value").draft()
+    quantities.draft(form.cell("load_draft_m", "value"))
   } else {
     none
   }
@@ -73,7 +74,7 @@ fn read_perpendiculars(form: Form) -> Perpendiculars? {
   missing = perpendicular_items.filter(item => not form.has_row(item))
   if not missing.is_empty() { fail perpendiculars_incomplete(missing) }
 
-  length = form.cell("length_between_perpendiculars_m", "value").length()
+  length = quantities.length(form.cell("length_between_perpendiculars_m", "value"))
   Perpendiculars {
     length,
     bow_marks_aft: read_marks(form.cell("bow_marks_aft_m", "value"), length),
@@ -84,7 +85,7 @@ fn read_perpendiculars(form: Form) -> Perpendiculars? {
 
 // `length` is between the perpendiculars.
 fn read_marks(cell: Cell, length: Length) -> Position {
-  marks_aft = cell.position()
+  marks_aft = quantities.position(cell)
   if marks_aft.abs() * 4 > length { fail marks_too_far(cell, marks_aft, length) }
   marks_aft
 }
