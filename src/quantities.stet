@@ -14,8 +14,15 @@ pub fn length(cell: Cell) -> Length {
   read<Metres, Length>(cell, Length.of, "metres from 1 to 1000")
 }
 
+const wanted_position = "metres from -1000 to 1000"
+
 pub fn position(cell: Cell) -> Position {
-  read<Metres, Position>(cell, Position.of, "metres from -1000 to 1000")
+  read<Metres, Position>(cell, Position.of, wanted_position)
+}
+
+// For a caller that holds the position to a narrower range, with a message of its own.
+pub fn unchecked_position(cell: Cell) -> Metres {
+  read<Metres, Metres>(cell, number => number, wanted_position)
 }
 
 pub fn load(cell: Cell) -> Load {

@@ -6,7 +6,7 @@ import ./layout { plain }
 import ./quantities
 import ./sheet { Cell, Mistake, Record }
 import ./units { Metres, Position, TonneMetresPerCm, Tonnes, TonnesPerCm }
-import ./vessel { Span, Vessel }
+import ./vessel { Span, Vessel, is_within_quarter, quarter_of }
 import ./written { is_number }
 
 const columns: [Str] = ["draft_m", "displacement_t", "tonnes_per_cm", "lcf_aft_m"]
@@ -48,19 +48,15 @@ fn read_row(record: Record, span: Span) -> Row {
 // An LCF that's measured from an end is about half the length.
 fn read_pivot(cell: Cell, span: Span) -> Position {
   // What's dropped is finer than an LCF can be written.
-  limit = Metres.units(span.length.units / 4)
-
-  // This comes ahead of a position's wider range, so that an LCF in millimetres is told its limit.
-  if Metres.read(cell.text) is some(pivot) and (pivot > limit or pivot < -limit) {
-    fail pivot_too_far(cell, pivot, limit, span)
-  }
-
-  quantities.position(cell)
+  pivot = quantities.unchecked_position(cell)  // One in millimetres is told this limit, too.
+  if not is_within_quarter(pivot, span.length) { fail pivot_too_far(cell, pivot, span) }
+  pivot
 }
 
 // ## Messages
 
-fn pivot_too_far(cell: Cell, pivot: Metres, limit: Metres, span: Span) -> Mistake {
+fn pivot_too_far(cell: Cell, pivot: Metres, span: Span) -> Mistake {
+  limit = quarter_of(span.length)
   origin = match span.ends {
     :marks => "the middle marks"
     :perpendiculars => "midships"

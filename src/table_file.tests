@@ -79,6 +79,13 @@ test "perpendiculars set the limit on the pivot, whether they're outside the mar
     }
 }
 
+test "a pivot that isn't a number is told what a position has to be" {
+  expect read_table("{table_header}1,100,1,0.36F\n", samples.vessel) fails Mistake(mistake)
+    and mistake.message
+      == "lcf_aft_m is \"0.36F\", but has to be metres from -1000 to 1000, "
+        + "with at most 6 decimal places"
+}
+
 test "a quarter of the length is never rounded up" {
   vessel = Vessel { ..samples.vessel, length_between_marks: 50.000003 }
   expect read_table("{table_header}1,100,1,-12.5\n2,200,1,12.5\n", vessel) succeeds

@@ -3,7 +3,7 @@ must not panic
 
 import ./drafts { Weights }
 import ./perpendiculars { Perpendiculars }
-import ./units { Density, Draft, Length }
+import ./units { Density, Draft, Length, Metres }
 
 // If there are no `perpendiculars`, the bow and stern marks stand in for them, with the middle
 // marks halfway.
@@ -34,4 +34,14 @@ pub fn Vessel.trim_span(self) -> Span {
 
   hull = @perpendiculars else return Span { length: @length_between_marks, ends: :marks }
   Span { length: hull.length, ends: :perpendiculars }
+}
+
+// Marks may lie at most a quarter of the length from their perpendicular or midships, and a pivot
+// from the middle. What's dropped is finer than either can be written.
+pub fn quarter_of(length: Length) -> Metres { Metres.units(length.units / 4) }
+
+pub fn is_within_quarter(offset: Metres, length: Length) -> Bool {
+  claim result == (-length <= offset * 4 <= length)
+
+  -quarter_of(length) <= offset <= quarter_of(length)
 }

@@ -8,7 +8,7 @@ import ./perpendiculars { Perpendiculars }
 import ./quantities
 import ./sheet { Cell, Mistake }
 import ./units { Draft, Length, Metres, Position, TonnesPerCubicMetre }
-import ./vessel { Vessel }
+import ./vessel { Vessel, is_within_quarter }
 import ./written { entry, is_number }
 
 const required_items: List<Str> = [
@@ -86,7 +86,7 @@ fn read_perpendiculars(form: Form) -> Perpendiculars? {
 // `length` is between the perpendiculars.
 fn read_marks(cell: Cell, length: Length) -> Position {
   marks_aft = quantities.position(cell)
-  if marks_aft.abs() * 4 > length { fail marks_too_far(cell, marks_aft, length) }
+  if not is_within_quarter(marks_aft, length) { fail marks_too_far(cell, marks_aft, length) }
   marks_aft
 }
 
