@@ -1,7 +1,7 @@
 // A CSV file that's filled in like a form, with one row for each of a fixed list of items.
 must not panic
 
-import ./sheet { Cell, Mistake, Record }
+import ./sheet { Cell, Mistake, Record, Sheet }
 import ./written
 
 pub type Form { records: Map<Text, Record> }
@@ -42,7 +42,7 @@ pub fn Form.read(text: Str, items: [Str], value_columns: [Str], optional: [Str] 
   columns.extend(value_columns)
 
   var records = Map<Text, Record>()
-  found = sheet.records(text, columns, :refused)
+  found = Sheet.open(text, columns, :refused).records()
   spec rows = written.rows(text)
   spec given = written.items(text)
   for done, record in found {

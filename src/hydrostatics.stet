@@ -76,6 +76,8 @@ pub fn Table.new(take rows: List<Row>) -> Table {
   claim succeeds
     == (is_table(old rows) and is_long_enough_for_mtc(old rows) and agrees_with_slopes(old rows))
   claim if succeeds { result.rows == old rows }
+  claim if fails TableError(:out_of_order(index)) { index < (old rows).size }
+  claim if fails TableError(:off_slope(fault)) { fault.index < (old rows).size }
 
   if rows.size < 2 { fail TableError.too_few_rows }
   for index in 1..rows.size {

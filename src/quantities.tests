@@ -19,7 +19,7 @@ test "a number that's unreadable, out of range or too fine is refused, and never
   expect draft(
     cell(each("", "-0.001", "1000.001", "2.0000001", "2,5", "2.5 m", "NaN", "inf"))
   ) fails Mistake { line: some(7), .. }
-  expect draft(sheet.records("a\n2.5\u{a0}\n", ["a"])[0].cell("a")) fails Mistake {
+  expect draft(sheet.Sheet.open("a\n2.5\u{a0}\n", ["a"]).records()[0].cell("a")) fails Mistake {
     line: some(2),
     ..,
   }

@@ -45,38 +45,50 @@ pub spec fn are_rows(found: [Record], rows: [[[u8]]], columns: [Str], optional: 
 
 pub type OtherColumns = ignored | refused
 
-// Names are matched in any case, spaces around a cell are dropped, and blank rows are skipped.
-// The `optional` columns are read too, if the header has them. If it lacks one, no other name's
-// letters may begin with that one's first word.
-pub fn records(
-  text: Str,
-  columns: [Str],
-  others: OtherColumns = :ignored,
-  optional: [Str] = [],
-) -> List<Record> {
-  proved require columns.size > 0, every column in columns { column != "" }
-  proved require every column in optional { column != "" }
-  claim if succeeds { are_rows(result, written.rows(text), columns, optional) }
-  claim if succeeds and others is :refused { written.rows(text)[0].size <= columns.size }
-  claim if succeeds {
-    header = written.rows(text)[0]
-    every column in optional {
-      written.has_column(header, column)
-        or not written.has_column_starting(header, column.cut('_').0)
-    }
+// A file whose header has been read, so that a caller can check it ahead of any row. `names` are
+// the header's, in lower case, and `columns` are those of them that the caller needs.
+pub type Sheet {
+  pub readonly text: Str,
+  pub readonly columns: [Str],
+  pub readonly names: List<Text>,
+  pub readonly header_line: Size,
+  reader: csv.Reader,
+}
+  claim @reader.separator_byte() == ',' and not @reader.is_exact()
+  claim are_distinct(@names) and every column in @columns { column != "" and @names.has(column) }
+  claim {
+    rows = written.rows(@text)
+    rows.size > 0
+      and @names == rows[0].map(each => written.name(each))
+      and written.filled_rows(@reader.remaining()) == rows[1..]
   }
+
+// Names are matched in any case, spaces around a cell are dropped, and blank rows are skipped.
+pub fn Sheet.open(text: Str, columns: [Str], others: OtherColumns = :ignored) -> Sheet {
+  proved require columns.size > 0, every column in columns { column != "" }
+  claim if succeeds { result.text == text and result.columns == columns }
+  claim if succeeds and others is :refused { written.rows(text)[0].size <= columns.size }
 
   // csv.named_reader would refuse a blank row that doesn't have a comma for each column.
   var reader = csv.reader(text, ','), names = List<Text>()
   if next_row(edit reader) { names = reader.row.map(name => name.trim().lower_ascii()) }
   check_distinct(names, reader.line)
   check_columns(names, columns, others)
-  for column in optional { check_not_misnamed(names, column, reader.line) }
-  var present = copy columns
+  Sheet { text, columns, names, header_line: reader.line, reader }
+}
+
+// The `optional` columns are read too, if the header has them.
+pub fn Sheet.records(take self, optional: [Str] = []) -> List<Record> {
+  proved require every column in optional { column != "" }
+  claim if succeeds {
+    are_rows(result, written.rows(old @text), old @columns, optional)
+  }
+
+  spec rows = written.rows(@text)
+  (columns, names) = (@columns, take @names)
+  var reader = take @reader, present = copy columns
   present.extend(optional.filter(column => names.has(column)))
 
-  spec rows = written.rows(text)
-  prove names == rows[0].map(each => written.name(each))
   var found = List<Record>()
   while next_row(edit reader) {
     invariant written.filled_rows(reader.remaining()) == rows[found.size + 1..]
@@ -164,12 +176,14 @@ fn is_line_break(character: Char) -> Bool {
 }
 
 // Any number of columns may have no name, since a spreadsheet exports its unused ones that way.
-fn check_distinct(names: [Text], line: Size) {
-  claim if succeeds {
-    every j in 0..names.size {
-      every i in 0..j { names[i] != names[j] or names[i] == "" }
-    }
+spec fn are_distinct(names: [Text]) -> Bool {
+  every j in 0..names.size {
+    every i in 0..j { names[i] != names[j] or names[i] == "" }
   }
+}
+
+fn check_distinct(names: [Text], line: Size) {
+  claim if succeeds { are_distinct(names) }
 
   var seen = Set<Text>()
   for name in names {
@@ -198,25 +212,6 @@ fn check_columns(names: [Text], columns: [Str], others: OtherColumns) {
 
   if others is :refused and names.size > columns.size {
     fail Mistake { message: "the first row has to name only {columns.join(",")}" }
-  }
-}
-
-// Under a name that's only nearly right, an optional column would pass for one that was left out.
-fn check_not_misnamed(names: [Text], column: Str, line: Size) {
-  claim fails
-    == (not names.has(column)
-      and any name in names { written.letters(name).starts_with(column.cut('_').0) })
-
-  if names.has(column) { return }
-  (first_word, _) = column.cut('_')
-  for index, name in names {
-    if name.bytes.filter(byte => byte.is_letter()).starts_with(first_word) {
-      fail Mistake {
-        line,
-        message: "column {index + 1} looks like {column}, but doesn't have exactly that name. The "
-          + "difference may be invisible, so retype that heading or remove the column",
-      }
-    }
   }
 }
 

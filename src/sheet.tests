@@ -1,3 +1,7 @@
+fn records(text: Str, columns: [Str], optional: [Str] = []) -> List<Record> {
+  Sheet.open(text, columns).records(optional)
+}
+
 test "a spreadsheet's export is read, whatever its column order" {
   found = records("\u{feff}Note, B ,a\r\n\"one, two\", 2 ,1\r\n,,\r\n\r\n,4,3\r\n", ["a", "b"])
   expect found.map(record => record.cell("a"))

@@ -4,7 +4,7 @@ must not panic
 import ./hydrostatics { OffSlope, Row, Table, TableError }
 import ./layout { plain }
 import ./quantities
-import ./sheet { Cell, Mistake, Record }
+import ./sheet { Cell, Mistake, Record, Sheet }
 import ./units { Metres, Position, TonneMetresPerCm, Tonnes, TonnesPerCm }
 import ./vessel { Span, Vessel, is_within_quarter, quarter_of }
 import ./written { is_number }
@@ -16,10 +16,26 @@ pub fn read_table(text: Str, vessel: Vessel) -> Table {
   claim if succeeds { is_table_in(text, result) }
   claim if succeeds { pivots_near_middle(result, vessel) }
 
-  records = sheet.records(text, columns, optional: optional_columns)
+  file = Sheet.open(text, columns)
+  check_mtc_not_misnamed(file.names, file.header_line)
+  records = file.records(optional_columns)
   span = vessel.trim_span()
   rows = records.map(record => read_row(record, span))
   Table.new(rows) catch error { fail not_a_table(error, records) }
+}
+
+// Under a name that's only nearly right, the MTC column would pass for one that was left out.
+fn check_mtc_not_misnamed(names: [Text], line: Size) {
+  claim fails
+    == (not names.has("mtc_tm_per_cm")
+      and any name in names { written.letters(name).starts_with("mtc") })
+
+  if names.has("mtc_tm_per_cm") { return }
+  for index, name in names {
+    if name.bytes.filter(byte => byte.is_letter()).starts_with("mtc") {
+      fail mtc_misnamed(index, line)
+    }
+  }
 }
 
 fn read_row(record: Record, span: Span) -> Row {
@@ -55,6 +71,14 @@ fn read_pivot(cell: Cell, span: Span) -> Position {
 
 // ## Messages
 
+fn mtc_misnamed(index: Size, line: Size) -> Mistake {
+  Mistake {
+    line,
+    message: "column {index + 1} looks like mtc_tm_per_cm, but doesn't have exactly that name. The "
+      + "difference may be invisible, so retype that heading or remove the column",
+  }
+}
+
 fn pivot_too_far(cell: Cell, pivot: Metres, span: Span) -> Mistake {
   limit = quarter_of(span.length)
   origin = match span.ends {
@@ -71,6 +95,9 @@ fn pivot_too_far(cell: Cell, pivot: Metres, span: Span) -> Mistake {
 }
 
 fn not_a_table(error: TableError, records: [Record]) -> Mistake {
+  proved require if error is :out_of_order(index) { index < records.size }
+  proved require if error is :off_slope(fault) { fault.index < records.size }
+
   match error {
     :too_few_rows => Mistake { message: "the table needs at least two rows to interpolate between" }
     :out_of_order(index) => Mistake {

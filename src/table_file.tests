@@ -123,6 +123,16 @@ test "an MTC column behind a second byte-order mark isn't taken as left out" {
   expect read_table(text, samples.vessel) fails Mistake { line: some(1), .. }
 }
 
+test "a column that looks like MTC is reported after the header's other mistakes, and ahead of any row" {
+  expect read_table("{table_header.trim()},mtc\n1,\"100\n", samples.vessel) fails Mistake {
+    line: some(1),
+    ..,
+  }
+
+  expect read_table("draft_m,mtc\n1,9\n", samples.vessel) fails Mistake(mistake)
+    and mistake.message.starts_with("there's no column displacement_t")
+}
+
 fn table_with_column(name: Str) -> Text {
   "\n{table_header.trim()},{name}\n1,100,1,0,9\n2,200,1,0,8\n"
 }
