@@ -9,6 +9,7 @@ import io
 import printf
 import system
 import ./drafts { sides_agree }
+import ./explanation { explain }
 import ./report
 import ./sheet { Mistake }
 import ./survey
@@ -101,7 +102,7 @@ fn run(options: Options) {
   table = read(options.table, text => table_file.read_table(text, vessel))
   observed = read(options.survey, text => survey_file.read_survey(text, vessel.max_side_difference))
   outcome = survey.calculate(observed, vessel, table) catch stopped {
-    fail Failure.stopped(report.explanation(stopped, table))
+    fail Failure.stopped(explain(stopped, table))
   }
 
   io.write_stdout("{title(options)}\n{report.full(observed, vessel, outcome)}") catch error {
@@ -127,16 +128,14 @@ fn main() -> u8 {
 
   // A refusal is always explained, by its own figures.
   claim after survey.calculate(_, _, table) failed stopped {
-    any io.print_error(text) returned _ {
-      text == "draft-survey: {report.explanation(stopped, table)}"
-    }
+    any io.print_error(text) returned _ { text == "draft-survey: {explain(stopped, table)}" }
   }
 
   options = cli.read<Options>("draft-survey") catch error { return cli.report(error) }
   run(options) catch failure {
     return match failure {
-      :stopped(explanation) => {
-        io.print_error("draft-survey: {explanation}")
+      :stopped(reason) => {
+        io.print_error("draft-survey: {reason}")
         1
       }
       :bad_input(message) => report_error(2, message)

@@ -1,14 +1,15 @@
-// Puts a calculation into words. Every figure is printed with all of its digits.
+// The report of a calculation that went through, a section for each step.
 must not panic
 
-import ./drafts { Means, Pair, Readings, is_deeper_anywhere }
-import ./hydrostatics { MtcRow, Row, Table }
+import ./drafts { Pair, Readings, is_deeper_anywhere }
+import ./hydrostatics { MtcRow, Row }
+import ./layout { figure, heading, line, note }
 import ./perpendiculars { Perpendiculars, Station, Stations }
 import ./room { Rooms }
-import ./survey { Cargo, Outcome, Stopped, Survey, Tanks, Visit }
-import ./units { Draft, Length, Metres, Position, Tonnes, TonnesPerCm, TonnesPerCubicMetre }
+import ./survey { Cargo, Outcome, Survey, Visit }
+import ./units { Draft, Length, Position }
 import ./vessel { Span, Vessel }
-import ./weighing { Flotation, Refusal, SecondCorrection }
+import ./weighing { Flotation, SecondCorrection }
 
 pub fn full(survey: Survey, vessel: Vessel, outcome: Outcome) -> Text {
   // The last line is the one that goes on a bill.
@@ -189,133 +190,3 @@ fn load_row_lines(title: Str, row: Row) -> Text {
 fn conclusion(cargo: Cargo) -> Text {
   if cargo < 0 { "Cargo discharged: {figure(-cargo)} t" } else { "Cargo loaded: {figure(cargo)} t" }
 }
-
-pub fn explanation(stopped: Stopped, table: Table) -> Text {
-  match stopped {
-    :at_visit(visit, :outside_table(refusal)) => explain_outside(visit, refusal, table)
-    :at_visit(visit, :tanks_too_heavy(tanks)) => explain_tanks(visit, tanks)
-    :load_draft_outside_table(draft) => explain_load_draft(draft, table)
-  }
-}
-
-fn explain_load_draft(draft: Draft, table: Table) -> Text {
-  """
-    stopped, because the load draft is outside the hydrostatic table.
-    It's {figure(draft)} m, but the table only covers {draft_range(table)}.
-    No weight is given, since the room left would be extrapolated.
-    Check load_draft_m, or use a table that covers it. For the cargo alone, leave that item out.
-    """
-}
-
-fn draft_range(table: Table) -> Text {
-  "{figure(table.first().draft)} to {figure(table.last().draft)} m"
-}
-
-fn explain_tanks(visit: Visit, tanks: Tanks) -> Text {
-  (ballast, fuel) = (figure(tanks.ballast), figure(tanks.fuel))
-  """
-    stopped, because the "{visit.name}" ballast and fuel weigh more than the whole barge.
-    They're {ballast} t and {fuel} t, but its displacement is {figure(tanks.weighing.displacement)} t.
-    No weight is given, since those can't all be right.
-    Check the readings, and that the ballast, the fuel and the table are in tonnes.
-    """
-}
-
-fn explain_outside(visit: Visit, refusal: Refusal, table: Table) -> Text {
-  reason = match refusal {
-    :draft_outside_table(means) => explain_draft(means, table)
-    :trim_outside_table(flotation) => explain_trim(flotation, table)
-  }
-
-  """
-    stopped, because the "{visit.name}" readings are outside the hydrostatic table.
-    {reason}
-    No weight is given, since it would be extrapolated.
-    Check the readings, or use a table that covers them.
-    """
-}
-
-fn explain_draft(means: Means, table: Table) -> Text {
-  Stations { bow, middle, stern, .. } = means.stations
-  """
-    The mean draft is {figure(means.weighted)} m, but the table only covers {draft_range(table)}.
-    It's the weighted mean of bow {figure(bow.draft)} m, middle {figure(middle.draft)} m and stern {figure(stern.draft)} m.
-    """
-}
-
-fn explain_trim(flotation: Flotation, table: Table) -> Text {
-  Flotation { lookup, trim, trim_correction, second, trimmed, .. } = flotation
-  second_line = if second is some(extra) {
-    "\nThe second trim correction is {figure(extra.correction)} t."
-  } else {
-    ""
-  }
-
-  range = "{figure(table.first().displacement)} to {figure(table.last().displacement)} t"
-  """
-    The mean draft of {figure(lookup.found.draft)} m gives {figure(lookup.found.displacement)} t.
-    The correction for a trim of {figure(trim)} m is {figure(trim_correction)} t.{second_line}
-    That makes {figure(trimmed)} t, but the table only covers {range}.
-    """
-}
-
-// Says that `text` is exactly `units` / `scale`, with commas, and with three to six places.
-spec fn is_figure(text: [u8], units: Int, scale: Int) -> Bool {
-  require scale >= 1
-
-  size = max(units, -units)
-  sign = if units < 0 { "-" } else { "" }
-  any places in 3..=6 {
-    shifted = size % scale * pow10(places)
-    shifted % scale == 0
-      and text
-        == sign + decimal_with_commas(size / scale) + "." + zero_padded(shifted / scale, places)
-  }
-}
-
-// Drops trailing zeros, down to three decimal places.
-fn figure<D: Decimal>(number: D) -> Text {
-  claim is_figure(result, number.units, pow10(D.places))
-
-  scale = 10.pow(D.places)
-  whole = (number.units / scale).abs()
-  var fraction = (number.units % scale).abs(), places = D.places
-  while places > 3 and fraction % 10 == 0 {
-    invariant 3 <= places <= D.places and fraction >= 0
-    invariant fraction * scale == (number.units % scale).abs() * pow10(places)
-
-    fraction /= 10
-    places -= 1
-  }
-
-  sign = if number.units < 0 { "-" } else { "" }
-  "{sign}{whole.with_commas()}.{fraction.zero_pad(places)}"
-}
-
-const label_width = 30
-const whole_width = 11
-const fraction_width = 6
-
-fn heading(title: Str, columns: [Str] = ["Before", "After"]) -> Text {
-  // Each name ends above the third decimal place.
-  cells =
-    columns.map(name => name.pad_start(whole_width + 4).pad_end(whole_width + 1 + fraction_width))
-  columns_line(title, cells)
-}
-
-// The numbers line up on their decimal points.
-fn line<D: Decimal>(label: Str, numbers: [D]) -> Text {
-  cells = numbers.map(number => {
-    text = figure(number)
-    (whole, some(fraction)) = text.cut('.') else panic("a figure has a decimal point")
-    "{whole.pad_start(whole_width)}.{fraction.pad_end(fraction_width)}"
-  })
-
-  columns_line("  {label}", cells)
-}
-
-fn columns_line(label: Str, cells: [Text]) -> Text {
-  "{label.pad_end(label_width)} {cells.join(" ").trim_end()}\n"
-}
-
-fn note(text: Str) -> Text { "    {text}\n" }
