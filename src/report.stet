@@ -3,7 +3,7 @@ must not panic
 
 import ./drafts { Pair, Readings, is_deeper_anywhere }
 import ./hydrostatics { MtcRow, Row }
-import ./layout { figure, heading, line, note }
+import ./layout { figure, heading, line, note, plain }
 import ./perpendiculars { Perpendiculars, Station, Stations }
 import ./room { Rooms }
 import ./survey { Cargo, Outcome, Survey, Visit }
@@ -85,8 +85,7 @@ fn station_lines(place: Str, marks_aft: Position, before: Station, after: Statio
 }
 
 fn mean_section(vessel: Vessel, before: Flotation, after: Flotation) -> Text {
-  ends = vessel.weights.ends.text().without_trailing_zeros()
-  middle = vessel.weights.middle.text().without_trailing_zeros()
+  (ends, middle) = (plain(vessel.weights.ends), plain(vessel.weights.middle))
   heading("2. Mean for hull bending")
     + line("Mean draft (m)", [before.means.weighted, after.means.weighted])
     + note("= ({ends} x bow + {middle} x middle + {ends} x stern) / ({ends} + {middle} + {ends})")
@@ -94,15 +93,23 @@ fn mean_section(vessel: Vessel, before: Flotation, after: Flotation) -> Text {
 
 fn lookup_section(before: Flotation, after: Flotation) -> Text {
   heading("3. Hydrostatic table")
-    + row_lines("Shallower row", before.lookup.shallower, after.lookup.shallower)
-    + row_lines("Deeper row", before.lookup.deeper, after.lookup.deeper)
-    + row_lines("Interpolated at the mean draft", before.lookup.found, after.lookup.found)
+    + lookup_lines("Shallower row", before.lookup.shallower, after.lookup.shallower)
+    + lookup_lines("Deeper row", before.lookup.deeper, after.lookup.deeper)
+    + lookup_lines("Interpolated at the mean draft", before.lookup.found, after.lookup.found)
 }
 
-fn row_lines(title: Str, before: Row, after: Row) -> Text {
-  "  {title}\n"
-    + line("  Draft (m)", [before.draft, after.draft])
+// Each kind of row that's shown adds its own columns to these two lines.
+fn row_lines(title: Str, before: Draft, after: Draft) -> Text {
+  "  {title}\n" + line("  Draft (m)", [before, after])
+}
+
+fn displacement_lines(title: Str, before: Row, after: Row) -> Text {
+  row_lines(title, before.draft, after.draft)
     + line("  Displacement (t)", [before.displacement, after.displacement])
+}
+
+fn lookup_lines(title: Str, before: Row, after: Row) -> Text {
+  displacement_lines(title, before, after)
     + line("  Tonnes per cm", [before.immersion, after.immersion])
     + line("  LCF (m, + aft of middle)", [before.pivot, after.pivot])
 }
@@ -132,9 +139,7 @@ fn second_correction_lines(first_visit: SecondCorrection?, last_visit: SecondCor
 }
 
 fn mtc_lines(title: Str, before: MtcRow, after: MtcRow) -> Text {
-  "  {title}\n"
-    + line("  Draft (m)", [before.draft, after.draft])
-    + line("  MTC (t m per cm)", [before.mtc, after.mtc])
+  row_lines(title, before.draft, after.draft) + line("  MTC (t m per cm)", [before.mtc, after.mtc])
 }
 
 fn density_section(survey: Survey, vessel: Vessel, outcome: Outcome) -> Text {
@@ -161,8 +166,8 @@ fn room_section(survey: Survey, rooms: Rooms) -> Text {
   Rooms { lookup, before, after } = rooms
   heading("7. Room to the load draft")
     + line("Load draft (m)", [lookup.found.draft, lookup.found.draft])
-    + load_row_lines("Shallower row", lookup.shallower)
-    + load_row_lines("Deeper row", lookup.deeper)
+    + displacement_lines("Shallower row", lookup.shallower, lookup.shallower)
+    + displacement_lines("Deeper row", lookup.deeper, lookup.deeper)
     + line("At the load draft (t)", [lookup.found.displacement, lookup.found.displacement])
     + line("In this water (t)", [before.in_this_water, after.in_this_water])
     + note("= at the load draft x measured density / table density")
@@ -179,12 +184,6 @@ fn warning(visit: Visit, readings: Readings, load_draft: Draft) -> Text {
   deepest = readings.deepest()
   if deepest <= load_draft { return "" }
   "  Warning: the deepest \"{visit.name}\" reading, {figure(deepest)} m, is deeper than the load draft.\n"
-}
-
-fn load_row_lines(title: Str, row: Row) -> Text {
-  "  {title}\n"
-    + line("  Draft (m)", [row.draft, row.draft])
-    + line("  Displacement (t)", [row.displacement, row.displacement])
 }
 
 fn conclusion(cargo: Cargo) -> Text {
