@@ -2,16 +2,13 @@
 must not panic
 
 import ./perpendiculars { Perpendiculars, Stations, are_corrected, correct }
-import ./units { Depth, Draft, Metres, is_rounded, rounded }
+import ./units { Depth, Draft, Factor, Metres, is_rounded, rounded }
 
 pub data Pair { port_side: Draft, starboard_side: Draft }
 pub data Readings { bow: Pair, middle: Pair, stern: Pair }
 
-pub type Factor = Decimal(6)
-pub type Weight = Factor where 0 <= it <= 1000
-
 // How much the bow and the stern each count in the mean, and how much the middle does.
-pub data Weights { ends: Weight, middle: Weight } where ends < middle
+pub data Factors { ends: Factor, middle: Factor } where ends < middle
 
 pub data Means { stations: Stations, weighted: Depth }
 
@@ -42,11 +39,11 @@ pub spec fn floats_level_at(readings: Readings, draft: Draft) -> Bool {
 pub spec fn are_means(
   means: Means,
   readings: Readings,
-  weights: Weights,
+  factors: Factors,
   perpendiculars: Perpendiculars?,
 ) -> Bool {
   Stations { bow, middle, stern, .. } = means.stations
-  (ends, center) = (weights.ends.units, weights.middle.units)
+  (ends, center) = (factors.ends.units, factors.middle.units)
   total = ends * bow.draft.units + center * middle.draft.units + ends * stern.draft.units
 
   is_pair_mean(bow.mean, readings.bow)
@@ -70,10 +67,10 @@ fn Pair.mean(self) -> Draft {
   Metres.units(rounded((@port_side + @starboard_side).units, 2))
 }
 
-pub fn Readings.means(self, weights: Weights, perpendiculars: Perpendiculars?) -> Means {
-  claim are_means(result, self, weights, perpendiculars)
+pub fn Readings.means(self, factors: Factors, perpendiculars: Perpendiculars?) -> Means {
+  claim are_means(result, self, factors, perpendiculars)
 
-  // No choice of weights puts the barge deeper or shallower than it is at all three places.
+  // No choice of factors puts the barge deeper or shallower than it is at all three places.
   claim {
     Stations { bow, middle, stern, .. } = result.stations
     result.weighted >= min(middle.draft, min(bow.draft, stern.draft))
@@ -82,7 +79,7 @@ pub fn Readings.means(self, weights: Weights, perpendiculars: Perpendiculars?) -
 
   stations = correct(@bow.mean(), @middle.mean(), @stern.mean(), perpendiculars)
   (bow, middle, stern) = (stations.bow.draft, stations.middle.draft, stations.stern.draft)
-  total = weights.ends.units * (bow + stern).units + weights.middle.units * middle.units
-  weighted = Metres.units(rounded(total, (weights.ends * 2 + weights.middle).units))
+  total = factors.ends.units * (bow + stern).units + factors.middle.units * middle.units
+  weighted = Metres.units(rounded(total, (factors.ends * 2 + factors.middle).units))
   Means { stations, weighted }
 }

@@ -15,8 +15,8 @@ pub fn of_vessel(vessel: Vessel) -> Grid {
   var grid: Grid = [
     ["item", "value"],
     ["length_between_marks_m", "{vessel.length_between_marks}"],
-    ["end_weight", "{vessel.weights.ends}"],
-    ["middle_weight", "{vessel.weights.middle}"],
+    ["end_weight", "{vessel.factors.ends}"],
+    ["middle_weight", "{vessel.factors.middle}"],
     ["table_density_t_m3", "{vessel.table_density}"],
     ["max_side_difference_m", "{vessel.max_side_difference}"],
   ]

@@ -1,11 +1,10 @@
 // Reads a cell as one of the barge's quantities, or says what it has to be.
 must not panic
 
-import ./drafts { Factor, Weight }
 import ./sheet { Cell, Mistake }
 import ./units {
-  Density, Draft, Immersion, Length, Load, Metres, Mtc, Position, TonneMetresPerCm, Tonnes,
-  TonnesPerCm, TonnesPerCubicMetre,
+  Density, Draft, Factor, Immersion, Length, Load, Metres, Mtc, Position, TonneMetresPerCm, Tonnes,
+  TonnesPerCm, TonnesPerCubicMetre, Unitless,
 }
 
 pub fn draft(cell: Cell) -> Draft { read<Metres, Draft>(cell, Draft.of, "metres from 0 to 1000") }
@@ -42,8 +41,8 @@ pub fn density(cell: Cell) -> Density {
   read<TonnesPerCubicMetre, Density>(cell, Density.of, "tonnes per cubic metre from 0.95 to 1.05")
 }
 
-pub fn weight(cell: Cell) -> Weight {
-  read<Factor, Weight>(cell, Weight.of, "a factor from 0 to 1000")
+pub fn factor(cell: Cell) -> Factor {
+  read<Unitless, Factor>(cell, Factor.of, "a factor from 0 to 1000")
 }
 
 // `wanted` gives the unit and the range in words.

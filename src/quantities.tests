@@ -8,7 +8,7 @@ test "each quantity is read exactly, to the ends of its range" {
   expect immersion(cell("0.0001")) == 0.0001
   expect length(cell("1")) == 1 and length(cell("1000")) == 1000
   expect density(cell("0.95")) == 0.95 and density(cell("1.05")) == 1.05
-  expect weight(cell("0")) == 0 and weight(cell("0.125")) == 0.125
+  expect factor(cell("0")) == 0 and factor(cell("0.125")) == 0.125
 }
 
 test "a number may be spelled in any of the usual ways" {
@@ -35,7 +35,7 @@ test "a length, a density and a weighting factor have their own ranges" {
     ..,
   }
 
-  expect weight(cell(each("-1", "1001", "1/8"))) fails Mistake { .. }
+  expect factor(cell(each("-1", "1001", "1/8"))) fails Mistake { .. }
 }
 
 test "an MTC is above 0 and up to 1,000,000, with at most 3 places" {

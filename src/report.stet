@@ -85,7 +85,7 @@ fn station_lines(place: Str, marks_aft: Position, before: Station, after: Statio
 }
 
 fn mean_section(vessel: Vessel, before: Flotation, after: Flotation) -> Text {
-  (ends, middle) = (plain(vessel.weights.ends), plain(vessel.weights.middle))
+  (ends, middle) = (plain(vessel.factors.ends), plain(vessel.factors.middle))
   heading("2. Mean for hull bending")
     + line("Mean draft (m)", [before.means.weighted, after.means.weighted])
     + note("= ({ends} x bow + {middle} x middle + {ends} x stern) / ({ends} + {middle} + {ends})")

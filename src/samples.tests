@@ -1,5 +1,5 @@
 // A small barge that several modules' tests share.
-import ./drafts { Pair, Readings, Weights }
+import ./drafts { Factors, Pair, Readings }
 import ./hydrostatics { Row, Table }
 import ./perpendiculars { Perpendiculars }
 import ./units { Draft }
@@ -7,7 +7,7 @@ import ./vessel as vessels { Vessel }
 
 pub const vessel = Vessel {
   length_between_marks: 50,
-  weights: Weights { ends: 1, middle: 6 },
+  factors: Factors { ends: 1, middle: 6 },
   table_density: 1.025,
   max_side_difference: 0.5,
 }

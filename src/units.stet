@@ -1,14 +1,15 @@
 // The units of a survey, and the one way in which figures are rounded.
 //
 // Figures are exact decimals, kept to the places that the report shows, so that a surveyor can redo
-// any line from the ones above it. The upper limits are far beyond any vessel, and are there so
-// that the arithmetic can't overflow.
+// any line from the ones above it. A density's range is there to catch slips. The other upper
+// limits are far beyond any vessel, and are only there so that the arithmetic can't overflow.
 
 pub type Metres = Decimal(6)
 pub type Tonnes = Decimal(3)
 pub type TonnesPerCm = Decimal(4)
 pub type TonneMetresPerCm = Decimal(3)
 pub type TonnesPerCubicMetre = Decimal(6)
+pub type Unitless = Decimal(6)
 
 pub type Draft = Metres where 0 <= it <= 1000
 pub type Length = Metres where 1 <= it <= 1000
@@ -28,6 +29,9 @@ pub type Mtc = TonneMetresPerCm where 0 < it <= 1_000_000
 
 // How far one point of the hull lies aft of another. Forward is negative.
 pub type Position = Metres where -1000 <= it <= 1000
+
+// How much a draft counts in the weighted mean.
+pub type Factor = Unitless where 0 <= it <= 1000
 
 // A harbour's water is in this range, whether it's fresh or salt. Brine isn't.
 pub type Density = TonnesPerCubicMetre where 0.95 <= it <= 1.05

@@ -1,7 +1,7 @@
 // What's known about the barge itself, whatever it carries.
 must not panic
 
-import ./drafts { Weights }
+import ./drafts { Factors }
 import ./perpendiculars { Perpendiculars }
 import ./units { Density, Draft, Length, Metres }
 
@@ -11,7 +11,7 @@ import ./units { Density, Draft, Length, Metres }
 // `load_draft` is the deepest that the barge is allowed to sit.
 pub data Vessel {
   length_between_marks: Length,
-  weights: Weights,
+  factors: Factors,
   table_density: Density,
   max_side_difference: Draft,
   perpendiculars: Perpendiculars? = none,

@@ -1,13 +1,13 @@
 // Reads the vessel file, which README.md describes.
 must not panic
 
-import ./drafts { Factor, Weights }
+import ./drafts { Factors }
 import ./form { Form }
 import ./layout { plain }
 import ./perpendiculars { Perpendiculars }
 import ./quantities
 import ./sheet { Cell, Mistake }
-import ./units { Draft, Length, Metres, Position, TonnesPerCubicMetre }
+import ./units { Draft, Length, Metres, Position, TonnesPerCubicMetre, Unitless }
 import ./vessel { Vessel, is_within_quarter }
 import ./written { entry, is_number }
 
@@ -30,9 +30,9 @@ pub fn read_vessel(text: Str) -> Vessel {
 
   form = Form.read(text, items, ["value"], optional: optional_items)
   length_between_marks = quantities.length(form.cell("length_between_marks_m", "value"))
-  ends = quantities.weight(form.cell("end_weight", "value"))
+  ends = quantities.factor(form.cell("end_weight", "value"))
   middle_cell = form.cell("middle_weight", "value")
-  middle = quantities.weight(middle_cell)
+  middle = quantities.factor(middle_cell)
   table_density = quantities.density(form.cell("table_density_t_m3", "value"))
   max_side_difference = if form.has_row("max_side_difference_m") {
     quantities.draft(form.cell("max_side_difference_m", "value"))
@@ -53,10 +53,10 @@ pub fn read_vessel(text: Str) -> Vessel {
     fail lengths_disagree(length_between_marks, hull)
   }
 
-  weights = Weights { ends, middle }
+  factors = Factors { ends, middle }
   Vessel {
     length_between_marks,
-    weights,
+    factors,
     table_density,
     max_side_difference,
     perpendiculars,
@@ -142,8 +142,8 @@ pub spec fn is_vessel_in(file: [u8], vessel: Vessel) -> Bool {
       entry(file, "length_between_marks_m", "value"),
       vessel.length_between_marks,
     )
-    and is_number<Factor>(entry(file, "end_weight", "value"), vessel.weights.ends)
-    and is_number<Factor>(entry(file, "middle_weight", "value"), vessel.weights.middle)
+    and is_number<Unitless>(entry(file, "end_weight", "value"), vessel.factors.ends)
+    and is_number<Unitless>(entry(file, "middle_weight", "value"), vessel.factors.middle)
     and is_number<TonnesPerCubicMetre>(
       entry(file, "table_density_t_m3", "value"),
       vessel.table_density,

@@ -95,7 +95,7 @@ spec fn is_flotation(
 ) -> Bool {
   Flotation { means, lookup, trim, trim_correction: correction, second, trimmed } = flotation
 
-  are_means(means, readings, vessel.weights, vessel.perpendiculars)
+  are_means(means, readings, vessel.factors, vessel.perpendiculars)
     and is_lookup(lookup, table, means.weighted)
     and trim == means.stations.stern.draft - means.stations.bow.draft
     and is_trim_correction(correction, trim, lookup.found, vessel.trim_span().length)
@@ -169,7 +169,7 @@ pub spec fn is_justified(
   table: Table,
 ) -> Bool {
   match refusal {
-    :draft_outside_table(means) => are_means(means, readings, vessel.weights, vessel.perpendiculars)
+    :draft_outside_table(means) => are_means(means, readings, vessel.factors, vessel.perpendiculars)
       and not covers_draft(table, means.weighted)
     :trim_outside_table(flotation) => is_flotation(flotation, readings, vessel, table)
       and not covers_weight(table, flotation.trimmed)
@@ -216,7 +216,7 @@ pub fn weigh(readings: Readings, density: Density, vessel: Vessel, table: Table)
     result.displacement >= result.flotation.trimmed
   }
 
-  means = readings.means(vessel.weights, vessel.perpendiculars)
+  means = readings.means(vessel.factors, vessel.perpendiculars)
   lookup = table.look_up(means.weighted) else fail Refusal.draft_outside_table(means)
 
   trim = means.stations.stern.draft - means.stations.bow.draft

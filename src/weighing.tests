@@ -1,4 +1,4 @@
-import ./drafts { Weights }
+import ./drafts { Factors }
 import ./samples { upright }
 import ./units { Mtc }
 
@@ -66,7 +66,7 @@ test "a bow draft below zero is used, but a mean below zero is outside the table
     Row { draft: 1, displacement: 800, immersion: 8, pivot: 0 },
   ])
 
-  vessel = Vessel { ..samples.raked_vessel, weights: Weights { ends: 0, middle: 1 } }
+  vessel = Vessel { ..samples.raked_vessel, factors: Factors { ends: 0, middle: 1 } }
   expect weigh(upright(0, 0.015, 0.54), 1.025, vessel, table).displacement == 0
   expect weigh(upright(0, 0.014999, 0.54), 1.025, vessel, table) fails :draft_outside_table(means)
     and means.weighted == -0.000001
