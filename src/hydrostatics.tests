@@ -1,8 +1,6 @@
-const light = Row { draft: 0.5, displacement: 400, immersion: 8.6, pivot: -0.3 }
-const half = Row { draft: 1.5, displacement: 1290, immersion: 9.2, pivot: 0.1 }
-const full = Row { draft: 3, displacement: 2715, immersion: 9.8, pivot: 0.7 }
+import ./samples { full, half, light }
 
-fn look_up(draft: Draft) -> Lookup? { Table.new([light, half, full]).look_up(draft) }
+fn look_up(draft: Draft) -> Lookup? { samples.table().look_up(draft) }
 
 test "each column is interpolated between the rows on either side" {
   expect look_up(0.75) == Lookup {
@@ -85,4 +83,4 @@ test "MTC comes from the table's ends, if no row is 0.5 m away" {
   expect mtc_drafts(mtc_table([1, 1.25, 1.5]), each(1, 1.25, 1.5)) == (1, 1.5)
 }
 
-expect Table.new([light, half, full]).mtc_rows(2) is none
+expect samples.table().mtc_rows(2) is none

@@ -21,13 +21,12 @@ pub const raked_hull = Perpendiculars {
 
 pub const raked_vessel = Vessel { ..vessel, length_between_marks: 54, perpendiculars: raked_hull }
 
-pub fn table() -> Table {
-  Table.new([
-    Row { draft: 0.5, displacement: 400, immersion: 8.6, pivot: -0.3 },
-    Row { draft: 1.5, displacement: 1290, immersion: 9.2, pivot: 0.1 },
-    Row { draft: 3, displacement: 2715, immersion: 9.8, pivot: 0.7 },
-  ])
-}
+// The table's rows, for a barge that's light, half loaded and full.
+pub const light = Row { draft: 0.5, displacement: 400, immersion: 8.6, pivot: -0.3 }
+pub const half = Row { draft: 1.5, displacement: 1290, immersion: 9.2, pivot: 0.1 }
+pub const full = Row { draft: 3, displacement: 2715, immersion: 9.8, pivot: 0.7 }
+
+pub fn table() -> Table { Table.new([light, half, full]) }
 
 // The readings of a barge that leans to neither side.
 pub fn upright(bow: Draft, middle: Draft, stern: Draft) -> Readings {
