@@ -63,8 +63,8 @@ fn read_row(record: Record, span: Span) -> Row {
 
 // An LCF that's measured from an end is about half the length.
 fn read_pivot(cell: Cell, span: Span) -> Position {
-  // What's dropped is finer than an LCF can be written.
-  pivot = quantities.unchecked_position(cell)  // One in millimetres is told this limit, too.
+  // A position's wider range isn't checked first, so that an LCF in millimetres is told its limit.
+  pivot = quantities.unchecked_position(cell)
   if not is_within_quarter(pivot, span.length) { fail pivot_too_far(cell, pivot, span) }
   pivot
 }
