@@ -9,14 +9,22 @@ import os
 import random
 import subprocess
 from fractions import Fraction
+from typing import NamedTuple
 
 VESSEL_ITEMS = ["length_between_marks_m", "end_weight", "middle_weight", "table_density_t_m3"]
 PLACES = ["bow", "middle", "stern"]
 MARKS = [f"{place}_marks_aft_m" for place in PLACES]
 PERPENDICULARS = "length_between_perpendiculars_m"
 READINGS = [f"{place}_{side}_m" for place in PLACES for side in ["port", "starboard"]]
-ROW_LABELS = ["Draft (m)", "Displacement (t)", "Tonnes per cm", "LCF (m, + aft of middle)"]
 rng = random.Random(1)
+
+
+class Row(NamedTuple):
+    draft: Fraction
+    displacement: Fraction
+    tonnes_per_cm: Fraction
+    lcf: Fraction
+    mtc: Fraction | None = None
 
 
 class Outside(Exception):
@@ -60,19 +68,47 @@ def to_perpendiculars(vessel, means):
 
 def second_correction(table, mean, trim, length):
     """Returns the second trim correction, and its lines in section 4."""
-    low = max((row for row in table if mean - row[0] >= Fraction(1, 2)), default=table[0])
-    high = min((row for row in table if row[0] - mean >= Fraction(1, 2)), default=table[-1])
-    second = rounded(50 * trim * trim / length * (high[4] - low[4]) / (high[0] - low[0]), 3)
+    shallower = [row for row in table if mean - row.draft >= Fraction(1, 2)]
+    deeper = [row for row in table if row.draft - mean >= Fraction(1, 2)]
+    low, high = shallower[-1] if shallower else table[0], deeper[0] if deeper else table[-1]
+    second = rounded(50 * trim * trim / length * (high.mtc - low.mtc) / (high.draft - low.draft), 3)
     return second, [
-        ("Shallower MTC row",), ("Draft (m)", low[0]), ("MTC (t m per cm)", low[4]),
-        ("Deeper MTC row",), ("Draft (m)", high[0]), ("MTC (t m per cm)", high[4]),
+        ("Shallower MTC row",), ("Draft (m)", low.draft), ("MTC (t m per cm)", low.mtc),
+        ("Deeper MTC row",), ("Draft (m)", high.draft), ("MTC (t m per cm)", high.mtc),
         ("Second trim correction (t)", second),
         ("= 50 x trim x trim / length x rise in MTC / rise in draft",),
     ]
 
 
 def has_mtc(table):
-    return len(table[0]) == 5
+    return table[0].mtc is not None
+
+
+def with_mtc(table, values):
+    return [row._replace(mtc=value) for row, value in zip(table, values, strict=True)]
+
+
+def look_up(table, draft):
+    """Returns the rows on either side of the draft, and the one that's interpolated between them."""
+    low, high = next((low, high) for low, high in zip(table, table[1:]) if draft <= high.draft)
+    share = (draft - low.draft) / (high.draft - low.draft)
+    return low, high, Row(
+        draft,
+        rounded(low.displacement + (high.displacement - low.displacement) * share, 3),
+        rounded(low.tonnes_per_cm + (high.tonnes_per_cm - low.tonnes_per_cm) * share, 4),
+        rounded(low.lcf + (high.lcf - low.lcf) * share, 6),
+    )
+
+
+def short_row_lines(title, row):
+    return [(title,), ("Draft (m)", row.draft), ("Displacement (t)", row.displacement)]
+
+
+def row_lines(title, row):
+    return short_row_lines(title, row) + [
+        ("Tonnes per cm", row.tonnes_per_cm),
+        ("LCF (m, + aft of middle)", row.lcf),
+    ]
 
 
 def weigh(vessel, table, seen):
@@ -98,30 +134,27 @@ def weigh(vessel, table, seen):
         length, length_label = vessel[PERPENDICULARS], "Between perpendiculars (m)"
 
     mean = rounded((ends * (bow + stern) + middle_weight * middle) / (2 * ends + middle_weight), 6)
-    if not first[0] <= mean <= last[0]:
-        raise Outside("shallow" if mean < first[0] else "deep", [
+    if not first.draft <= mean <= last.draft:
+        raise Outside("shallow" if mean < first.draft else "deep", [
             f"The mean draft is {figure(mean)} m, "
-            f"but the table only covers {figure(first[0])} to {figure(last[0])} m.",
+            f"but the table only covers {figure(first.draft)} to {figure(last.draft)} m.",
             f"It's the weighted mean of bow {figure(bow)} m, middle {figure(middle)} m "
             f"and stern {figure(stern)} m.",
         ])
 
-    low, high = next(rows for rows in zip(table, table[1:]) if mean <= rows[1][0])
-    share = (mean - low[0]) / (high[0] - low[0])
-    found = [rounded(a + (b - a) * share, places) for a, b, places in zip(low, high, [6, 3, 4, 6])]
-    _, displacement, tonnes_per_cm, lcf = found
-
+    low, high, found = look_up(table, mean)
     trim = stern - bow
-    correction = rounded(trim * lcf / length * 100 * tonnes_per_cm, 3)
+    correction = rounded(trim * found.lcf / length * 100 * found.tonnes_per_cm, 3)
     second, second_lines = second_correction(table, mean, trim, length) if has_mtc(table) else (0, [])
-    trimmed = displacement + correction + second
-    if not first[1] <= trimmed <= last[1]:
-        raise Outside("light" if trimmed < first[1] else "heavy", [
-            f"The mean draft of {figure(mean)} m gives {figure(displacement)} t.",
+    trimmed = found.displacement + correction + second
+    if not first.displacement <= trimmed <= last.displacement:
+        raise Outside("light" if trimmed < first.displacement else "heavy", [
+            f"The mean draft of {figure(mean)} m gives {figure(found.displacement)} t.",
             f"The correction for a trim of {figure(trim)} m is {figure(correction)} t.",
             *([f"The second trim correction is {figure(second)} t."] if has_mtc(table) else []),
             f"That makes {figure(trimmed)} t, "
-            f"but the table only covers {figure(first[1])} to {figure(last[1])} t.",
+            f"but the table only covers "
+            f"{figure(first.displacement)} to {figure(last.displacement)} t.",
         ])
 
     weight = rounded(trimmed * seen["density_t_m3"] / table_density, 3)
@@ -131,9 +164,9 @@ def weigh(vessel, table, seen):
         ("Mean draft (m)", mean),
         (f"= ({e} x bow + {m} x middle + {e} x stern) / ({e} + {m} + {e})",),
         ("3. Hydrostatic table Before After",),
-        ("Shallower row",), *zip(ROW_LABELS, low),
-        ("Deeper row",), *zip(ROW_LABELS, high),
-        ("Interpolated at the mean draft",), *zip(ROW_LABELS, found),
+        *row_lines("Shallower row", low),
+        *row_lines("Deeper row", high),
+        *row_lines("Interpolated at the mean draft", found),
         ("4. Trim correction Before After",),
         ("Trim (m, + stern deeper)", trim),
         (length_label, length),
@@ -155,14 +188,14 @@ def weigh(vessel, table, seen):
 def room_column(vessel, table, seen, weight):
     """Returns a visit's column of section 7."""
     draft = vessel["load_draft_m"]
-    low, high = next(rows for rows in zip(table, table[1:]) if rows[0][0] <= draft <= rows[1][0])
-    laden = rounded(low[1] + (high[1] - low[1]) * (draft - low[0]) / (high[0] - low[0]), 3)
+    low, high, found = look_up(table, draft)
+    laden = found.displacement
     in_this_water = rounded(laden * seen["density_t_m3"] / vessel["table_density_t_m3"], 3)
     return [
         ("7. Room to the load draft Before After",),
         ("Load draft (m)", draft),
-        ("Shallower row",), *zip(ROW_LABELS[:2], low),
-        ("Deeper row",), *zip(ROW_LABELS[:2], high),
+        *short_row_lines("Shallower row", low),
+        *short_row_lines("Deeper row", high),
         ("At the load draft (t)", laden),
         ("In this water (t)", in_this_water),
         ("= at the load draft x measured density / table density",),
@@ -209,14 +242,14 @@ def first_mistake(vessel, table, before, after):
     if PERPENDICULARS in vessel:
         length, ends, origin = vessel[PERPENDICULARS], "perpendiculars", "midships"
     for line, row in enumerate(table, start=2):
-        if abs(row[3]) > length / 4:
+        if abs(row.lcf) > length / 4:
             return "LCF too far", (
-                f"table.csv, line {line}: lcf_aft_m is {plain(row[3])} m, but may be at most "
+                f"table.csv, line {line}: lcf_aft_m is {plain(row.lcf)} m, but may be at most "
                 f"{plain(length / 4)} m either way, which is a quarter of the {plain(length)} m "
                 f"between the {ends}. Measure it from {origin}"
             )
 
-    span = table[-1][0] - table[0][0]
+    span = table[-1].draft - table[0].draft
     if has_mtc(table) and span < Fraction(1, 2):
         return "too short for MTC", (
             f"table.csv: the table only spans {plain(span)} m of draft, but with mtc_tm_per_cm it "
@@ -224,14 +257,14 @@ def first_mistake(vessel, table, before, after):
         )
 
     for line, (low, high) in enumerate(zip(table, table[1:]), start=2):
-        slope = Fraction(high[1] - low[1]) / ((high[0] - low[0]) * 100)
+        slope = Fraction(high.displacement - low.displacement) / ((high.draft - low.draft) * 100)
         for which, row_line, row in [("shallower", line, low), ("deeper", line + 1, high)]:
-            if not slope * 2 / 3 <= row[2] <= slope * 3 / 2:
-                return f"{which} row {'under' if row[2] < slope else 'over'} its slope", (
-                    f"table.csv, line {row_line}: tonnes_per_cm is {plain(row[2])}, but has to be "
+            if not slope * 2 / 3 <= row.tonnes_per_cm <= slope * 3 / 2:
+                return f"{which} row {'under' if row.tonnes_per_cm < slope else 'over'} its slope", (
+                    f"table.csv, line {row_line}: tonnes_per_cm is {plain(row.tonnes_per_cm)}, but has to be "
                     "from two thirds to one and a half times the rise in displacement per cm, "
-                    f"between {plain(low[1])} t at {plain(low[0])} m "
-                    f"and {plain(high[1])} t at {plain(high[0])} m. Check both rows"
+                    f"between {plain(low.displacement)} t at {plain(low.draft)} m "
+                    f"and {plain(high.displacement)} t at {plain(high.draft)} m. Check both rows"
                 )
 
     for visit, seen in [("before", before), ("after", after)]:
@@ -259,7 +292,7 @@ def write_csv(name, header, rows):
 
     with open(name, "w") as file:
         file.write(header + "\n")
-        file.writelines(",".join(map(text, row)) + "\n" for row in rows)
+        file.writelines(",".join(text(cell) for cell in row if cell is not None) + "\n" for row in rows)
 
 
 def expect_lines(printed, expected):
@@ -318,7 +351,7 @@ def check(vessel, table, before, after):
 
     rooms = []
     if "load_draft_m" in vessel:
-        draft, first, last = vessel["load_draft_m"], table[0][0], table[-1][0]
+        draft, first, last = vessel["load_draft_m"], table[0].draft, table[-1].draft
         if not first <= draft <= last:
             assert (run.returncode, run.stdout) == (1, ""), run
             expect_lines(run.stderr, [
@@ -375,7 +408,7 @@ def random_table(size):
     for _ in range(size):
         # Most rows agree with their slopes, and a few have a figure that may not.
         tonnes_per_cm = between(1, 20, 4) if rng.random() < 0.02 else between(7, 11, 2)
-        table.append([draft, displacement, tonnes_per_cm, between(-9, 9, 3)])
+        table.append(Row(draft, displacement, tonnes_per_cm, between(-9, 9, 3)))
         centimetres = rng.randint(10, 100)
         draft += Fraction(centimetres, 100)
         rise = centimetres * between(7.4, 10.5, 2)
@@ -390,7 +423,8 @@ def random_density(usual):
 
 def random_visit(vessel, table):
     # Some are near the table's ends, where the refusals are.
-    draft = rng.choice([table[0][0], table[-1][0]] + [between(table[0][0], table[-1][0], 2)] * 4)
+    first, last = table[0].draft, table[-1].draft
+    draft = rng.choice([first, last] + [between(first, last, 2)] * 4)
     places = rng.choice([2, 3, 6])
     readings = [draft + between(-0.3, 0.3, places) for _ in READINGS]
     if rng.random() < 0.3:
@@ -408,9 +442,9 @@ def random_visit(vessel, table):
 def random_survey(raked, mtc):
     table = random_table(rng.randint(2, 9))
     if mtc:
-        table = [[*row, between(30, 90, 3)] for row in table]
-    weights = rng.choice([(1, 6), (1, 4), (3, 14), ("0.125", "0.75"), (0, 1), (2, 3)])
-    vessel = vessel_of(between(20, 120, 2), *weights, random_density(rng.choice(["1", "1.025"])))
+        table = with_mtc(table, [between(30, 90, 3) for _ in table])
+    factors = rng.choice([(1, 6), (1, 4), (3, 14), ("0.125", "0.75"), (0, 1), (2, 3)])
+    vessel = vessel_of(between(20, 120, 2), *factors, random_density(rng.choice(["1", "1.025"])))
     if rng.random() < 0.3:
         vessel["max_side_difference_m"] = between(0.3, 0.9, 2)
     if raked:
@@ -423,80 +457,146 @@ def random_survey(raked, mtc):
 
 
 def random_survey_with_load_draft():
+    """The load draft may be on any row, between two, or past either end of the table. It may also be
+    on a visit's deepest reading, or just short of it."""
     vessel, table, before, after = random_survey(rng.random() < 0.5, rng.random() < 0.5)
-    first, last, hair = table[0][0], table[-1][0], Fraction(1, 10**6)
+    first, last, hair = table[0].draft, table[-1].draft, Fraction(1, 10**6)
     outside = [first - hair, last + hair, between(0, 1000, 6)]
-    inside = [first, last, rng.choice(table)[0]] + [between(first, last, 6)] * 4
+    inside = [first, last, rng.choice(table).draft] + [between(first, last, 6)] * 4
     deepest = max(map(rng.choice([before, after]).get, READINGS))
-    return vessel | {"load_draft_m": rng.choice(outside + inside + [deepest, deepest - hair])}, table, before, after
+    load_draft = rng.choice(outside + inside + [deepest, deepest - hair])
+    return vessel | {"load_draft_m": load_draft}, table, before, after
 
 
-endings = collections.Counter(check(*random_survey(False, False)) for _ in range(1200))
+def at_either_visit(*endings):
+    return {f"{ending} {visit}" for ending in endings for visit in ["before", "after"]}
 
-# Each visit can pass either end of the table in two ways or have too much in its tanks, and a
-# cargo can go in or out. Any of the six pairs can be too far apart, and either of two rows can
-# be under or over their slope. A short barge's LCF can be too far from its middle, and a
-# density can be out of range.
-assert len(endings) == 24 and min(endings.values()) >= 5, f"some ending was hardly tried: {endings}"
 
-# The two further corrections are tried alone and together. Each brings one more mistake.
-for raked, mtc in [(True, False), (False, True), (True, True)]:
-    endings = collections.Counter(check(*random_survey(raked, mtc)) for _ in range(600))
-    assert len(endings) == 24 + raked + mtc, f"some ending wasn't tried: {endings}"
+PLAIN_ENDINGS = {
+    "loaded", "discharged", "LCF too far", "density out of range",
+    *at_either_visit("too shallow", "too deep", "too light", "too heavy", "overfull"),
+    *at_either_visit("bow apart", "middle apart", "stern apart"),
+    "shallower row under its slope", "shallower row over its slope",
+    "deeper row under its slope", "deeper row over its slope",
+}
 
-# A load draft may be on any row, between two, or past either end of the table. It may also be on
-# a visit's deepest reading, or just short of it.
-endings = collections.Counter(check(*random_survey_with_load_draft()) for _ in range(1000))
-for ending in ["loaded", "discharged", "load draft too shallow", "load draft too deep"]:
-    assert endings[ending] >= 20, f"{ending} was hardly tried: {endings}"
 
-# Every number is at the end of its range.
-half, quarter = Fraction(1, 2), Fraction(1, 4)
-fresh, salt = Fraction("0.95"), Fraction("1.05")
-extreme = [[Fraction(0), 0, 150, quarter], [Fraction(1000), 10**7, 150, quarter]]
-vessel = vessel_of(1, "999.999999", 1000, fresh)
-empty, full = visit_of(*[0] * 6, fresh, 10**7, 10**7), visit_of(*[1000] * 6, salt, 0, 0)
-assert check(vessel, extreme, empty, full) == "overfull before"
-assert check(vessel, extreme, visit_of(*[0] * 6, fresh, 0, 0), full) == "loaded"
-for tanks in [(10**7, 10**6), (10**6, 10**7)]:
-    assert check(vessel, extreme, full, visit_of(*[1000] * 6, salt, *tanks)) == "discharged"
-assert check(vessel, extreme, empty, visit_of(0, 0, *[1000] * 4, salt, 0, 0)) == "too heavy after"
-listing = visit_of(*[0, 1000] * 3, salt, 0, 0)
-assert check(vessel | {"max_side_difference_m": 1000}, extreme, listing, full) == "loaded"
-assert check(vessel | {"max_side_difference_m": 0}, extreme, full, listing) == "bow apart after"
-for load_draft in [Fraction(0), Fraction(1000)]:
-    marked = vessel | {"load_draft_m": load_draft}
-    assert check(marked, extreme, visit_of(*[0] * 6, salt, 0, 0), full) == "loaded"
+def expect_tried(endings, wanted, times):
+    rare = {ending: endings[ending] for ending in sorted(wanted) if endings[ending] < times}
+    assert not rare, f"these endings were tried fewer than {times} times: {rare}"
 
-# The most tonnes per cm only agrees with a table that's shorter.
-assert check(vessel, [[*row[:2], 10_000, quarter] for row in extreme], empty, full) == (
-    "shallower row over its slope"
-)
-steep = [[Fraction(990), 0, 10_000, quarter], [Fraction(1000), 10**7, 10_000, quarter]]
-assert check(vessel, steep, visit_of(*[990] * 6, fresh, 0, 0), full) == "loaded"
-steep = [[Fraction(660), 0, 10_000, quarter], [Fraction(670), 10**7, 10_000, quarter]]
-assert check(vessel, steep, visit_of(0, 0, *[1000] * 4, salt, 0, 0), full) == "too heavy before"
 
-# The marks are as close as they can be, so the drafts reach -500 and 1,500 m. MTC rises or falls by
-# its whole range in the shortest table.
-close = with_perpendiculars(vessel, 2, half, 0, -half)
-on_end, level = visit_of(0, 0, 500, 500, 1000, 1000, salt, 0, 0), visit_of(*[500] * 6, salt, 0, 0)
-short = [[Fraction(500), 0, 10_000, half], [500 + half, 500_000, 10_000, half]]
-least, most = Fraction(1, 1000), 10**6
-assert check(close, [short[0] + [least], short[1] + [most]], level, on_end) == "too heavy after"
-assert check(close, [short[0] + [most], short[1] + [least]], level, on_end) == "too light after"
-close = with_perpendiculars(vessel_of(1, 0, 1, 1), 2, half, half, -half)
-assert check(close, extreme, visit_of(*[0] * 4, 1000, 1000, 1, 0, 0), full) == "too shallow before"
-assert check(close, extreme, visit_of(*[1000] * 4, 0, 0, 1, 0, 0), full) == "too deep before"
+def expect_only(endings, wanted):
+    others = sorted(endings.keys() - wanted)
+    assert not others, f"these endings weren't expected: {others}"
 
-# A table has no limit on its rows. This one has a row for each millimetre of 100 m.
-long = [[Fraction(mm, 1000), Fraction(mm), 10, 1] for mm in range(100_001)]
-vessel = vessel_of(50, 1, 6, 1)
-assert check(vessel, long, visit_of(*[1] * 6, 1, 0, 0), visit_of(*[100] * 6, 1, 0, 0)) == "loaded"
-raked, long_mtc = with_perpendiculars(vessel, 60, 4, 1, -2), [[*row, 40 + row[0]] for row in long]
-trimmed = visit_of(49, 49, 50, 50, 51, 51, 1, 0, 0)
-assert check(raked, long_mtc, visit_of(*[1] * 6, 1, 0, 0), trimmed) == "loaded"
-marked = raked | {"load_draft_m": Fraction(100)}
-assert check(marked, long_mtc, visit_of(*[1] * 6, 1, 0, 0), trimmed) == "loaded"
-long[-1][2] = 16
-assert check(vessel, long, full, full) == "deeper row over its slope"
+
+def test_plain_surveys_reach_every_ending():
+    endings = collections.Counter(check(*random_survey(raked=False, mtc=False)) for _ in range(1200))
+    expect_tried(endings, PLAIN_ENDINGS, times=5)
+    expect_only(endings, PLAIN_ENDINGS)
+
+
+def test_further_corrections_alone_and_together():
+    for raked, mtc, further_endings in [
+        (True, False, {"lengths disagree"}),
+        (False, True, {"too short for MTC"}),
+        (True, True, {"lengths disagree", "too short for MTC"}),
+    ]:
+        endings = collections.Counter(check(*random_survey(raked, mtc)) for _ in range(600))
+        expect_tried(endings, PLAIN_ENDINGS | further_endings, times=1)
+        expect_only(endings, PLAIN_ENDINGS | further_endings)
+
+
+def test_load_drafts_inside_the_table_and_past_its_ends():
+    endings = collections.Counter(check(*random_survey_with_load_draft()) for _ in range(1000))
+    wanted = {"loaded", "discharged", "load draft too shallow", "load draft too deep"}
+    expect_tried(endings, wanted, times=20)
+
+
+def level_visit(draft, density, ballast=0, fuel=0):
+    return visit_of(*[draft] * 6, density, ballast, fuel)
+
+
+def upright_visit(bow, middle, stern, density):
+    return visit_of(bow, bow, middle, middle, stern, stern, density, 0, 0)
+
+
+# Every number in these is at the end of its range.
+HALF, QUARTER = Fraction(1, 2), Fraction(1, 4)
+FRESH, SALT = Fraction("0.95"), Fraction("1.05")
+EXTREME_VESSEL = vessel_of(1, "999.999999", 1000, FRESH)
+EXTREME_TABLE = [Row(Fraction(0), 0, 150, QUARTER), Row(Fraction(1000), 10**7, 150, QUARTER)]
+OVERFULL = level_visit(0, FRESH, ballast=10**7, fuel=10**7)
+DEEPEST = level_visit(1000, SALT)
+BOW_CLEAR = upright_visit(0, 1000, 1000, SALT)
+
+
+def test_extreme_weights():
+    vessel, table = EXTREME_VESSEL, EXTREME_TABLE
+    assert check(vessel, table, OVERFULL, DEEPEST) == "overfull before"
+    assert check(vessel, table, level_visit(0, FRESH), DEEPEST) == "loaded"
+    for ballast, fuel in [(10**7, 10**6), (10**6, 10**7)]:
+        assert check(vessel, table, DEEPEST, level_visit(1000, SALT, ballast, fuel)) == "discharged"
+    assert check(vessel, table, OVERFULL, BOW_CLEAR) == "too heavy after"
+
+
+def test_extreme_limits_on_a_pair():
+    listing = visit_of(*[0, 1000] * 3, SALT, 0, 0)
+    lenient = EXTREME_VESSEL | {"max_side_difference_m": 1000}
+    strict = EXTREME_VESSEL | {"max_side_difference_m": 0}
+    assert check(lenient, EXTREME_TABLE, listing, DEEPEST) == "loaded"
+    assert check(strict, EXTREME_TABLE, DEEPEST, listing) == "bow apart after"
+
+
+def test_extreme_load_drafts():
+    for load_draft in [Fraction(0), Fraction(1000)]:
+        vessel = EXTREME_VESSEL | {"load_draft_m": load_draft}
+        assert check(vessel, EXTREME_TABLE, level_visit(0, SALT), DEEPEST) == "loaded"
+
+
+def steepest_table(first, last):
+    return [Row(Fraction(first), 0, 10_000, QUARTER), Row(Fraction(last), 10**7, 10_000, QUARTER)]
+
+
+def test_most_tonnes_per_cm_only_agrees_with_a_short_table():
+    vessel = EXTREME_VESSEL
+    assert check(vessel, steepest_table(0, 1000), OVERFULL, DEEPEST) == "shallower row over its slope"
+    assert check(vessel, steepest_table(990, 1000), level_visit(990, FRESH), DEEPEST) == "loaded"
+    assert check(vessel, steepest_table(660, 670), BOW_CLEAR, DEEPEST) == "too heavy before"
+
+
+def test_mtc_rises_or_falls_by_its_whole_range_in_the_shortest_table():
+    vessel = with_perpendiculars(EXTREME_VESSEL, 2, HALF, 0, -HALF)
+    table = [Row(Fraction(500), 0, 10_000, HALF), Row(500 + HALF, 500_000, 10_000, HALF)]
+    level, on_end = level_visit(500, SALT), upright_visit(0, 500, 1000, SALT)
+    least, most = Fraction(1, 1000), 10**6
+    assert check(vessel, with_mtc(table, [least, most]), level, on_end) == "too heavy after"
+    assert check(vessel, with_mtc(table, [most, least]), level, on_end) == "too light after"
+
+
+def test_closest_marks_carry_the_drafts_to_minus_500_and_1500_m():
+    vessel = with_perpendiculars(vessel_of(1, 0, 1, 1), 2, HALF, HALF, -HALF)
+    stern_down, stern_up = upright_visit(0, 0, 1000, 1), upright_visit(1000, 1000, 0, 1)
+    assert check(vessel, EXTREME_TABLE, stern_down, DEEPEST) == "too shallow before"
+    assert check(vessel, EXTREME_TABLE, stern_up, DEEPEST) == "too deep before"
+
+
+def test_table_with_a_row_for_each_millimetre_of_100_m():
+    table = [Row(Fraction(mm, 1000), Fraction(mm), 10, 1) for mm in range(100_001)]
+    vessel, light = vessel_of(50, 1, 6, 1), level_visit(1, 1)
+    assert check(vessel, table, light, level_visit(100, 1)) == "loaded"
+
+    raked, trimmed = with_perpendiculars(vessel, 60, 4, 1, -2), upright_visit(49, 50, 51, 1)
+    mtc_table = with_mtc(table, [40 + row.draft for row in table])
+    assert check(raked, mtc_table, light, trimmed) == "loaded"
+    assert check(raked | {"load_draft_m": Fraction(100)}, mtc_table, light, trimmed) == "loaded"
+
+    last_row_off = table[:-1] + [table[-1]._replace(tonnes_per_cm=16)]
+    assert check(vessel, last_row_off, DEEPEST, DEEPEST) == "deeper row over its slope"
+
+
+# The tests run in the order that they're written, so the same surveys are drawn each time.
+for name, test in list(globals().items()):
+    if name.startswith("test_"):
+        test()
