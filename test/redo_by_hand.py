@@ -27,9 +27,15 @@ class Row(NamedTuple):
     mtc: Fraction | None = None
 
 
-class Outside(Exception):
-    """Holds the limit that was passed, and the lines that have to explain it."""
+class Mistake(Exception):
+    """A fault in a file. Holds the ending's name, and the message."""
 
+
+class Stop(Exception):
+    """A reason to stop the calculation. Holds the ending's name, and the lines that explain it."""
+
+
+# ## The calculation
 
 def rounded(number, places):
     size = Fraction(math.floor(abs(number) * 10**places + Fraction(1, 2)), 10**places)
@@ -111,7 +117,7 @@ def row_lines(title, row):
     ]
 
 
-def weigh(vessel, table, seen):
+def weigh(vessel, table, visit, seen):
     """Returns a visit's displacement and its column of the report. Each line of that is a label and
     a figure, or else just words."""
     length, ends, middle_weight, table_density = (vessel[item] for item in VESSEL_ITEMS)
@@ -135,7 +141,7 @@ def weigh(vessel, table, seen):
 
     mean = rounded((ends * (bow + stern) + middle_weight * middle) / (2 * ends + middle_weight), 6)
     if not first.draft <= mean <= last.draft:
-        raise Outside("shallow" if mean < first.draft else "deep", [
+        raise outside_table("shallow" if mean < first.draft else "deep", visit, [
             f"The mean draft is {figure(mean)} m, "
             f"but the table only covers {figure(first.draft)} to {figure(last.draft)} m.",
             f"It's the weighted mean of bow {figure(bow)} m, middle {figure(middle)} m "
@@ -148,7 +154,7 @@ def weigh(vessel, table, seen):
     second, second_lines = second_correction(table, mean, trim, length) if has_mtc(table) else (0, [])
     trimmed = found.displacement + correction + second
     if not first.displacement <= trimmed <= last.displacement:
-        raise Outside("light" if trimmed < first.displacement else "heavy", [
+        raise outside_table("light" if trimmed < first.displacement else "heavy", visit, [
             f"The mean draft of {figure(mean)} m gives {figure(found.displacement)} t.",
             f"The correction for a trim of {figure(trim)} m is {figure(correction)} t.",
             *([f"The second trim correction is {figure(second)} t."] if has_mtc(table) else []),
@@ -209,168 +215,69 @@ def warnings(vessel, before, after):
     return [
         f'Warning: the deepest "{visit}" reading, {figure(max(seen[item] for item in READINGS))} m, '
         "is deeper than the load draft."
-        for visit, seen in [("before", before), ("after", after)]
+        for visit, seen in visits(before, after)
         if "load_draft_m" in vessel and any(seen[item] > vessel["load_draft_m"] for item in READINGS)
     ]
 
 
-def density_mistake(cell, density):
-    if not Fraction("0.95") <= density <= Fraction("1.05"):
-        return "density out of range", (
-            f'{cell} is "{float(density):.6f}", but has to be tonnes per cubic metre '
-            "from 0.95 to 1.05, with at most 6 decimal places"
-        )
+def visits(before, after):
+    return [("before", before), ("after", after)]
 
 
-def first_mistake(vessel, table, before, after):
-    """Returns the first mistake in the files, and the message for it, if any."""
-    cell = "vessel.csv, line 5: table_density_t_m3 (value)"
-    if found := density_mistake(cell, vessel["table_density_t_m3"]):
-        return found
-
-    if PERPENDICULARS in vessel:
-        given = vessel["length_between_marks_m"]
-        implied = vessel[PERPENDICULARS] - vessel["bow_marks_aft_m"] + vessel["stern_marks_aft_m"]
-        if given != implied:
-            return "lengths disagree", (
-                f"vessel.csv: length_between_marks_m is {plain(given)} m, but {PERPENDICULARS} - "
-                f"bow_marks_aft_m + stern_marks_aft_m is {plain(implied)} m. Check the signs: marks "
-                "that lie aft of their perpendicular are positive, and those forward of it are negative"
-            )
-
-    length, ends, origin = vessel["length_between_marks_m"], "marks", "the middle marks"
-    if PERPENDICULARS in vessel:
-        length, ends, origin = vessel[PERPENDICULARS], "perpendiculars", "midships"
-    for line, row in enumerate(table, start=2):
-        if abs(row.lcf) > length / 4:
-            return "LCF too far", (
-                f"table.csv, line {line}: lcf_aft_m is {plain(row.lcf)} m, but may be at most "
-                f"{plain(length / 4)} m either way, which is a quarter of the {plain(length)} m "
-                f"between the {ends}. Measure it from {origin}"
-            )
-
-    span = table[-1].draft - table[0].draft
-    if has_mtc(table) and span < Fraction(1, 2):
-        return "too short for MTC", (
-            f"table.csv: the table only spans {plain(span)} m of draft, but with mtc_tm_per_cm it "
-            "has to span at least 0.5 m. Add rows, or leave that column out"
-        )
-
-    for line, (low, high) in enumerate(zip(table, table[1:]), start=2):
-        slope = Fraction(high.displacement - low.displacement) / ((high.draft - low.draft) * 100)
-        for which, row_line, row in [("shallower", line, low), ("deeper", line + 1, high)]:
-            if not slope * 2 / 3 <= row.tonnes_per_cm <= slope * 3 / 2:
-                return f"{which} row {'under' if row.tonnes_per_cm < slope else 'over'} its slope", (
-                    f"table.csv, line {row_line}: tonnes_per_cm is {plain(row.tonnes_per_cm)}, but has to be "
-                    "from two thirds to one and a half times the rise in displacement per cm, "
-                    f"between {plain(low.displacement)} t at {plain(low.draft)} m "
-                    f"and {plain(high.displacement)} t at {plain(high.draft)} m. Check both rows"
-                )
-
-    for visit, seen in [("before", before), ("after", after)]:
-        cell = f"survey.csv, line 8: density_t_m3 ({visit})"
-        if found := density_mistake(cell, seen["density_t_m3"]):
-            return found
-
-    limit = vessel.get("max_side_difference_m", Fraction(1, 2))
-    for visit, seen in [("before", before), ("after", after)]:
-        for place in PLACES:
-            port, starboard = seen[f"{place}_port_m"], seen[f"{place}_starboard_m"]
-            if abs(port - starboard) > limit:
-                return f"{place} apart {visit}", (
-                    f'survey.csv: the "{visit}" readings at the {place} are {plain(port)} m '
-                    f"to port and {plain(starboard)} m to starboard, "
-                    f"but may differ by at most {plain(limit)} m. Check them both. "
-                    "If the barge really lists that much, "
-                    "max_side_difference_m in the vessel file sets the limit"
-                )
+def outside_table(limit, visit, reason):
+    return Stop(f"too {limit} {visit}", [
+        f'draft-survey: stopped, because the "{visit}" readings are outside the hydrostatic table.',
+        *reason,
+        "No weight is given, since it would be extrapolated.",
+        "Check the readings, or use a table that covers them.",
+    ])
 
 
-def write_csv(name, header, rows):
-    def text(cell):
-        return cell if isinstance(cell, str) else f"{float(cell):.6f}"
+def require_tanks_fit(visit, seen, weight):
+    if seen["ballast_t"] + seen["fuel_t"] > weight:
+        raise Stop(f"overfull {visit}", [
+            f'draft-survey: stopped, because the "{visit}" ballast and fuel '
+            "weigh more than the whole barge.",
+            f"They're {figure(seen['ballast_t'])} t and {figure(seen['fuel_t'])} t, "
+            f"but its displacement is {figure(weight)} t.",
+            "No weight is given, since those can't all be right.",
+            "Check the readings, and that the ballast, the fuel and the table are in tonnes.",
+        ])
 
-    with open(name, "w") as file:
-        file.write(header + "\n")
-        file.writelines(",".join(text(cell) for cell in row if cell is not None) + "\n" for row in rows)
 
-
-def expect_lines(printed, expected):
-    """Compares all but the spacing, which example/report.txt pins."""
-    lines = [" ".join(line.split()) for line in printed.splitlines() if line]
-    assert lines == expected, "\n".join(difflib.unified_diff(expected, lines, lineterm=""))
+def require_load_draft_in_table(draft, table):
+    first, last = table[0].draft, table[-1].draft
+    if not first <= draft <= last:
+        raise Stop(f"load draft too {'shallow' if draft < first else 'deep'}", [
+            "draft-survey: stopped, because the load draft is outside the hydrostatic table.",
+            f"It's {figure(draft)} m, "
+            f"but the table only covers {figure(first)} to {figure(last)} m.",
+            "No weight is given, since the room left would be extrapolated.",
+            "Check load_draft_m, or use a table that covers it. "
+            "For the cargo alone, leave that item out.",
+        ])
 
 
 def side_by_side(columns):
     return [" ".join([left[0], *map(figure, left[1:] + right[1:])]) for left, right in zip(*columns)]
 
 
-def check(vessel, table, before, after):
-    """Runs one survey, and returns how it ended."""
-    write_csv("vessel.csv", "item,value", vessel.items())
-    header = "draft_m,displacement_t,tonnes_per_cm,lcf_aft_m"
-    write_csv("table.csv", f"{header},mtc_tm_per_cm" if has_mtc(table) else header, table)
-    write_csv("survey.csv", "item,before,after", [(i, before[i], after[i]) for i in before])
-    command = [os.environ["PROGRAM"], "vessel.csv", "table.csv", "survey.csv"]
-    run = subprocess.run(command, capture_output=True, text=True)
-
-    if found := first_mistake(vessel, table, before, after):
-        ending, message = found
-        assert (run.returncode, run.stdout, run.stderr) == (2, "", f"draft-survey: {message}\n"), run
-        return ending
-
-    weighings = []
-    for visit, seen in [("before", before), ("after", after)]:
-        try:
-            weighings.append(weigh(vessel, table, seen))
-        except Outside as outside:
-            limit, reason = outside.args
-            assert (run.returncode, run.stdout) == (1, ""), run
-            expect_lines(run.stderr, [
-                f'draft-survey: stopped, because the "{visit}" readings '
-                "are outside the hydrostatic table.",
-                *reason,
-                "No weight is given, since it would be extrapolated.",
-                "Check the readings, or use a table that covers them.",
-            ])
-            return f"too {limit} {visit}"
-
-    weights, columns = zip(*weighings)
-    for visit, seen, weight in zip(["before", "after"], [before, after], weights):
-        if seen["ballast_t"] + seen["fuel_t"] > weight:
-            assert (run.returncode, run.stdout) == (1, ""), run
-            expect_lines(run.stderr, [
-                f'draft-survey: stopped, because the "{visit}" ballast and fuel '
-                "weigh more than the whole barge.",
-                f"They're {figure(seen['ballast_t'])} t and {figure(seen['fuel_t'])} t, "
-                f"but its displacement is {figure(weight)} t.",
-                "No weight is given, since those can't all be right.",
-                "Check the readings, and that the ballast, the fuel and the table are in tonnes.",
-            ])
-            return f"overfull {visit}"
+def report(vessel, table, before, after):
+    """Returns which way the cargo went, and the report's lines, or raises the first Stop."""
+    weights, columns = zip(*[weigh(vessel, table, *visit) for visit in visits(before, after)])
+    for (visit, seen), weight in zip(visits(before, after), weights):
+        require_tanks_fit(visit, seen, weight)
 
     rooms = []
     if "load_draft_m" in vessel:
-        draft, first, last = vessel["load_draft_m"], table[0].draft, table[-1].draft
-        if not first <= draft <= last:
-            assert (run.returncode, run.stdout) == (1, ""), run
-            expect_lines(run.stderr, [
-                "draft-survey: stopped, because the load draft is outside the hydrostatic table.",
-                f"It's {figure(draft)} m, "
-                f"but the table only covers {figure(first)} to {figure(last)} m.",
-                "No weight is given, since the room left would be extrapolated.",
-                "Check load_draft_m, or use a table that covers it. "
-                "For the cargo alone, leave that item out.",
-            ])
-            return f"load draft too {'shallow' if draft < first else 'deep'}"
+        require_load_draft_in_table(vessel["load_draft_m"], table)
         rooms = [room_column(vessel, table, *visit) for visit in zip([before, after], weights)]
 
     displacement = weights[1] - weights[0]
     ballast, fuel = (after[item] - before[item] for item in ["ballast_t", "fuel_t"])
     cargo = displacement - ballast - fuel
     direction = "discharged" if cargo < 0 else "loaded"
-    assert (run.returncode, run.stderr) == (0, ""), run
-    expect_lines(run.stdout, [
+    return direction, [
         "Barge draft survey", "Vessel vessel.csv", "Table table.csv", "Survey survey.csv",
         *side_by_side(columns),
         "Change",
@@ -381,9 +288,143 @@ def check(vessel, table, before, after):
         *side_by_side(rooms),
         *warnings(vessel, before, after),
         f"Cargo {direction}: {figure(abs(cargo))} t",
-    ])
-    return direction
+    ]
 
+
+# ## Mistakes in the files
+
+def require_valid_files(vessel, table, before, after):
+    """Raises the first Mistake, in the order that NOTES.md gives."""
+    require_density("vessel.csv, line 5: table_density_t_m3 (value)", vessel["table_density_t_m3"])
+    require_lengths_agree(vessel)
+    require_lcfs_near_middle(vessel, table)
+    require_long_enough_for_mtc(table)
+    require_slopes_agree(table)
+    for visit, seen in visits(before, after):
+        require_density(f"survey.csv, line 8: density_t_m3 ({visit})", seen["density_t_m3"])
+    for visit, seen in visits(before, after):
+        require_sides_agree(vessel, visit, seen)
+
+
+def require_density(cell, density):
+    if not Fraction("0.95") <= density <= Fraction("1.05"):
+        raise Mistake("density out of range", (
+            f'{cell} is "{float(density):.6f}", but has to be tonnes per cubic metre '
+            "from 0.95 to 1.05, with at most 6 decimal places"
+        ))
+
+
+def require_lengths_agree(vessel):
+    if PERPENDICULARS not in vessel:
+        return
+
+    given = vessel["length_between_marks_m"]
+    implied = vessel[PERPENDICULARS] - vessel["bow_marks_aft_m"] + vessel["stern_marks_aft_m"]
+    if given != implied:
+        raise Mistake("lengths disagree", (
+            f"vessel.csv: length_between_marks_m is {plain(given)} m, but {PERPENDICULARS} - "
+            f"bow_marks_aft_m + stern_marks_aft_m is {plain(implied)} m. Check the signs: marks "
+            "that lie aft of their perpendicular are positive, and those forward of it are negative"
+        ))
+
+
+def require_lcfs_near_middle(vessel, table):
+    length, ends, origin = vessel["length_between_marks_m"], "marks", "the middle marks"
+    if PERPENDICULARS in vessel:
+        length, ends, origin = vessel[PERPENDICULARS], "perpendiculars", "midships"
+    for line, row in enumerate(table, start=2):
+        if abs(row.lcf) > length / 4:
+            raise Mistake("LCF too far", (
+                f"table.csv, line {line}: lcf_aft_m is {plain(row.lcf)} m, but may be at most "
+                f"{plain(length / 4)} m either way, which is a quarter of the {plain(length)} m "
+                f"between the {ends}. Measure it from {origin}"
+            ))
+
+
+def require_long_enough_for_mtc(table):
+    span = table[-1].draft - table[0].draft
+    if has_mtc(table) and span < Fraction(1, 2):
+        raise Mistake("too short for MTC", (
+            f"table.csv: the table only spans {plain(span)} m of draft, but with mtc_tm_per_cm it "
+            "has to span at least 0.5 m. Add rows, or leave that column out"
+        ))
+
+
+def require_slopes_agree(table):
+    for line, (low, high) in enumerate(zip(table, table[1:]), start=2):
+        slope = Fraction(high.displacement - low.displacement) / ((high.draft - low.draft) * 100)
+        for which, row_line, row in [("shallower", line, low), ("deeper", line + 1, high)]:
+            if not slope * 2 / 3 <= row.tonnes_per_cm <= slope * 3 / 2:
+                side = "under" if row.tonnes_per_cm < slope else "over"
+                raise Mistake(f"{which} row {side} its slope", (
+                    f"table.csv, line {row_line}: tonnes_per_cm is {plain(row.tonnes_per_cm)}, but "
+                    "has to be from two thirds to one and a half times the rise in displacement "
+                    f"per cm, between {plain(low.displacement)} t at {plain(low.draft)} m "
+                    f"and {plain(high.displacement)} t at {plain(high.draft)} m. Check both rows"
+                ))
+
+
+def require_sides_agree(vessel, visit, seen):
+    limit = vessel.get("max_side_difference_m", Fraction(1, 2))
+    for place in PLACES:
+        port, starboard = seen[f"{place}_port_m"], seen[f"{place}_starboard_m"]
+        if abs(port - starboard) > limit:
+            raise Mistake(f"{place} apart {visit}", (
+                f'survey.csv: the "{visit}" readings at the {place} are {plain(port)} m '
+                f"to port and {plain(starboard)} m to starboard, "
+                f"but may differ by at most {plain(limit)} m. Check them both. "
+                "If the barge really lists that much, "
+                "max_side_difference_m in the vessel file sets the limit"
+            ))
+
+
+# ## Running the program
+
+def write_csv(name, header, rows):
+    def text(cell):
+        return cell if isinstance(cell, str) else f"{float(cell):.6f}"
+
+    with open(name, "w") as file:
+        file.write(header + "\n")
+        for row in rows:
+            file.write(",".join(text(cell) for cell in row if cell is not None) + "\n")
+
+
+def run_program(vessel, table, before, after):
+    write_csv("vessel.csv", "item,value", vessel.items())
+    header = "draft_m,displacement_t,tonnes_per_cm,lcf_aft_m"
+    write_csv("table.csv", f"{header},mtc_tm_per_cm" if has_mtc(table) else header, table)
+    write_csv("survey.csv", "item,before,after", [(i, before[i], after[i]) for i in before])
+    command = [os.environ["PROGRAM"], "vessel.csv", "table.csv", "survey.csv"]
+    return subprocess.run(command, capture_output=True, text=True)
+
+
+def expect_lines(printed, expected):
+    """Compares all but the spacing, which example/report.txt pins."""
+    lines = [" ".join(line.split()) for line in printed.splitlines() if line]
+    assert lines == expected, "\n".join(difflib.unified_diff(expected, lines, lineterm=""))
+
+
+def check(vessel, table, before, after):
+    """Compares the program with one survey that's redone by hand, and returns how it ended."""
+    run = run_program(vessel, table, before, after)
+    try:
+        require_valid_files(vessel, table, before, after)
+        ending, lines = report(vessel, table, before, after)
+    except Mistake as mistake:
+        ending, message = mistake.args
+        assert (run.returncode, run.stdout, run.stderr) == (2, "", f"draft-survey: {message}\n"), run
+    except Stop as stop:
+        ending, lines = stop.args
+        assert (run.returncode, run.stdout) == (1, ""), run
+        expect_lines(run.stderr, lines)
+    else:
+        assert (run.returncode, run.stderr) == (0, ""), run
+        expect_lines(run.stdout, lines)
+    return ending
+
+
+# ## Making surveys
 
 def between(low, high, places):
     return Fraction(rng.randint(int(low * 10**places), int(high * 10**places)), 10**places)
@@ -467,6 +508,8 @@ def random_survey_with_load_draft():
     load_draft = rng.choice(outside + inside + [deepest, deepest - hair])
     return vessel | {"load_draft_m": load_draft}, table, before, after
 
+
+# ## The tests
 
 def at_either_visit(*endings):
     return {f"{ending} {visit}" for ending in endings for visit in ["before", "after"]}
