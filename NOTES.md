@@ -38,15 +38,10 @@
 - Columns and items may come in any order and any case. A row with nothing but spaces and commas
   is ignored, even above the header.
 - No two columns may have the same name, even ones that the table ignores, unless the name is empty.
-- The vessel and survey files refuse an unknown item or column, and an empty cell.
 - Spaces and tabs around a cell's text are ignored. A space outside a cell's quotes is refused, and so
   is a no-break space beside a name or a number that's read.
-- A number may be written as `12`, `12.`, `.5`, `+0.5` or `1.25e1`.
-- A number with more places than are kept is refused and not rounded. Densities and weighting
-  factors may have 6, and zeros at the end don't count. Numbers have no commas or units.
-- These ranges only keep the arithmetic from overflowing: readings and the table's drafts 0 to
-  1,000 m, the length between marks 1 to 1,000 m even with perpendiculars, weights 0 to 10,000,000 t,
-  tonnes per cm above 0 and up to 10,000, and factors 0 to 1,000.
+- A number may be written as `12`, `12.`, `.5`, `+0.5` or `1.25e1`. Zeros at its end don't count as
+  decimal places.
 
 ### Which fault is reported
 - The first mistake in the files stops the run, ahead of any lookup. They're read in the order vessel,
